@@ -1,0 +1,16 @@
+# Notes
+
+## Open questions about the spec
+- **What does a budget count?** The spec doesn't say, so the caller chooses: a number of probes, or a total cost.
+- **What makes two items the same?** Their values, and not their positions. Earlier answers therefore stay right when the list grows or is trimmed, and an item that's listed twice is probed once.
+- **Does an untestable item belong to the run around it?** Yes. If the items on both sides of it gave the same answer, the promise covers it, and it makes no uncertain zone.
+- **Does a search go on after the promise is broken?** No. Its runs could be false, so it spends nothing more, and fails with the three items that show the break. The answers are kept.
+
+## Rules that must always hold
+1. No item is probed twice, in one search or after resuming it.
+2. A search never spends more than its budget.
+3. A boundary is called exact only when the items on both sides of it were probed.
+4. If an answer is seen to return after a different one, I'm told, and I'm never told so falsely.
+5. If I keep my promise, every item in a run has that run's answer, and every other item is in an uncertain zone.
+6. An answer that I paid for is never lost, even if the budget runs out or a later probe fails.
+7. With enough budget, only untestable items are left uncertain.

@@ -2,6 +2,7 @@
 
 pub module
 
+import ./planner { Planner }
 import ./report
 
 pub type Outcome<Answer> = report.Outcome<Answer>
@@ -11,3 +12,36 @@ pub type Boundary<Answer> = report.Boundary<Answer>
 pub type Zone = report.Zone
 pub type Doubt = report.Doubt
 pub type BrokenPromise = report.BrokenPromise
+
+// What each item gave when it was probed. It's an ordinary Map, so you can save it, fill it with
+// what you already know, or remove an item to have it probed again.
+pub type Known<Item: Key, Answer> = Map<Item, Outcome<Answer>>
+
+// Probes some of the items, and reports the runs of equal answers along the list. You promise that
+// an answer never returns once it has ended. If one is seen to, this fails with BrokenPromise.
+//
+// An item that's in `known` isn't probed, and each new outcome is added to it at once. So if
+// `probe` fails, its failure is passed on, and calling this again resumes the search.
+pub fn find_runs<Item: Key + Copy + Owned, Answer: Key + Copy + Owned, E>(
+  items: [Item],
+  edit known: Known<Item, Answer>,
+  probe: fn(Item) -> Outcome<Answer> fails E,
+) -> Report<Answer> fails BrokenPromise | E {
+  var planner = Planner<Answer>.new(outcomes_of(items, known))
+  while planner.next() is some(pick) {
+    item = items[pick.at]
+
+    // The same item may have been probed at another position.
+    if not known.has(item) { known[item] = probe(item) }
+    planner.record(pick, known[item])
+  }
+
+  report.summarize(outcomes_of(items, known))
+}
+
+fn outcomes_of<Item: Key, Answer: Copy + Owned>(
+  items: [Item],
+  known: Known<Item, Answer>,
+) -> List<Outcome<Answer>?> {
+  items.map(item => known.get(item))
+}

@@ -1,0 +1,99 @@
+// Chooses which item to probe next.
+//
+// The items that are still worth probing form spans. Each probe splits one span in two, and a span
+// is dropped once the same answer has been seen on both sides of it.
+import ./report { Outcome }
+
+// An item is settled once it lies within a run.
+type State = open | untestable | settled
+
+// The positions first..=last.
+type Span { first: Size, last: Size } where first <= last
+
+// The position to probe, and the span that it splits.
+pub type Pick { pub readonly at: Size, span: Span }
+
+pub type Planner<Answer: Key + Owned> {
+  states: List<State>,
+  runs: Map<Answer, Span>,
+  spans: Heap<Span>,  // It may still hold spans that have since been settled.
+  is_promise_broken: Bool = false,
+}
+
+pub fn Planner.new<Answer: Key + Copy + Owned>(outcomes: [Outcome<Answer>?]) -> Planner<Answer> {
+  var planner = Planner<Answer> {
+    states: List.filled(outcomes.size, State.open),
+    runs: Map(),
+    spans: Heap(),
+  }
+
+  var start = 0
+  for at, outcome in outcomes {
+    earlier = outcome else continue
+    planner.mark(at, earlier)
+    planner.add_span(start, at)
+    start = at + 1
+  }
+
+  planner.add_span(start, outcomes.size)
+  planner
+}
+
+// Returns none when the search is over. Otherwise, pass the pick to `record` before asking again.
+pub fn Planner.next(edit self) -> Pick? {
+  if @is_promise_broken { return none }
+  count = @states.size
+  while @spans.pop((a, b) => is_sooner(a, b, count)) is some(span) {
+    if @states[span.first] is :open { return Pick { at: choose(span, count), span } }
+  }
+
+  none
+}
+
+pub fn Planner.record<Answer: Key + Copy + Owned>(edit self, pick: Pick, outcome: Outcome<Answer>) {
+  @mark(pick.at, outcome)
+  @add_span(pick.span.first, pick.at)
+  @add_span(pick.at + 1, pick.span.last + 1)
+}
+
+// An answer that has been seen before stretches its run as far as this position.
+fn Planner.mark<Answer: Key + Copy + Owned>(edit self, at: Size, outcome: Outcome<Answer>) {
+  :answer(answer) = outcome else {
+    @states[at] = :untestable
+    return
+  }
+
+  run = @runs.get(answer) else Span { first: at, last: at }
+  (start, end) = if at < run.first { (at + 1, run.first) } else { (run.last + 1, at) }
+  @runs[answer] = Span { first: min(run.first, at), last: max(run.last, at) }
+  @states[at] = :settled
+  for between in start..end {
+    if @states[between] is :settled {
+      @is_promise_broken = true  // Another run is in the way.
+      return
+    }
+
+    @states[between] = :settled
+  }
+}
+
+fn Planner.add_span(edit self, start: Size, end: Size) {
+  if start >= end { return }
+  count = @states.size
+  @spans.push(Span { first: start, last: end - 1 }, (a, b) => is_sooner(a, b, count))
+}
+
+// The ends of the list come first. After that the widest span does, so that a search which stops
+// early has narrowed all of its zones, and not just the first.
+fn is_sooner(a: Span, b: Span, count: Size) -> Bool { a.rank(count) < b.rank(count) }
+
+fn Span.rank(self, count: Size) -> (Bool, Int, Int) {
+  is_inside = @first > 0 and @last < count - 1
+  (is_inside, @first - @last, @first)
+}
+
+fn choose(span: Span, count: Size) -> Size {
+  if span.first == 0 { return span.first }
+  if span.last == count - 1 { return span.last }
+  (span.first + span.last) / 2
+}

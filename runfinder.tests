@@ -1,0 +1,123 @@
+// A slow check on the items 0, 1, 2 and so on, which remembers what it was asked.
+type Check { truth: List<Outcome<Int>>, known: Known<Int, Int> = Map(), asked: List<Int> = [] }
+
+// The answer starts at 0, and goes up by one at each change.
+fn Check.new(count: Size, changes: [Int]) -> Check {
+  Check { truth: List.filled_by(count, item => :answer(changes.count(at => at <= item))) }
+}
+
+fn Check.make_untestable(edit self, start: Size, end: Size) {
+  for item in start..end { @truth[item] = :untestable }
+}
+
+fn Check.search(edit self) -> Report<Int> {
+  find_runs(numbers(0, @truth.size), edit @known, item => {
+    @asked.push(item)
+    @truth[item]
+  })
+}
+
+fn numbers(start: Int, end: Int) -> List<Int> { List.filled_by(end - start, i => start + i) }
+
+test "an empty list needs no probes" {
+  var check = Check(0, [])
+  expect check.search().runs.is_empty() and check.asked.is_empty()
+}
+
+test "a single item is probed once" {
+  var check = Check(1, [])
+  expect check.search().runs == [Run { first: 0, last: 0, answer: 0 }] and check.asked == [0]
+}
+
+test "ends that agree settle the whole list" {
+  var check = Check(1000, [])
+  expect check.search().runs == [Run { first: 0, last: 999, answer: 0 }]
+  expect check.asked == [0, 999]
+}
+
+test "one change among 257 items takes the ends and eight more probes" {
+  for change in 1..257 {
+    var check = Check(257, [change])
+    expect check.search().boundaries
+      == [Boundary { from: 0, to: 1, before: change - 1, after: change, is_exact: true }]
+
+    expect check.asked.size == 10
+  }
+}
+
+test "a run of a single item is found" {
+  var check = Check(1000, [300, 301, 800])
+  expect check.search().runs.map(run => (run.first, run.last))
+    == [(0, 299), (300, 300), (301, 799), (800, 999)]
+}
+
+test "untestable items on a change are left as a zone" {
+  var check = Check(100, [50])
+  check.make_untestable(48, 53)
+  found = check.search()
+  expect found.zones == [Zone { first: 48, last: 52, doubt: :untestable }] and found.is_finished()
+  expect found.boundaries == [Boundary { from: 0, to: 1, before: 47, after: 53, is_exact: false }]
+}
+
+test "untestable ends are stepped around" {
+  var check = Check(100, [])
+  check.make_untestable(0, 3)
+  check.make_untestable(99, 100)
+  expect check.search().runs == [Run { first: 3, last: 98, answer: 0 }]
+}
+
+test "one testable item is found among untestable ones" {
+  var check = Check(50, [])
+  check.make_untestable(0, 17)
+  check.make_untestable(18, 50)
+  expect check.search().runs == [Run { first: 17, last: 17, answer: 0 }]
+}
+
+test "the search stops as soon as an answer returns, and keeps what it learned" {
+  var check = Check(101, [10, 60])
+  check.truth[25] = :answer(2)
+  expect check.search() fails BrokenPromise { earlier: 25, between: 50, later: 100 }
+  expect check.asked == [0, 100, 50, 25] and check.known.size == 4
+
+  expect check.search() fails BrokenPromise { earlier: 25, between: 50, later: 100 }
+  expect check.asked.size == 4
+}
+
+test "an item that's listed twice is probed once" {
+  var known = Known<Text, Int>(), asked = List<Text>()
+  items: List<Text> = ["ox", "ox", "ox", "yak", "yak"]
+  found = find_runs(items, edit known, item => {
+    asked.push(item)
+    :answer(item.size)
+  })
+
+  expect asked == ["ox", "yak"]
+  expect found.boundaries == [Boundary { from: 2, to: 3, before: 2, after: 3, is_exact: true }]
+}
+
+data Offline {}
+
+test "a probe's failure is passed on, and the search resumes from there" {
+  var check = Check(101, [40])
+  expect find_runs(numbers(0, 101), edit check.known, item => {
+    if item == 25 { fail Offline {} }
+    check.truth[item]
+  }) fails Offline {}
+
+  expect check.known.keys() == [0, 100, 50]
+  expect check.search().boundaries[0].after == 40 and check.asked[0] == 25
+}
+
+test "earlier answers still apply when the list has moved on" {
+  var check = Check(100, [40])
+  _ = check.search()
+
+  var asked = List<Int>()
+  found = find_runs(numbers(10, 120), edit check.known, item => {
+    asked.push(item)
+    :answer(if item < 40 { 0 } else { 1 })
+  })
+
+  expect asked.sorted() == [10, 119]
+  expect found.boundaries == [Boundary { from: 0, to: 1, before: 29, after: 30, is_exact: true }]
+}

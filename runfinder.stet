@@ -2,9 +2,11 @@
 
 pub module
 
+import ./budget as budgets
 import ./planner { Planner }
 import ./report
 
+pub type Budget = budgets.Budget
 pub type Outcome<Answer> = report.Outcome<Answer>
 pub type Report<Answer> = report.Report<Answer>
 pub type Run<Answer> = report.Run<Answer>
@@ -20,19 +22,25 @@ pub type Known<Item: Key, Answer> = Map<Item, Outcome<Answer>>
 // Probes some of the items, and reports the runs of equal answers along the list. You promise that
 // an answer never returns once it has ended. If one is seen to, this fails with BrokenPromise.
 //
-// An item that's in `known` isn't probed, and each new outcome is added to it at once. So if
-// `probe` fails, its failure is passed on, and calling this again resumes the search.
+// An item that's in `known` isn't probed, and each new outcome is added to it at once. So if the
+// budget runs out, or `probe` fails and its failure is passed on, calling this again resumes the
+// search.
 pub fn find_runs<Item: Key + Copy + Owned, Answer: Key + Copy + Owned, E>(
   items: [Item],
   edit known: Known<Item, Answer>,
   probe: fn(Item) -> Outcome<Answer> fails E,
+  budget: Budget = :unlimited,
 ) -> Report<Answer> fails BrokenPromise | E {
-  var planner = Planner<Answer>.new(outcomes_of(items, known))
-  while planner.next() is some(pick) {
+  var planner = Planner<Answer>.new(outcomes_of(items, known)), left = budget
+  while left.can_afford() and planner.next() is some(pick) {
     item = items[pick.at]
 
     // The same item may have been probed at another position.
-    if not known.has(item) { known[item] = probe(item) }
+    if not known.has(item) {
+      left.spend()
+      known[item] = probe(item)
+    }
+
     planner.record(pick, known[item])
   }
 

@@ -10,11 +10,13 @@ fn Check.make_untestable(edit self, start: Size, end: Size) {
   for item in start..end { @truth[item] = :untestable }
 }
 
-fn Check.search(edit self) -> Report<Int> {
-  find_runs(numbers(0, @truth.size), edit @known, item => {
-    @asked.push(item)
-    @truth[item]
-  })
+fn probe(item: Int, truth: [Outcome<Int>], edit asked: List<Int>) -> Outcome<Int> {
+  asked.push(item)
+  truth[item]
+}
+
+fn Check.search(edit self, budget: Budget = :unlimited) -> Report<Int> {
+  find_runs(numbers(0, @truth.size), edit @known, item => probe(item, @truth, edit @asked), budget)
 }
 
 fn numbers(start: Int, end: Int) -> List<Int> { List.filled_by(end - start, i => start + i) }
@@ -120,4 +122,30 @@ test "earlier answers still apply when the list has moved on" {
 
   expect asked.sorted() == [10, 119]
   expect found.boundaries == [Boundary { from: 0, to: 1, before: 29, after: 30, is_exact: true }]
+}
+
+test "a budget of nothing only reports what's known" {
+  var check = Check(10, [5])
+  expect check.search(:probes(0)).zones == [Zone { first: 0, last: 9, doubt: :unfinished }]
+  expect check.asked.is_empty()
+}
+
+test "a search that runs out leaves a zone, and the next one carries on" {
+  var check = Check(101, [40])
+  partial = check.search(:probes(4))
+  expect partial.zones == [Zone { first: 26, last: 49, doubt: :unfinished }]
+  expect not partial.is_finished() and check.asked == [0, 100, 50, 25]
+
+  expect check.search(:probes(5)).is_finished() and check.asked.size == 9
+}
+
+test "a small budget is spread over all the changes" {
+  var check = Check(129, [20, 100])
+  expect check.search(:probes(7)).zones.map(zone => zone.last - zone.first + 1) == [15, 15]
+}
+
+test "an untestable item uses up a probe" {
+  var check = Check(10, [])
+  check.make_untestable(0, 10)
+  expect not check.search(:probes(9)).is_finished() and check.asked.size == 9
 }

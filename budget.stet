@@ -1,15 +1,23 @@
 // How much one search may spend.
 
-pub type Budget = unlimited | probes(Size)
+// A limit on the number of probes, or on the total cost of the items that are probed.
+pub type Budget = unlimited | probes(Size) | cost(Size)
 
-pub fn Budget.can_afford(self) -> Bool { self is not :probes(0) }
+pub fn Budget.can_afford(self, cost: Size) -> Bool {
+  match self {
+    :unlimited => true
+    :probes(left) => left > 0
+    :cost(left) => cost <= left
+  }
+}
 
-// Takes one probe out of the budget.
-pub fn Budget.spend(edit self) {
-  require @can_afford()
+// Takes one probe of this cost out of the budget.
+pub fn Budget.spend(edit self, cost: Size) {
+  require @can_afford(cost)
 
   self = match self {
     :unlimited => :unlimited
     :probes(left) => :probes(left - 1)
+    :cost(left) => :cost(left - cost)
   }
 }

@@ -1,7 +1,9 @@
 // Chooses which item to probe next.
 //
 // The items that are still worth probing form spans. Each probe splits one span in two, and a span
-// is dropped once the same answer has been seen on both sides of it.
+// is dropped once the same answer has been seen on both sides of it, or nothing in it is
+// affordable.
+import ./budget { Budget }
 import ./report { Outcome }
 
 // An item is settled once it lies within a run.
@@ -40,11 +42,13 @@ pub fn Planner.new<Answer: Key + Copy + Owned>(outcomes: [Outcome<Answer>?]) -> 
 }
 
 // Returns none when the search is over. Otherwise, pass the pick to `record` before asking again.
-pub fn Planner.next(edit self) -> Pick? {
+pub fn Planner.next(edit self, costs: [Size], budget: Budget) -> Pick? {
   if @is_promise_broken { return none }
   count = @states.size
   while @spans.pop((a, b) => is_sooner(a, b, count)) is some(span) {
-    if @states[span.first] is :open { return Pick { at: choose(span, count), span } }
+    if @states[span.first] is :open and choose(span, costs, budget) is some(at) {
+      return Pick { at, span }
+    }
   }
 
   none
@@ -92,8 +96,34 @@ fn Span.rank(self, count: Size) -> (Bool, Int, Int) {
   (is_inside, @first - @last, @first)
 }
 
-fn choose(span: Span, count: Size) -> Size {
-  if span.first == 0 { return span.first }
-  if span.last == count - 1 { return span.last }
-  (span.first + span.last) / 2
+// Returns the best item in the span that the budget can afford, if there is one. At an end of the
+// list that's the outermost, however much it costs, since no other probe can vouch for it.
+fn choose(span: Span, costs: [Size], budget: Budget) -> Size? {
+  if span.first == 0 {
+    return costs[..span.last + 1].find_where(cost => budget.can_afford(cost))
+  }
+
+  if span.last == costs.size - 1 {
+    return span.first + try costs[span.first..].find_last_where(cost => budget.can_afford(cost))
+  }
+
+  var best: Size? = none, best_price = (F64.infinity(), 0)
+  for at in span.first..span.last + 1 {
+    if not budget.can_afford(costs[at]) { continue }
+    price = price_of_split(costs[at], at - span.first + 1, span.last - at + 1)
+    if price < best_price {
+      best = at
+      best_price = price
+    }
+  }
+
+  best
+}
+
+// A probe leaves `below` places for a change on one side of it, and `above` on the other. The
+// number that it can be expected to rule out is in proportion to their product, so the best probe
+// has the least cost for that. If several tie, as free ones do, it's the one that's nearest the
+// middle.
+fn price_of_split(cost: Size, below: Int, above: Int) -> (F64, Int) {
+  (F64(cost) / (F64(below) * F64(above)), (below - above).abs())
 }

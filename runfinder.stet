@@ -25,19 +25,23 @@ pub type Known<Item: Key, Answer> = Map<Item, Outcome<Answer>>
 // An item that's in `known` isn't probed, and each new outcome is added to it at once. So if the
 // budget runs out, or `probe` fails and its failure is passed on, calling this again resumes the
 // search.
+//
+// `cost` says what probing an item would take, in any unit. It's called once for each item.
 pub fn find_runs<Item: Key + Copy + Owned, Answer: Key + Copy + Owned, E>(
   items: [Item],
   edit known: Known<Item, Answer>,
   probe: fn(Item) -> Outcome<Answer> fails E,
   budget: Budget = :unlimited,
+  cost: fn(Item) -> Size = unit_cost,
 ) -> Report<Answer> fails BrokenPromise | E {
+  costs = items.map(cost)
   var planner = Planner<Answer>.new(outcomes_of(items, known)), left = budget
-  while left.can_afford() and planner.next() is some(pick) {
+  while planner.next(costs, left) is some(pick) {
     item = items[pick.at]
 
     // The same item may have been probed at another position.
     if not known.has(item) {
-      left.spend()
+      left.spend(costs[pick.at])
       known[item] = probe(item)
     }
 
@@ -46,6 +50,9 @@ pub fn find_runs<Item: Key + Copy + Owned, Answer: Key + Copy + Owned, E>(
 
   report.summarize(outcomes_of(items, known))
 }
+
+// The default cost, which favors no item over another.
+pub fn unit_cost<Item>(_item: Item) -> Size { 1 }
 
 fn outcomes_of<Item: Key, Answer: Copy + Owned>(
   items: [Item],

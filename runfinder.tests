@@ -1,9 +1,17 @@
 // A slow check on the items 0, 1, 2 and so on, which remembers what it was asked.
-type Check { truth: List<Outcome<Int>>, known: Known<Int, Int> = Map(), asked: List<Int> = [] }
+type Check {
+  truth: List<Outcome<Int>>,
+  costs: List<Size>,
+  known: Known<Int, Int> = Map(),
+  asked: List<Int> = [],
+}
 
 // The answer starts at 0, and goes up by one at each change.
 fn Check.new(count: Size, changes: [Int]) -> Check {
-  Check { truth: List.filled_by(count, item => :answer(changes.count(at => at <= item))) }
+  Check {
+    truth: List.filled_by(count, item => :answer(changes.count(at => at <= item))),
+    costs: List.filled(count, Size(1)),
+  }
 }
 
 fn Check.make_untestable(edit self, start: Size, end: Size) {
@@ -16,7 +24,13 @@ fn probe(item: Int, truth: [Outcome<Int>], edit asked: List<Int>) -> Outcome<Int
 }
 
 fn Check.search(edit self, budget: Budget = :unlimited) -> Report<Int> {
-  find_runs(numbers(0, @truth.size), edit @known, item => probe(item, @truth, edit @asked), budget)
+  find_runs(
+    numbers(0, @truth.size),
+    edit @known,
+    item => probe(item, @truth, edit @asked),
+    budget,
+    item => @costs[item],
+  )
 }
 
 fn numbers(start: Int, end: Int) -> List<Int> { List.filled_by(end - start, i => start + i) }
@@ -148,4 +162,58 @@ test "an untestable item uses up a probe" {
   var check = Check(10, [])
   check.make_untestable(0, 10)
   expect not check.search(:probes(9)).is_finished() and check.asked.size == 9
+}
+
+test "a cheap item near the middle is probed in place of a dear one" {
+  var check = Check(101, [70])
+  check.costs = List.filled(101, Size(60))
+  check.costs[41] = 2
+  _ = check.search(:probes(3))
+  expect check.asked == [0, 100, 41]
+}
+
+test "a small saving isn't worth a lopsided split" {
+  var check = Check(101, [70])
+  check.costs = List.filled(101, Size(60))
+  check.costs[2] = 30
+  _ = check.search(:probes(3))
+  expect check.asked == [0, 100, 50]
+}
+
+test "cached builds narrow a change before any other is built" {
+  var check = Check(1025, [700])
+  check.costs = List.filled_by(1025, item => if item % 16 == 0 { 1 } else { 100 })
+  expect check.search().boundaries[0].after == 700
+  expect check.asked.map(item => check.costs[item]) == [1, 1, 1, 1, 1, 1, 1, 1, 100, 100, 100, 100]
+}
+
+test "free items are bisected too, and need no budget" {
+  var check = Check(257, [3])
+  check.costs = List.filled(257, Size(0))
+  expect check.search(:cost(0)).is_finished() and check.asked.size == 10
+  expect Check { ..check, known: Map() }.search(:probes(0)).runs.is_empty()
+}
+
+test "an end that's too dear is left until a budget can afford it" {
+  var check = Check(100, [])
+  check.costs[0] = 50
+  check.costs[99] = 50
+  expect check.search(:cost(49)).runs == [Run { first: 1, last: 98, answer: 0 }]
+  expect check.asked == [1, 98]
+
+  expect check.search(:cost(99)).zones == [Zone { first: 99, last: 99, doubt: :unfinished }]
+  expect check.search(:cost(50)).is_finished()
+}
+
+test "the largest costs don't overflow" {
+  var check = Check(1000, numbers(1, 1000))
+  check.costs = List.filled(1000, Size(1 << 56))
+  expect not check.search(:cost(1 << 56)).is_finished() and check.asked == [0]
+  expect check.search().runs.size == 1000
+}
+
+test "without a cost function, each item costs one" {
+  var known = Known<Int, Int>()
+  _ = find_runs(numbers(0, 100), edit known, item => :answer(item), budget: :cost(7))
+  expect known.size == 7
 }

@@ -4,16 +4,22 @@ import runfinder { BrokenPromise, Budget, Known, Outcome, Report, find_runs }
 type Small = Int where 0 <= it <= 5
 
 // Some consecutive items that are alike.
-type Stretch { extra_items: Small, changes_answer: Bool, is_untestable: Bool }
+type Stretch { extra_items: Small, changes_answer: Bool, is_untestable: Bool, cost: Small }
 
 // The right answer is there even if a probe can't get it.
-type Build { answer: Int, is_untestable: Bool }
+type Build { answer: Int, is_untestable: Bool, cost: Size = 1 }
 
 fn builds_of(stretches: [Stretch]) -> List<Build> {
   var builds = List<Build>(), answer = 0
   for stretch in stretches {
     if stretch.changes_answer { answer += 1 }
-    builds.grow_by(1 + stretch.extra_items, Build { answer, is_untestable: stretch.is_untestable })
+    build = Build {
+      answer,
+      is_untestable: stretch.is_untestable,
+      cost: stretch.cost * stretch.cost,
+    }
+
+    builds.grow_by(1 + stretch.extra_items, build)
   }
 
   builds
@@ -26,7 +32,7 @@ fn search(
   budget: Budget,
 ) -> Report<Int> {
   items = List.filled_by(builds.size, at => at)
-  find_runs(items, edit known, at => probe(builds, at, edit asked), budget)
+  find_runs(items, edit known, at => probe(builds, at, edit asked), budget, at => builds[at].cost)
 }
 
 fn probe(builds: [Build], at: Int, edit asked: List<Int>) -> Outcome<Int> {
@@ -101,6 +107,28 @@ test "a search in installments makes the same probes" (
     == search(builds, edit known_at_once, edit asked_at_once, :unlimited)
 
   expect asked == asked_at_once
+}
+
+test "a search stops only when it can't afford any uncertain item" (
+  stretches: List<Stretch>,
+  limits: List<Small>,
+) {
+  builds = builds_of(stretches)
+  var known = Known<Int, Int>(), asked = List<Int>()
+  for limit in limits {
+    already = asked.size
+    report = search(builds, edit known, edit asked, :cost(limit * 7))
+    left = limit * 7 - asked[already..].sum(at => builds[at].cost)
+    expect left >= 0
+    for zone in report.zones {
+      for at in zone.first..=zone.last { expect asked.has(at) or builds[at].cost > left }
+    }
+
+    expect_truthful(report, builds, asked)
+  }
+
+  expect search(builds, edit known, edit asked, :unlimited).is_finished()
+  expect Set.of(asked).size == asked.size
 }
 
 fn has_answer_returned(builds: [Build], asked: [Int]) -> Bool {

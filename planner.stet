@@ -18,7 +18,12 @@ pub type Pick { pub readonly at: Size, span: Span }
 pub type Planner<Answer: Key + Owned> {
   states: List<State>,
   runs: Map<Answer, Span>,
-  spans: Heap<Span>,  // It may still hold spans that have since been settled.
+
+  // A span is enclosed if the items on both sides of it are untestable. Either heap may still hold
+  // spans that have since been settled.
+  enclosed: Heap<Span>,
+  exposed: Heap<Span>,
+  outcome_count: Size = 0,
   is_promise_broken: Bool = false,
 }
 
@@ -26,7 +31,8 @@ pub fn Planner.new<Answer: Key + Copy + Owned>(outcomes: [Outcome<Answer>?]) -> 
   var planner = Planner<Answer> {
     states: List.filled(outcomes.size, State.open),
     runs: Map(),
-    spans: Heap(),
+    enclosed: Heap(),
+    exposed: Heap(),
   }
 
   var start = 0
@@ -44,8 +50,7 @@ pub fn Planner.new<Answer: Key + Copy + Owned>(outcomes: [Outcome<Answer>?]) -> 
 // Returns none when the search is over. Otherwise, pass the pick to `record` before asking again.
 pub fn Planner.next(edit self, costs: [Size], budget: Budget) -> Pick? {
   if @is_promise_broken { return none }
-  count = @states.size
-  while @spans.pop((a, b) => is_sooner(a, b, count)) is some(span) {
+  while @pop_span() is some(span) {
     if @states[span.first] is :open and choose(span, costs, budget) is some(at) {
       return Pick { at, span }
     }
@@ -62,6 +67,7 @@ pub fn Planner.record<Answer: Key + Copy + Owned>(edit self, pick: Pick, outcome
 
 // An answer that has been seen before stretches its run as far as this position.
 fn Planner.mark<Answer: Key + Copy + Owned>(edit self, at: Size, outcome: Outcome<Answer>) {
+  @outcome_count += 1
   :answer(answer) = outcome else {
     @states[at] = :untestable
     return
@@ -84,7 +90,26 @@ fn Planner.mark<Answer: Key + Copy + Owned>(edit self, at: Size, outcome: Outcom
 fn Planner.add_span(edit self, start: Size, end: Size) {
   if start >= end { return }
   count = @states.size
-  @spans.push(Span { first: start, last: end - 1 }, (a, b) => is_sooner(a, b, count))
+  is_enclosed = @states.get(start - 1) == :untestable and @states.get(end) == :untestable
+  edit spans = if is_enclosed { @enclosed } else { @exposed }
+  spans.push(Span { first: start, last: end - 1 }, (a, b) => is_sooner(a, b, count))
+}
+
+// Untestable items may be scattered, and then the widest span is the best one to split. Or they may
+// form a block, and then the probes in an enclosed span are wasted. There's no telling which, so
+// enclosed spans sit out every other turn. The turn depends only on how many outcomes there are, so
+// that a resumed search makes the same probes as one that was never stopped.
+fn Planner.pop_span(edit self) -> Span? {
+  count = @states.size
+  takes_enclosed = match (@enclosed.peek(), @exposed.peek()) {
+    (some(enclosed), some(exposed)) =>
+      @outcome_count % 2 == 1 and is_sooner(enclosed, exposed, count)
+    (_, none) => true
+    (none, _) => false
+  }
+
+  edit spans = if takes_enclosed { @enclosed } else { @exposed }
+  spans.pop((a, b) => is_sooner(a, b, count))
 }
 
 // The ends of the list come first. After that the widest span does, so that a search which stops

@@ -1,3 +1,5 @@
+import random
+
 // A slow check on the items 0, 1, 2 and so on, which remembers what it was asked.
 type Check {
   truth: List<Outcome<Int>>,
@@ -216,4 +218,28 @@ test "without a cost function, each item costs one" {
   var known = Known<Int, Int>()
   _ = find_runs(numbers(0, 100), edit known, item => :answer(item), budget: :cost(7))
   expect known.size == 7
+}
+
+test "a long block of untestable items beside a change is stepped over" {
+  for distance in [1, 3, 50, 900] {
+    var check = Check(10_000, [4000])
+    check.make_untestable(4000 + distance, 5500 + distance)
+    expect check.search().boundaries[0].is_exact and check.asked.size <= 45
+  }
+}
+
+test "scattered untestable items cost only a few more probes" {
+  var rng = random.new(1), probes = 0
+  for _ in 0..50 {
+    var check = Check(2000, [rng.below(1999) + 1])
+    for edit outcome in check.truth {
+      if rng.below(10) < 3 { outcome = :untestable }
+    }
+
+    expect check.search().is_finished()
+    probes += check.asked.size
+  }
+
+  // With nothing untestable, a search takes 13.
+  expect probes <= 50 * 26
 }

@@ -49,6 +49,8 @@ pub fn Planner.new<Answer: Key + Copy + Owned>(outcomes: [Outcome<Answer>?]) -> 
 
 // Returns none when the search is over. Otherwise, pass the pick to `record` before asking again.
 pub fn Planner.next(edit self, costs: [Size], budget: Budget) -> Pick? {
+  claim if result is some(pick) { pick.at < costs.size and budget.can_afford(costs[pick.at]) }
+
   if @is_promise_broken { return none }
   while @pop_span() is some(span) {
     if @states[span.first] is :open and choose(span, costs, budget) is some(at) {

@@ -34,15 +34,45 @@ pub fn find_runs<Item: Key + Copy + Owned, Answer: Key + Copy + Owned, E>(
   budget: Budget = :unlimited,
   cost: fn(Item) -> Size = unit_cost,
 ) -> Report<Answer> fails BrokenPromise | E {
+  // No item is probed twice, and no outcome is lost, even if the call fails.
+  claim before ask<Item>(item, _) { not (old known).has(item) and ask<Item>(item) never called }
+  claim every item, outcome in old known { known.get(item) == outcome }
+  claim every ask<Item, Answer>(item, _) returned outcome { known.get(item) == outcome }
+
+  // Nothing is made up: whatever is new in `known` came from a probe.
+  claim every item, outcome in known {
+    (old known).has(item) or ask<Item, Answer>(item) returned outcome
+  }
+
+  // The budget covers every probe, including one that fails.
+  claim before ask {
+    if budget is :probes(limit) { ask.calls.size < limit }
+  }
+
+  claim if budget is :cost(limit) {
+    spent = total_cost(known, cost) - total_cost(old known, cost)
+    spent <= limit and every ask<Item>(item, _) failed { spent + cost(item) <= limit }
+  }
+
   costs = items.map(cost)
   var planner = Planner<Answer>.new(outcomes_of(items, known)), left = budget
   while planner.next(costs, left) is some(pick) {
+    invariant every item, outcome in old known { known.get(item) == outcome }
+    invariant every item: Item { known.has(item) or ask<Item>(item) never called }
+    invariant ask never failed
+    invariant match budget {
+      :unlimited => true
+      :probes(limit) => left is :probes(rest) and rest + ask.calls.size == limit
+      :cost(limit) => left is :cost(rest)
+        and rest + total_cost(known, cost) == limit + total_cost(old known, cost)
+    }
+
     item = items[pick.at]
 
     // The same item may have been probed at another position.
     if not known.has(item) {
       left.spend(costs[pick.at])
-      known[item] = probe(item)
+      known[item] = ask(item, probe)
     }
 
     planner.record(pick, known[item])
@@ -54,9 +84,22 @@ pub fn find_runs<Item: Key + Copy + Owned, Answer: Key + Copy + Owned, E>(
 // The default cost, which favors no item over another.
 pub fn unit_cost<Item>(_item: Item) -> Size { 1 }
 
+// Every probe has to go through here, because claims can't name the calls of a closure.
+fn ask<Item, Answer, E>(item: Item, probe: fn(Item) -> Outcome<Answer> fails E) -> Outcome<Answer>
+    fails E {
+  probe(item)
+}
+
 fn outcomes_of<Item: Key, Answer: Copy + Owned>(
   items: [Item],
   known: Known<Item, Answer>,
 ) -> List<Outcome<Answer>?> {
   items.map(item => known.get(item))
+}
+
+spec fn total_cost<Item: Key + Copy, Answer: Copy>(
+  known: Known<Item, Answer>,
+  cost: fn(Item) -> Size,
+) -> Int {
+  known.entry_list().sum(entry => cost(entry.key))
 }

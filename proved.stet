@@ -1,6 +1,6 @@
 // A generic function is proved only for the types and closures that it's given. This file gives
 // find_runs a probe that may answer anything or fail, and a cost that may differ for each item.
-import ./runfinder { Budget, Known, Outcome, Report, find_runs }
+import ./runfinder { BrokenPromise, Budget, Known, Outcome, Report, find_runs }
 
 pub data Build { id: Int, minutes: Size }
 pub data Offline {}
@@ -14,5 +14,46 @@ pub fn search_builds(
   edit known: Known<Build, Text>,
   budget: Budget,
 ) -> Report<Text> {
+  // An exact boundary lies between neighbors that were both probed, and gave different answers.
+  claim if succeeds {
+    every boundary in result.boundaries {
+      if boundary.is_exact {
+        boundary.after == boundary.before + 1
+          and boundary.after < builds.size
+          and boundary.from != boundary.to
+          and known.get(builds[boundary.before]) == :answer(boundary.from)
+          and known.get(builds[boundary.after]) == :answer(boundary.to)
+      }
+    }
+  }
+
+  // Whatever the unprobed items would really say, a caller who keeps the promise is never blamed
+  // for breaking it, and is never told a wrong answer for any item.
+  claim every truth: List<Text> {
+    if could_be_true(truth, builds, known) {
+      not fails BrokenPromise
+        and if succeeds {
+          every run in result.runs {
+            every at in run.first..=run.last { truth[at] == run.answer }
+          }
+        }
+    }
+  }
+
   find_runs(builds, edit known, build => Tester.try_build(build), budget, build => build.minutes)
+}
+
+// Whether these answers, one for each build, keep the promise and agree with what's known.
+spec fn could_be_true(truth: [Text], builds: [Build], known: Known<Build, Text>) -> Bool {
+  truth.size == builds.size
+    and (every at, build in builds {
+      if known.get(build) is some(:answer(answer)) { truth[at] == answer }
+    })
+    and every later in 0..truth.size {
+      every earlier in 0..later {
+        if truth[earlier] == truth[later] {
+          every at in earlier..later { truth[at] == truth[later] }
+        }
+      }
+    }
 }

@@ -44,13 +44,31 @@ pub BrokenPromise is Shown {
 pub fn Report.is_finished(self) -> Bool { @zones.all(zone => zone.doubt is :untestable) }
 
 pub fn summarize<Answer: Key + Copy + Owned>(outcomes: [Outcome<Answer>?]) -> Report<Answer> {
+  claim if fails BrokenPromise(broken) {
+    shows_return(outcomes, broken.earlier, broken.between, broken.later)
+  }
+
+  claim if succeeds { keeps_promise(outcomes) and is_faithful(result, outcomes) }
+
   runs = runs_in(outcomes)
   Report { boundaries: boundaries_between(runs), zones: zones_around(runs, outcomes), runs }
 }
 
 fn runs_in<Answer: Key + Copy + Owned>(outcomes: [Outcome<Answer>?]) -> List<Run<Answer>> {
+  claim if fails BrokenPromise(broken) {
+    shows_return(outcomes, broken.earlier, broken.between, broken.later)
+  }
+
+  claim if succeeds { are_runs_of(result, outcomes, outcomes.size) }
+
   var runs = List<Run<Answer>>(), first_seen = Map<Answer, Size>()
   for at, outcome in outcomes {
+    invariant are_runs_of(runs, outcomes, at)
+    invariant every run in runs { first_seen.has(run.answer) }
+    invariant every answer, first in first_seen {
+      gave(outcomes, first, answer) and runs.size > 0 and first <= runs[runs.size - 1].first
+    }
+
     some(:answer(answer)) = outcome else continue
     if edit runs.last() is some(latest) {
       if latest.answer == answer {
@@ -70,7 +88,9 @@ fn runs_in<Answer: Key + Copy + Owned>(outcomes: [Outcome<Answer>?]) -> List<Run
   runs
 }
 
-fn boundaries_between<Answer: Copy + Owned>(runs: [Run<Answer>]) -> List<Boundary<Answer>> {
+fn boundaries_between<Answer: Equal + Copy + Owned>(runs: [Run<Answer>]) -> List<Boundary<Answer>> {
+  claim are_boundaries_of(result, runs)
+
   var boundaries = List<Boundary<Answer>>()
   for i in 1..runs.size {
     before = runs[i - 1].last
@@ -88,9 +108,19 @@ fn boundaries_between<Answer: Copy + Owned>(runs: [Run<Answer>]) -> List<Boundar
   boundaries
 }
 
-fn zones_around<Answer>(runs: [Run<Answer>], outcomes: [Outcome<Answer>?]) -> List<Zone> {
+fn zones_around<Answer: Equal>(runs: [Run<Answer>], outcomes: [Outcome<Answer>?]) -> List<Zone> {
+  proved require are_runs_of(runs, outcomes, outcomes.size)
+  claim every zone in result { is_zone_of(zone, outcomes) }
+  claim every at in 0..outcomes.size { times_covered(at, runs, result) == 1 }
+
   var zones = List<Zone>(), start = 0
-  for run in runs {
+  for i, run in runs {
+    invariant start == if i == 0 { 0 } else { runs[i - 1].last + 1 }
+    invariant every zone in zones { is_zone_of(zone, outcomes) }
+    invariant every at in 0..outcomes.size {
+      times_covered(at, runs[..i], zones) == if at < start { 1 } else { 0 }
+    }
+
     if start < run.first { zones.push(zone_of(outcomes, start, run.first - 1)) }
     start = run.last + 1
   }
@@ -102,4 +132,93 @@ fn zones_around<Answer>(runs: [Run<Answer>], outcomes: [Outcome<Answer>?]) -> Li
 fn zone_of<Answer>(outcomes: [Outcome<Answer>?], first: Size, last: Size) -> Zone {
   has_unprobed = outcomes[first..last + 1].any(outcome => outcome is none)
   Zone { first, last, doubt: if has_unprobed { :unfinished } else { :untestable } }
+}
+
+// The claims above are written in terms of these definitions, which are never compiled.
+
+// Whether the item at this position was probed, and gave this answer.
+pub spec fn gave<Answer: Equal>(outcomes: [Outcome<Answer>?], at: Int, answer: Answer) -> Bool {
+  0 <= at < outcomes.size and outcomes[at] is some(:answer(given)) and given == answer
+}
+
+pub spec fn shows_return<Answer: Equal>(
+  outcomes: [Outcome<Answer>?],
+  earlier: Int,
+  between: Int,
+  later: Int,
+) -> Bool {
+  0 <= earlier < between < later < outcomes.size
+    and outcomes[earlier] is some(:answer(answer))
+    and outcomes[between] is some(:answer(other))
+    and other != answer
+    and gave(outcomes, later, answer)
+}
+
+pub spec fn keeps_promise<Answer: Equal>(outcomes: [Outcome<Answer>?]) -> Bool {
+  every later in 0..outcomes.size {
+    every between in 0..later {
+      every earlier in 0..between { not shows_return(outcomes, earlier, between, later) }
+    }
+  }
+}
+
+pub spec fn is_faithful<Answer: Equal>(
+  report: Report<Answer>,
+  outcomes: [Outcome<Answer>?],
+) -> Bool {
+  are_runs_of(report.runs, outcomes, outcomes.size)
+    and are_boundaries_of(report.boundaries, report.runs)
+    and (every zone in report.zones { is_zone_of(zone, outcomes) })
+    and every at in 0..outcomes.size { times_covered(at, report.runs, report.zones) == 1 }
+}
+
+// Each run starts and ends with its answer. They're in order, no two have the same answer, and they
+// account for every answer before `end`.
+spec fn are_runs_of<Answer: Equal>(
+  runs: [Run<Answer>],
+  outcomes: [Outcome<Answer>?],
+  end: Int,
+) -> Bool {
+  (every run in runs {
+    run.first <= run.last < end
+      and gave(outcomes, run.first, run.answer)
+      and gave(outcomes, run.last, run.answer)
+  })
+    and (every j in 0..runs.size {
+      every i in 0..j {
+        runs[i].last < runs[j].first and runs[i].answer != runs[j].answer
+      }
+    })
+    and every at, outcome in outcomes {
+      if at < end and outcome is some(:answer(answer)) {
+        any run in runs { run.first <= at <= run.last and run.answer == answer }
+      }
+    }
+}
+
+spec fn are_boundaries_of<Answer: Equal>(
+  boundaries: [Boundary<Answer>],
+  runs: [Run<Answer>],
+) -> Bool {
+  boundaries.size == max(runs.size - 1, 0) and every i, boundary in boundaries {
+    boundary.before == runs[i].last
+      and boundary.from == runs[i].answer
+      and boundary.after == runs[i + 1].first
+      and boundary.to == runs[i + 1].answer
+      and boundary.is_exact == (boundary.before + 1 == boundary.after)
+  }
+}
+
+spec fn is_zone_of<Answer>(zone: Zone, outcomes: [Outcome<Answer>?]) -> Bool {
+  zone.first <= zone.last < outcomes.size
+    and (every at in zone.first..=zone.last {
+      outcomes[at] is none or outcomes[at] is some(:untestable)
+    })
+    and (zone.doubt is :untestable)
+      == every at in zone.first..=zone.last { outcomes[at] is some(:untestable) }
+}
+
+spec fn times_covered<Answer>(at: Int, runs: [Run<Answer>], zones: [Zone]) -> Int {
+  runs.count(run => run.first <= at <= run.last)
+    + zones.count(zone => zone.first <= at <= zone.last)
 }

@@ -54,6 +54,17 @@ pub fn find_runs<Item: Key + Copy + Owned, Answer: Key + Copy + Owned, E>(
     spent <= limit and every ask<Item>(item, _) failed { spent + cost(item) <= limit }
   }
 
+  // The report is true to what's known, and a broken promise is reported exactly when it's seen.
+  claim if succeeds {
+    outcomes = items.map(item => known.get(item))
+    report.keeps_promise(outcomes) and report.is_faithful(result, outcomes)
+  }
+
+  claim if fails BrokenPromise(broken) {
+    outcomes = items.map(item => known.get(item))
+    report.shows_return(outcomes, broken.earlier, broken.between, broken.later)
+  }
+
   costs = items.map(cost)
   var planner = Planner<Answer>.new(outcomes_of(items, known)), left = budget
   while planner.next(costs, left) is some(pick) {

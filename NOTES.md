@@ -14,3 +14,12 @@
 5. If I keep my promise, every item in a run has that run's answer, and every other item is in an uncertain zone.
 6. An answer that I paid for is never lost, even if the budget runs out or a later probe fails.
 7. With enough budget, only untestable items are left uncertain.
+
+## Other rules
+- The ends of the list are probed first, whatever they cost. If the budget can't afford one, the nearest item that it can afford stands in.
+- After the ends, wider stretches come before narrower ones, so a small budget narrows every zone and doesn't settle just the first.
+- A search skips the items that it can't afford, and goes on while any uncertain item is affordable. Under a `:cost` budget, an item that costs 0 always is.
+- An untestable item is charged to the budget like any other.
+- A zone is only called untestable once each of its items has been probed, since any of them could hold a run of its own.
+- If an item is listed twice, its outcome counts at both positions in the report. While it's probing, a search only notices the second position when it gets there, so it may make more probes than it needed, even after a broken promise.
+- Entries in `known` for items that aren't in the list are kept, and have no effect on the report.

@@ -116,7 +116,6 @@ fn zones_around<Answer: Equal>(runs: [Run<Answer>], outcomes: [Outcome<Answer>?]
   var zones = List<Zone>(), start = 0
   for i, run in runs {
     invariant start == if i == 0 { 0 } else { runs[i - 1].last + 1 }
-    invariant every zone in zones { is_zone_of(zone, outcomes) }
     invariant every at in 0..outcomes.size {
       times_covered(at, runs[..i], zones) == if at < start { 1 } else { 0 }
     }

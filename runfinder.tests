@@ -220,6 +220,20 @@ test "without a cost function, each item costs one" {
   expect known.size == 7
 }
 
+test "cost is called once for each position, whatever is known or can be afforded" {
+  items: List<Int> = [1, 2, 2, 3, 4, 5]
+  var known = Known<Int, Int>()
+  for budget in [Budget.probes(0), :cost(2), :unlimited, :unlimited] {
+    var priced = List<Int>()
+    _ = find_runs(items, edit known, item => :answer(item / 3), budget, item => {
+      priced.push(item)
+      1
+    })
+
+    expect priced == items
+  }
+}
+
 test "a long block of untestable items beside a change is stepped over" {
   for distance in [1, 3, 50, 900] {
     var check = Check(10_000, [4000])

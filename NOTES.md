@@ -21,5 +21,5 @@
 - A search skips the items that it can't afford, and goes on while any uncertain item is affordable. Under a `:cost` budget, an item that costs 0 always is.
 - An untestable item is charged to the budget like any other.
 - A zone is only called untestable once each of its items has been probed, since any of them could hold a run of its own.
-- If an item is listed twice, its outcome counts at both positions in the report. While it's probing, a search only notices the second position when it gets there, so it may make more probes than it needed, even after a broken promise.
+- If an item is listed twice, its outcome counts at both positions as soon as it's probed.
 - Entries in `known` for items that aren't in the list are kept, and have no effect on the report.

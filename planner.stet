@@ -19,8 +19,8 @@ pub type Planner<Answer: Key + Owned> {
   states: List<State>,
   runs: Map<Answer, Span>,
 
-  // A span is enclosed if the items on both sides of it are untestable. Either heap may still hold
-  // spans that have since been settled.
+  // A span is enclosed if the items on both sides of it are untestable. Either heap may hold spans
+  // whose items are no longer all open, which are cut up when their turn comes.
   enclosed: Heap<Span>,
   exposed: Heap<Span>,
   outcome_count: Size = 0,
@@ -35,15 +35,13 @@ pub fn Planner.new<Answer: Key + Copy + Owned>(outcomes: [Outcome<Answer>?]) -> 
     exposed: Heap(),
   }
 
-  var start = 0
   for at, outcome in outcomes {
     earlier = outcome else continue
     planner.mark(at, earlier)
-    planner.add_span(start, at)
-    start = at + 1
+    planner.outcome_count += 1
   }
 
-  planner.add_span(start, outcomes.size)
+  planner.add_open_spans(0, outcomes.size)
   planner
 }
 
@@ -53,7 +51,9 @@ pub fn Planner.next(edit self, costs: [Size], budget: Budget) -> Pick? {
 
   if @is_promise_broken { return none }
   while @pop_span() is some(span) {
-    if @states[span.first] is :open and choose(span, costs, budget) is some(at) {
+    if @states[span.first..span.last + 1].any(state => state is not :open) {
+      @add_open_spans(span.first, span.last + 1)
+    } else if choose(span, costs, budget) is some(at) {
       return Pick { at, span }
     }
   }
@@ -61,24 +61,33 @@ pub fn Planner.next(edit self, costs: [Size], budget: Budget) -> Pick? {
   none
 }
 
-pub fn Planner.record<Answer: Key + Copy + Owned>(edit self, pick: Pick, outcome: Outcome<Answer>) {
+// `repeats` has any other positions of the same item, which share its outcome.
+pub fn Planner.record<Answer: Key + Copy + Owned>(
+  edit self,
+  pick: Pick,
+  outcome: Outcome<Answer>,
+  repeats: [Size],
+) {
   @mark(pick.at, outcome)
-  @add_span(pick.span.first, pick.at)
-  @add_span(pick.at + 1, pick.span.last + 1)
+  for at in repeats { @mark(at, outcome) }
+  @outcome_count += 1
+  @add_open_spans(pick.span.first, pick.span.last + 1)
 }
 
 // An answer that has been seen before stretches its run as far as this position.
 fn Planner.mark<Answer: Key + Copy + Owned>(edit self, at: Size, outcome: Outcome<Answer>) {
-  @outcome_count += 1
   :answer(answer) = outcome else {
-    @states[at] = :untestable
+    if @states[at] is :open { @states[at] = :untestable }
     return
   }
 
-  run = @runs.get(answer) else Span { first: at, last: at }
-  (start, end) = if at < run.first { (at + 1, run.first) } else { (run.last + 1, at) }
-  @runs[answer] = Span { first: min(run.first, at), last: max(run.last, at) }
-  @states[at] = :settled
+  (start, end, run) = match @runs.get(answer) {
+    none => (at, at + 1, Span { first: at, last: at })
+    some(run) if at < run.first => (at, run.first, Span { ..run, first: at })
+    some(run) => (run.last + 1, at + 1, Span { ..run, last: max(run.last, at) })
+  }
+
+  @runs[answer] = run
   for between in start..end {
     if @states[between] is :settled {
       @is_promise_broken = true  // Another run is in the way.
@@ -87,6 +96,18 @@ fn Planner.mark<Answer: Key + Copy + Owned>(edit self, at: Size, outcome: Outcom
 
     @states[between] = :settled
   }
+}
+
+// Adds a span for each stretch of open items in start..end.
+fn Planner.add_open_spans(edit self, start: Size, end: Size) {
+  var first = start
+  for at in start..end {
+    if @states[at] is :open { continue }
+    @add_span(first, at)
+    first = at + 1
+  }
+
+  @add_span(first, end)
 }
 
 fn Planner.add_span(edit self, start: Size, end: Size) {

@@ -4,6 +4,7 @@ pub module
 
 import ./budget as budgets
 import ./planner { Planner }
+import ./repeats { Repeats }
 import ./report
 
 pub type Budget = budgets.Budget
@@ -66,6 +67,7 @@ pub fn find_runs<Item: Key + Copy + Owned, Answer: Key + Copy + Owned, E>(
   }
 
   costs = items.map(cost)
+  repeats = Repeats.new(items)
   var planner = Planner<Answer>.new(outcomes_of(items, known)), left = budget
   while planner.next(costs, left) is some(pick) {
     invariant every item, outcome in old known { known.get(item) == outcome }
@@ -79,14 +81,12 @@ pub fn find_runs<Item: Key + Copy + Owned, Answer: Key + Copy + Owned, E>(
     }
 
     item = items[pick.at]
-
-    // The same item may have been probed at another position.
     if not known.has(item) {
       left.spend(costs[pick.at])
       known[item] = ask(item, probe)
     }
 
-    planner.record(pick, known[item])
+    planner.record(pick, known[item], repeats.positions_of(item))
   }
 
   report.summarize(outcomes_of(items, known))

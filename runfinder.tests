@@ -26,8 +26,12 @@ fn probe(item: Int, truth: [Outcome<Int>], edit asked: List<Int>) -> Outcome<Int
 }
 
 fn Check.search(edit self, budget: Budget = :unlimited) -> Report<Int> {
+  @search_in(numbers(0, @truth.size), budget)
+}
+
+fn Check.search_in(edit self, items: [Int], budget: Budget = :unlimited) -> Report<Int> {
   find_runs(
-    numbers(0, @truth.size),
+    items,
     edit @known,
     item => probe(item, @truth, edit @asked),
     budget,
@@ -111,6 +115,30 @@ test "an item that's listed twice is probed once" {
 
   expect asked == ["ox", "yak"]
   expect found.boundaries == [Boundary { from: 2, to: 3, before: 2, after: 3, is_exact: true }]
+}
+
+test "a break that shows at an item's second position stops the search at once" {
+  var items = numbers(0, 100), check = Check(100, numbers(1, 10).map(n => n * 10))
+  items.insert(70, 25)
+  expect check.search_in(items) fails BrokenPromise { earlier: 25, between: 50, later: 70 }
+  expect check.asked == [0, 99, 50, 25]
+}
+
+test "an item's two positions are the ends of a run, unless another answer is known between them" {
+  var items = numbers(0, 100), check = Check(100, numbers(1, 10).map(n => n * 10))
+  items.insert(3, 99)
+  expect check.search_in(items).runs.map(run => (run.first, run.last)) == [(0, 2), (3, 100)]
+  expect check.asked == [0, 99, 1, 2]
+
+  check = Check { ..check, known: Map.of_pairs([(49, check.truth[49])]), asked: [] }
+  expect check.search_in(items) fails BrokenPromise { earlier: 3, between: 50, later: 100 }
+  expect check.asked == [0, 99]
+}
+
+test "what an item's second position settles isn't probed" {
+  var items = numbers(0, 100), check = Check(100, [41])
+  items.insert(41, 0)
+  expect check.search_in(items).is_finished() and check.asked.filter(item => item < 41) == [0]
 }
 
 data Offline {}

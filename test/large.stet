@@ -8,6 +8,7 @@ data Miscount { shape: Text, runs: Int, probes: Int }
 
 fn search(
   shape: Str,
+  items: [Int],
   runs: Int,
   most_probes: Int,
   probe: fn(Int) -> Outcome<Int>,
@@ -15,7 +16,7 @@ fn search(
 ) {
   var known = Known<Int, Int>()
   started = Clock.monotonic()
-  report = find_runs(List.filled_by(count, at => at), edit known, probe, :unlimited, cost)
+  report = find_runs(items, edit known, probe, :unlimited, cost)
   Console.print("{shape}: {known.size} probes in {Clock.monotonic() - started}")
   if not report.is_finished() or report.runs.size != runs or known.size > most_probes {
     fail Miscount { shape, runs: report.runs.size, probes: known.size }
@@ -23,15 +24,30 @@ fn search(
 }
 
 fn main() {
-  search("ten runs", 10, 200, item => :answer(item / 100_000), unit_cost)
-  search("rising costs", 10, 400, item => :answer(item / 100_000), item => item * item)
-  search("all different", count, count, item => :answer(item), unit_cost)
+  items = List.filled_by(count, at => at)
+  search("ten runs", items, 10, 200, item => :answer(item / 100_000), unit_cost)
+  search("rising costs", items, 10, 400, item => :answer(item / 100_000), item => item * item)
+  search("all different", items, count, count, item => :answer(item), unit_cost)
   search(
     "all different, with rising costs",
+    items,
     count,
     count,
     item => :answer(item),
     item => item * item,
   )
-  search("all untestable", 0, count, _ => :untestable, unit_cost)
+  search("all untestable", items, 0, count, _ => :untestable, unit_cost)
+
+  half = count / 2
+  search("in pairs", items.map(at => at / 2), half, half, item => :answer(item), unit_cost)
+  search("listed twice", items.map(at => at % half), 0, half, _ => :untestable, unit_cost)
+  search("a thousand times", items.map(at => at % 1000), 0, 1000, _ => :untestable, unit_cost)
+  search(
+    "one item in every other place",
+    items.map(at => if at % 2 == 0 { 0 } else { at }),
+    half,
+    half + 1,
+    item => if item == 0 { :untestable } else { :answer(item) },
+    unit_cost,
+  )
 }

@@ -1,0 +1,170 @@
+// Checks which items are probed, and how many, on generated lists.
+import runfinder { BrokenPromise, Budget, Known, Outcome, find_runs }
+
+type Small = Int where 0 <= it <= 5
+type RunLength = Int where 1 <= it <= 300
+type RunLengths = List<RunLength> where 1 <= it.size <= 8
+
+// The answers 0, 1, 2 and so on, each for as many items as its length says.
+fn outcomes_of(lengths: [RunLength]) -> List<Outcome<Int>> {
+  var outcomes = List<Outcome<Int>>()
+  for answer, length in lengths { outcomes.grow_by(length, :answer(answer)) }
+  outcomes
+}
+
+fn positions(count: Size) -> List<Int> { List.filled_by(count, at => at) }
+
+// Bisection probes the ends. Then each round halves every stretch that holds a change, of which
+// there's at first one, and in each round at most twice as many.
+fn most_probes(count: Int, changes: Int) -> Int {
+  var probes = min(count, 2), stretches = 1
+  while stretches < count - 1 {
+    probes += min(stretches, changes)
+    stretches *= 2
+  }
+
+  probes
+}
+
+test most_probes {
+  1, 0         => 1
+  1000, 0      => 2
+  257, 1       => 10
+  1_000_000, 9 => 161
+}
+
+test "items that cost the same take no more probes than bisection" (
+  lengths: RunLengths,
+  cost: Small,
+) {
+  truth = outcomes_of(lengths)
+  var known = Known<Int, Int>()
+  report = find_runs(positions(truth.size), edit known, at => truth[at], cost: _ => cost)
+  expect report.runs.size == lengths.size and report.zones.is_empty()
+  expect known.size <= most_probes(truth.size, lengths.size - 1)
+}
+
+// The block's two edges count as changes. Its items all have to be probed only if they form a zone.
+test "a block of untestable items at most doubles the probes" (
+  lengths: RunLengths,
+  block_start: Size,
+  block_length: RunLength,
+) {
+  var truth = outcomes_of(lengths)
+  start = block_start % truth.size
+  for at in start..min(start + block_length, truth.size) { truth[at] = :untestable }
+
+  var known = Known<Int, Int>()
+  report = find_runs(positions(truth.size), edit known, at => truth[at])
+  in_zones = report.zones.sum(zone => zone.last - zone.first + 1)
+  expect report.is_finished()
+  expect known.size - in_zones <= 2 * most_probes(truth.size, lengths.size + 1)
+}
+
+type Pattern = List<Small> where it.size > 0
+
+test "after the ends, a probe splits the widest zone, and no item there is a better buy" (
+  lengths: RunLengths,
+  pattern: Pattern,
+) {
+  truth = outcomes_of(lengths.map(length => length % 40 + 1))
+  items = positions(truth.size)
+  costs = items.map(at => pattern[at % pattern.size])
+  var known = Known<Int, Int>()
+  var report = find_runs(items, edit known, at => truth[at], :probes(2), at => costs[at])
+  expect known.has(0) and known.has(items.size - 1)
+
+  while report.zones.max_by(zone => (zone.last - zone.first, -zone.first)) is some(widest) {
+    zone = copy widest
+    report = find_runs(items, edit known, at => truth[at], :probes(1), at => costs[at])
+    probed = known.key_at(known.size - 1)
+    expect zone.first <= probed <= zone.last
+
+    // Any item that's nearer the middle costs more, and none that's as near costs less.
+    offset = (2 * probed - zone.first - zone.last).abs()
+    for other in zone.first..=zone.last {
+      other_offset = (2 * other - zone.first - zone.last).abs()
+      if other_offset < offset { expect costs[other] > costs[probed] }
+      if other_offset == offset { expect costs[other] >= costs[probed] }
+    }
+  }
+}
+
+// The tests below allow what the others rule out: repeated items, and broken promises.
+
+fn answers_along(items: [Int], known: Known<Int, Int>) -> List<Int> {
+  items.filter_map(item => if known.get(item) is some(:answer(answer)) { answer } else { none })
+}
+
+fn has_answer_returned(items: [Int], known: Known<Int, Int>) -> Bool {
+  var answers = answers_along(items, known)
+  answers.dedup()
+  Set.of(answers).size < answers.size
+}
+
+// The items that haven't been probed, and don't have the same answer somewhere on each side.
+fn worth_probing(items: [Int], known: Known<Int, Int>) -> List<Int> {
+  positions(items.size).filter_map(at => {
+    after = answers_along(items[at..], known)
+    is_covered = answers_along(items[..at], known).any(answer => after.has(answer))
+    if is_covered or known.has(items[at]) { none } else { items[at] }
+  })
+}
+
+// Replays a search's probes one at a time. Item i gives `truth[i]`, and costs `i % 3`.
+fn expect_no_waste(items: [Int], truth: [Outcome<Int>], edit known: Known<Int, Int>, limit: Size) {
+  var replayed = copy known, asked = List<Int>(), is_broken = false
+  _ = find_runs(
+    items,
+    edit known,
+    item => {
+      asked.push(item)
+      truth[item]
+    },
+    :cost(limit),
+    item => item % 3,
+  ) catch BrokenPromise(_) {
+    is_broken = true
+  }
+
+  for item in asked {
+    expect not has_answer_returned(items, replayed) and worth_probing(items, replayed).has(item)
+    replayed[item] = truth[item]
+  }
+
+  left = limit - asked.sum(item => item % 3)
+  expect known == replayed and left >= 0 and is_broken == has_answer_returned(items, known)
+  expect is_broken or worth_probing(items, known).all(item => item % 3 > left)
+}
+
+// Each edit spoils a list of the items 0 to 23, whose answer goes up at every sixth.
+type Item = Int where 0 <= it < 24
+type Edit = repeat(Item, Item) | untestable(Item) | answer(Item, Small) | known_already(Item)
+type Edits = List<Edit> where it.size <= 12
+
+test "a search probes only uncertain items, until it can't afford one or sees a break" (
+  edits: Edits,
+  limits: List<Small>,
+) {
+  var items = positions(24), truth = outcomes_of([6, 6, 6, 6]), known = Known<Int, Int>()
+  for change in edits {
+    match change {
+      :repeat(item, at) => items.insert(at, item)
+      :untestable(item) => truth[item] = :untestable
+      :answer(item, answer) => truth[item] = :answer(answer)
+      :known_already(item) => known[item] = truth[item]
+    }
+  }
+
+  for limit in limits.first_items(3) { expect_no_waste(items, truth, edit known, limit) }
+  expect_no_waste(items, truth, edit known, 100)
+}
+
+// Of the five items, two share an answer, two have their own, and one is untestable.
+test "that holds of every list of six, drawn from five items" {
+  truth: List<Outcome<Int>> = [:answer(0), :answer(0), :answer(1), :answer(2), :untestable]
+  for code in 0..5.pow(6) {
+    var known = Known<Int, Int>()
+    expect_no_waste(List.filled_by(6, at => code / 5.pow(at) % 5), truth, edit known, 100)
+  }
+}

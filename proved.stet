@@ -40,6 +40,14 @@ pub fn search_builds(
     }
   }
 
+  // A report is finished exactly when each build is in a run, or has proved untestable.
+  claim if succeeds {
+    result.is_finished() == every at, build in builds {
+      known.get(build) is some(:untestable)
+        or any run in result.runs { run.first <= at <= run.last }
+    }
+  }
+
   find_runs(builds, edit known, build => Tester.try_build(build), budget, build => build.minutes)
 }
 

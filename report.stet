@@ -24,7 +24,8 @@ pub data Zone { first: Size, last: Size, doubt: Doubt }
 // Either all of a zone's items are untestable, or it has some that are still to be probed.
 pub type Doubt = untestable | unfinished
 
-// Each list is in order of position. Every item is in exactly one run or zone.
+// Each list is in order of position. Every item is in exactly one run or zone, and no two zones
+// touch.
 pub data Report<Answer> {
   runs: List<Run<Answer>>,
   boundaries: List<Boundary<Answer>>,
@@ -111,11 +112,13 @@ fn boundaries_between<Answer: Equal + Copy + Owned>(runs: [Run<Answer>]) -> List
 fn zones_around<Answer: Equal>(runs: [Run<Answer>], outcomes: [Outcome<Answer>?]) -> List<Zone> {
   proved require are_runs_of(runs, outcomes, outcomes.size)
   claim every zone in result { is_zone_of(zone, outcomes) }
+  claim are_apart(result)
   claim every at in 0..outcomes.size { times_covered(at, runs, result) == 1 }
 
   var zones = List<Zone>(), start = 0
   for i, run in runs {
     invariant start == if i == 0 { 0 } else { runs[i - 1].last + 1 }
+    invariant are_apart(zones) and every zone in zones { zone.last + 1 < start }
     invariant every at in 0..outcomes.size {
       times_covered(at, runs[..i], zones) == if at < start { 1 } else { 0 }
     }
@@ -168,6 +171,7 @@ pub spec fn is_faithful<Answer: Equal>(
   are_runs_of(report.runs, outcomes, outcomes.size)
     and are_boundaries_of(report.boundaries, report.runs)
     and (every zone in report.zones { is_zone_of(zone, outcomes) })
+    and are_apart(report.zones)
     and every at in 0..outcomes.size { times_covered(at, report.runs, report.zones) == 1 }
 }
 
@@ -208,13 +212,23 @@ spec fn are_boundaries_of<Answer: Equal>(
   }
 }
 
+// A zone holds no answer, and reaches to an answer or an end of the list on each side.
 spec fn is_zone_of<Answer>(zone: Zone, outcomes: [Outcome<Answer>?]) -> Bool {
   zone.first <= zone.last < outcomes.size
+    and (zone.first == 0 or outcomes[zone.first - 1] is some(:answer(_)))
+    and (zone.last == outcomes.size - 1 or outcomes[zone.last + 1] is some(:answer(_)))
     and (every at in zone.first..=zone.last {
       outcomes[at] is none or outcomes[at] is some(:untestable)
     })
     and (zone.doubt is :untestable)
       == every at in zone.first..=zone.last { outcomes[at] is some(:untestable) }
+}
+
+// The zones are in order, and no two touch.
+spec fn are_apart(zones: [Zone]) -> Bool {
+  every j in 0..zones.size {
+    every i in 0..j { zones[i].last + 1 < zones[j].first }
+  }
 }
 
 spec fn times_covered<Answer>(at: Int, runs: [Run<Answer>], zones: [Zone]) -> Int {

@@ -55,6 +55,8 @@ fn expect_truthful(report: Report<Int>, builds: [Build], asked: [Int]) {
     expect boundary.is_exact == (boundary.after == boundary.before + 1)
   }
 
+  for i in 1..report.zones.size { expect report.zones[i - 1].last + 1 < report.zones[i].first }
+
   for zone in report.zones {
     items = List.filled_by(zone.last - zone.first + 1, i => zone.first + i)
     expect items.all(at => builds[at].is_untestable or not asked.has(at))

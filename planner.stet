@@ -4,55 +4,35 @@
 // is dropped once the same answer has been seen on both sides of it, or nothing in it is
 // affordable.
 import ./budget { Budget }
-import ./report { Outcome }
-
-// An item is settled once it lies within a run.
-type State = open | untestable | settled
-
-// The positions first..=last.
-type Span { first: Size, last: Size } where first <= last
+import ./coverage { Span, State }
 
 // The position to probe, and the span that it splits.
 pub type Pick { pub readonly at: Size, span: Span }
 
-pub type Planner<Answer: Key + Owned> {
-  states: List<State>,
-  runs: Map<Answer, Span>,
-
+pub type Planner {
   // A span is enclosed if the items on both sides of it are untestable. Either heap may hold spans
   // whose items are no longer all open, which are cut up when their turn comes.
-  enclosed: Heap<Span>,
-  exposed: Heap<Span>,
-  outcome_count: Size = 0,
-  is_promise_broken: Bool = false,
+  enclosed: Heap<Span> = Heap(),
+  exposed: Heap<Span> = Heap(),
+  outcome_count: Size,
 }
 
-pub fn Planner.new<Answer: Key + Copy + Owned>(outcomes: [Outcome<Answer>?]) -> Planner<Answer> {
-  var planner = Planner<Answer> {
-    states: List.filled(outcomes.size, State.open),
-    runs: Map(),
-    enclosed: Heap(),
-    exposed: Heap(),
-  }
-
-  for at, outcome in outcomes {
-    earlier = outcome else continue
-    planner.mark(at, earlier)
-    planner.outcome_count += 1
-  }
-
-  planner.add_open_spans(0, outcomes.size)
+pub fn Planner.new(states: [State], outcome_count: Size) -> Planner {
+  var planner = Planner { outcome_count }
+  planner.add_open_spans(states, 0, states.size)
   planner
 }
 
 // Returns none when the search is over. Otherwise, pass the pick to `record` before asking again.
-pub fn Planner.next(edit self, costs: [Size], budget: Budget) -> Pick? {
-  claim if result is some(pick) { pick.at < costs.size and budget.can_afford(costs[pick.at]) }
+pub fn Planner.next(edit self, states: [State], costs: [Size], budget: Budget) -> Pick? {
+  require costs.size == states.size
+  claim if result is some(pick) {
+    pick.at < states.size and states[pick.at] is :open and budget.can_afford(costs[pick.at])
+  }
 
-  if @is_promise_broken { return none }
-  while @pop_span() is some(span) {
-    if @states[span.first..span.last + 1].any(state => state is not :open) {
-      @add_open_spans(span.first, span.last + 1)
+  while @pop_span(states.size) is some(span) {
+    if states[span.first..span.last + 1].any(state => state is not :open) {
+      @add_open_spans(states, span.first, span.last + 1)
     } else if choose(span, costs, budget) is some(at) {
       return Pick { at, span }
     }
@@ -61,69 +41,36 @@ pub fn Planner.next(edit self, costs: [Size], budget: Budget) -> Pick? {
   none
 }
 
-// `repeats` has any other positions of the same item, which share its outcome.
-pub fn Planner.record<Answer: Key + Copy + Owned>(
-  edit self,
-  pick: Pick,
-  outcome: Outcome<Answer>,
-  repeats: [Size],
-) {
-  @mark(pick.at, outcome)
-  for at in repeats { @mark(at, outcome) }
+// Call this once the states show the pick's outcome.
+pub fn Planner.record(edit self, states: [State], pick: Pick) {
   @outcome_count += 1
-  @add_open_spans(pick.span.first, pick.span.last + 1)
-}
-
-// An answer that has been seen before stretches its run as far as this position.
-fn Planner.mark<Answer: Key + Copy + Owned>(edit self, at: Size, outcome: Outcome<Answer>) {
-  :answer(answer) = outcome else {
-    if @states[at] is :open { @states[at] = :untestable }
-    return
-  }
-
-  (start, end, run) = match @runs.get(answer) {
-    none => (at, at + 1, Span { first: at, last: at })
-    some(run) if at < run.first => (at, run.first, Span { ..run, first: at })
-    some(run) => (run.last + 1, at + 1, Span { ..run, last: max(run.last, at) })
-  }
-
-  @runs[answer] = run
-  for between in start..end {
-    if @states[between] is :settled {
-      @is_promise_broken = true  // Another run is in the way.
-      return
-    }
-
-    @states[between] = :settled
-  }
+  @add_open_spans(states, pick.span.first, pick.span.last + 1)
 }
 
 // Adds a span for each stretch of open items in start..end.
-fn Planner.add_open_spans(edit self, start: Size, end: Size) {
+fn Planner.add_open_spans(edit self, states: [State], start: Size, end: Size) {
   var first = start
   for at in start..end {
-    if @states[at] is :open { continue }
-    @add_span(first, at)
+    if states[at] is :open { continue }
+    @add_span(states, first, at)
     first = at + 1
   }
 
-  @add_span(first, end)
+  @add_span(states, first, end)
 }
 
-fn Planner.add_span(edit self, start: Size, end: Size) {
+fn Planner.add_span(edit self, states: [State], start: Size, end: Size) {
   if start >= end { return }
-  count = @states.size
-  is_enclosed = @states.get(start - 1) == :untestable and @states.get(end) == :untestable
+  is_enclosed = states.get(start - 1) == :untestable and states.get(end) == :untestable
   edit spans = if is_enclosed { @enclosed } else { @exposed }
-  spans.push(Span { first: start, last: end - 1 }, (a, b) => is_sooner(a, b, count))
+  spans.push(Span { first: start, last: end - 1 }, (a, b) => is_sooner(a, b, states.size))
 }
 
 // Untestable items may be scattered, and then the widest span is the best one to split. Or they may
 // form a block, and then the probes in an enclosed span are wasted. There's no telling which, so
 // enclosed spans sit out every other turn. The turn depends only on how many outcomes there are, so
 // that a resumed search makes the same probes as one that was never stopped.
-fn Planner.pop_span(edit self) -> Span? {
-  count = @states.size
+fn Planner.pop_span(edit self, count: Size) -> Span? {
   takes_enclosed = match (@enclosed.peek(), @exposed.peek()) {
     (some(enclosed), some(exposed)) =>
       @outcome_count % 2 == 1 and is_sooner(enclosed, exposed, count)
@@ -137,16 +84,20 @@ fn Planner.pop_span(edit self) -> Span? {
 
 // The ends of the list come first. After that the widest span does, so that a search which stops
 // early has narrowed all of its zones, and not just the first.
-fn is_sooner(a: Span, b: Span, count: Size) -> Bool { a.rank(count) < b.rank(count) }
+fn is_sooner(a: Span, b: Span, count: Size) -> Bool { rank(a, count) < rank(b, count) }
 
-fn Span.rank(self, count: Size) -> (Bool, Int, Int) {
-  is_inside = @first > 0 and @last < count - 1
-  (is_inside, @first - @last, @first)
+fn rank(span: Span, count: Size) -> (Bool, Int, Int) {
+  is_inside = span.first > 0 and span.last < count - 1
+  (is_inside, span.first - span.last, span.first)
 }
 
 // Returns the best item in the span that the budget can afford, if there is one. At an end of the
 // list that's the outermost, however much it costs, since no other probe can vouch for it.
 fn choose(span: Span, costs: [Size], budget: Budget) -> Size? {
+  claim if result is some(at) {
+    span.first <= at <= span.last and at < costs.size and budget.can_afford(costs[at])
+  }
+
   if span.first == 0 {
     return costs[..span.last + 1].find_where(cost => budget.can_afford(cost))
   }

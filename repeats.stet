@@ -1,17 +1,71 @@
 // Finds the items that a list has more than once, since one probe answers for all their positions.
 
-pub type Repeats<Item: Key + Owned> { positions: Map<Item, List<Size>> }
+pub type Repeats {
+  // For each position, where its item is first listed.
+  pub readonly firsts: List<Size>,
 
-pub fn Repeats.new<Item: Key + Copy + Owned>(items: [Item]) -> Repeats<Item> {
-  var positions = Map<Item, List<Size>>(), first_seen = Map<Item, Size>()
-  first_seen.reserve(items.size)
-  for at, item in items {
-    first = first_seen.get_or_insert(item, at)
-    if first != at { positions.get_or_insert_by(item, () => [first]).push(at) }
+  // All the positions of each repeated item, by its first one.
+  groups: Map<Size, List<Size>>,
+}
+  claim are_groups_of(@groups, @firsts, @firsts.size)
+
+pub fn Repeats.new<Item: Key + Copy + Owned>(items: [Item]) -> Repeats {
+  claim result.firsts.size == items.size
+  claim every at, first in result.firsts { first <= at and items[first] == items[at] }
+  claim every at, item in items {
+    every other in 0..items.size {
+      if items[other] == item { result.firsts[other] == result.firsts[at] }
+    }
   }
 
-  Repeats { positions }
+  var firsts = List<Size>(), first_seen = Map<Item, Size>()
+  firsts.reserve(items.size)
+  first_seen.reserve(items.size)
+  for at, item in items {
+    invariant firsts.size == at
+    invariant every seen, first in first_seen { first < at and items[first] == seen }
+    invariant every earlier in 0..at { first_seen.get(items[earlier]) == firsts[earlier] }
+    invariant every earlier in 0..at { firsts[earlier] <= earlier }
+
+    firsts.push(first_seen.get_or_insert(item, at))
+  }
+
+  grouped(firsts)
 }
 
-// Returns all of a repeated item's positions, and none for an item that's listed once.
-pub fn Repeats.positions_of(self, item: Item) -> [Size] { @positions.get(item) else [] }
+fn grouped(take firsts: List<Size>) -> Repeats {
+  claim result.firsts == old firsts
+
+  var groups = Map<Size, List<Size>>()
+  for at, first in firsts {
+    invariant are_groups_of(groups, firsts, at)
+
+    if first < at { groups.get_or_insert_by(first, () => [first]).push(at) }
+  }
+
+  Repeats { firsts, groups }
+}
+
+// Returns all the positions of the item that's at this one, or none if it's only listed here.
+pub fn Repeats.positions_of(self, at: Size) -> [Size] {
+  require at < @firsts.size
+  claim every other in result {
+    other < @firsts.size and (other == @firsts[at] or @firsts[other] == @firsts[at])
+  }
+
+  claim every other, first in @firsts {
+    if first == @firsts[at] and first < other { result.has(first) and result.has(other) }
+  }
+
+  @groups.get(@firsts[at]) else []
+}
+
+spec fn are_groups_of(groups: Map<Size, List<Size>>, firsts: [Size], end: Int) -> Bool {
+  (every first, group in groups {
+    group.has(first)
+      and every at in group { at < firsts.size and (at == first or firsts[at] == first) }
+  })
+    and every at, first in firsts {
+      if first < at < end { groups.get(first) is some(group) and group.has(at) }
+    }
+}

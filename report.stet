@@ -164,6 +164,20 @@ pub spec fn keeps_promise<Answer: Equal>(outcomes: [Outcome<Answer>?]) -> Bool {
   }
 }
 
+// Whether a probe here could tell us something new.
+pub spec fn is_uncertain<Answer: Equal>(outcomes: [Outcome<Answer>?], at: Int) -> Bool {
+  0 <= at < outcomes.size and outcomes[at] is none and not is_covered(outcomes, at)
+}
+
+// Whether this position is at or between two that gave the same answer.
+spec fn is_covered<Answer: Equal>(outcomes: [Outcome<Answer>?], at: Int) -> Bool {
+  any first, outcome in outcomes {
+    first <= at
+      and outcome is some(:answer(answer))
+      and any last in at..outcomes.size { gave(outcomes, last, answer) }
+  }
+}
+
 pub spec fn is_faithful<Answer: Equal>(
   report: Report<Answer>,
   outcomes: [Outcome<Answer>?],

@@ -3,6 +3,7 @@
 pub module
 
 import ./budget as budgets
+import ./coverage { Coverage, states_are_right }
 import ./planner { Planner }
 import ./repeats { Repeats }
 import ./report
@@ -36,9 +37,16 @@ pub fn find_runs<Item: Key + Copy + Owned, Answer: Key + Copy + Owned, E>(
   cost: fn(Item) -> Size = unit_cost,
 ) -> Report<Answer> fails BrokenPromise | E {
   // No item is probed twice, and no outcome is lost, even if the call fails.
-  claim before ask<Item>(item, _) { not (old known).has(item) and ask<Item>(item) never called }
+  claim before ask<Item>(item, _, _) { not (old known).has(item) and ask<Item>(item) never called }
   claim every item, outcome in old known { known.get(item) == outcome }
-  claim every ask<Item, Answer>(item, _) returned outcome { known.get(item) == outcome }
+  claim every ask<Item, Answer>(item, _, _) returned outcome { known.get(item) == outcome }
+
+  // No probe is wasted on an item that a run covers, or made once the promise is seen to be broken.
+  claim before ask<Item, Answer>(probed, _, known_then) {
+    outcomes = items.map(item => known_then.get(item))
+    report.keeps_promise(outcomes)
+      and any at, item in items { item == probed and report.is_uncertain(outcomes, at) }
+  }
 
   // Nothing is made up: whatever is new in `known` came from a probe.
   claim every item, outcome in known {
@@ -52,7 +60,7 @@ pub fn find_runs<Item: Key + Copy + Owned, Answer: Key + Copy + Owned, E>(
 
   claim if budget is :cost(limit) {
     spent = total_cost(known, cost) - total_cost(old known, cost)
-    spent <= limit and every ask<Item>(item, _) failed { spent + cost(item) <= limit }
+    spent <= limit and every ask<Item>(item, _, _) failed { spent + cost(item) <= limit }
   }
 
   // The report is true to what's known, and a broken promise is reported exactly when it's seen.
@@ -68,8 +76,12 @@ pub fn find_runs<Item: Key + Copy + Owned, Answer: Key + Copy + Owned, E>(
 
   costs = items.map(cost)
   repeats = Repeats.new(items)
-  var planner = Planner<Answer>.new(outcomes_of(items, known)), left = budget
-  while planner.next(costs, left) is some(pick) {
+  earlier = outcomes_of(items, known)
+  var coverage = Coverage<Answer>.new(earlier), left = budget
+  var planner = Planner.new(coverage.states, earlier.count(outcome => outcome is not none))
+  while not coverage.is_promise_broken
+      and planner.next(coverage.states, costs, left) is some(pick) {
+    invariant coverage.outcomes == items.map(item => known.get(item))
     invariant every item, outcome in old known { known.get(item) == outcome }
     invariant every item: Item { known.has(item) or ask<Item>(item) never called }
     invariant ask never failed
@@ -80,24 +92,31 @@ pub fn find_runs<Item: Key + Copy + Owned, Answer: Key + Copy + Owned, E>(
         and rest + total_cost(known, cost) == limit + total_cost(old known, cost)
     }
 
-    item = items[pick.at]
-    if not known.has(item) {
-      left.spend(costs[pick.at])
-      known[item] = ask(item, probe)
-    }
+    proof states_are_right(coverage)
 
-    planner.record(pick, known[item], repeats.positions_of(item))
+    item = items[pick.at]
+    left.spend(costs[pick.at])
+    outcome = ask(item, probe, proof_only(known))
+    known[item] = outcome
+
+    coverage.mark_item(pick.at, repeats.positions_of(pick.at), outcome)
+    planner.record(coverage.states, pick)
   }
 
+  prove every ask<Item>(_, _, _) failed { false }
   report.summarize(outcomes_of(items, known))
 }
 
 // The default cost, which favors no item over another.
 pub fn unit_cost<Item>(_item: Item) -> Size { 1 }
 
-// Every probe has to go through here, because claims can't name the calls of a closure.
-fn ask<Item, Answer, E>(item: Item, probe: fn(Item) -> Outcome<Answer> fails E) -> Outcome<Answer>
-    fails E {
+// Every probe has to go through here, because claims can't name the calls of a closure. The last
+// argument lets them say what was known at the time.
+fn ask<Item: Key, Answer, E>(
+  item: Item,
+  probe: fn(Item) -> Outcome<Answer> fails E,
+  _known: ProofOnly<Known<Item, Answer>>,
+) -> Outcome<Answer> fails E {
   probe(item)
 }
 

@@ -1,0 +1,156 @@
+// Keeps track of which items are still uncertain as outcomes arrive, without reading the whole list
+// each time as a report does.
+import ./report { Outcome, gave, is_uncertain, keeps_promise }
+
+// An item is settled once it lies within a run.
+pub type State = open | untestable | settled
+
+// The positions first..=last.
+pub data Span { first: Size, last: Size } where first <= last
+
+pub type Coverage<Answer: Key + Owned> {
+  pub readonly states: List<State>,
+  runs: Map<Answer, Span> = Map(),
+
+  // The states aren't kept up once this is true.
+  pub readonly is_promise_broken: Bool = false,
+
+  // What has been marked at each position.
+  pub readonly outcomes: ProofOnly<List<Outcome<Answer>?>>,
+}
+  claim @outcomes.size == @states.size
+  claim if @is_promise_broken { not keeps_promise(@outcomes) }
+  claim if not @is_promise_broken { are_in_step(@states, @runs, @outcomes) }
+
+pub fn Coverage.new<Answer: Key + Copy + Owned>(outcomes: [Outcome<Answer>?]) -> Coverage<Answer> {
+  claim result.outcomes == outcomes
+
+  var coverage = Coverage<Answer> {
+    states: List.filled(outcomes.size, State.open),
+    outcomes: proof_only(outcomes.map(_ => none)),
+  }
+
+  for at, outcome in outcomes {
+    invariant coverage.states.size == outcomes.size
+    invariant every i in 0..outcomes.size {
+      coverage.outcomes[i] == if i < at { outcomes[i] } else { none }
+    }
+
+    if outcome is some(earlier) { coverage.mark(at, earlier) }
+  }
+
+  coverage
+}
+
+// Marks the position that was probed, and any others that have the same item.
+pub fn Coverage.mark_item<Answer: Key + Copy + Owned>(
+  edit self,
+  probed: Size,
+  repeats: [Size],
+  outcome: Outcome<Answer>,
+) {
+  require probed < @states.size
+  proved require @outcomes[probed] is none
+  proved require every at in repeats { at < @states.size and @outcomes[at] is none }
+  claim @states.size == old @states.size
+  claim every at, marked in @outcomes {
+    marked == if at == probed or repeats.has(at) { some(outcome) } else { (old @outcomes)[at] }
+  }
+
+  @mark(probed, outcome)
+  for i, at in repeats {
+    invariant @states.size == old @states.size
+    invariant every other, marked in @outcomes {
+      marked
+        == if other == probed or repeats[..i].has(other) {
+          some(outcome)
+        } else {
+          (old @outcomes)[other]
+        }
+    }
+
+    @mark(at, outcome)
+  }
+}
+
+// An answer that has been seen before stretches its run as far as this position.
+fn Coverage.mark<Answer: Key + Copy + Owned>(edit self, at: Size, outcome: Outcome<Answer>) {
+  require at < @states.size
+  proved require @outcomes[at] is none or @outcomes[at] == outcome
+  claim @states.size == old @states.size
+  claim @outcomes == (old @outcomes).with_item_at(at, some(outcome))
+
+  @outcomes = proof_only(@outcomes.with_item_at(at, some(outcome)))
+  if @is_promise_broken { return }
+  :answer(answer) = outcome else {
+    if @states[at] is :open { @states[at] = :untestable }
+    return
+  }
+
+  (start, end, run) = match @runs.get(answer) {
+    none => (at, at + 1, Span { first: at, last: at })
+    some(run) if at < run.first => (at, run.first, Span { ..run, first: at })
+    some(run) => (run.last + 1, at + 1, Span { ..run, last: max(run.last, at) })
+  }
+
+  @runs[answer] = run
+  @is_promise_broken = not settle(edit @states, start, end)
+}
+
+// Returns false if another run is in the way.
+fn settle(edit states: List<State>, start: Int, end: Int) -> Bool {
+  claim states.size == old states.size
+  proved require 0 <= start and end <= states.size
+  claim result == every at in start..end { (old states)[at] is not :settled }
+  claim if result {
+    every at, state in states {
+      state == if start <= at < end { :settled } else { (old states)[at] }
+    }
+  }
+
+  for at in start..end {
+    if states[at] is :settled { return false }
+    states[at] = :settled
+  }
+
+  true
+}
+
+// Until the promise is seen to be broken, the open items are exactly the uncertain ones.
+pub proof fn states_are_right<Answer: Key + Owned>(coverage: Coverage<Answer>) {
+  claim coverage.is_promise_broken == not keeps_promise(coverage.outcomes)
+  claim if not coverage.is_promise_broken {
+    every at, state in coverage.states { (state is :open) == is_uncertain(coverage.outcomes, at) }
+  }
+}
+
+spec fn are_in_step<Answer: Key>(
+  states: [State],
+  runs: Map<Answer, Span>,
+  outcomes: [Outcome<Answer>?],
+) -> Bool {
+  opaque
+  states.size == outcomes.size
+    and (every answer, run in runs {
+      gave(outcomes, run.first, answer)
+        and gave(outcomes, run.last, answer)
+        and every at in run.first..=run.last { states[at] is :settled }
+    })
+    and (every answer, run in runs {
+      every other, other_run in runs {
+        answer == other or run.last < other_run.first or other_run.last < run.first
+      }
+    })
+    and (every at, outcome in outcomes {
+      if outcome is some(:answer(answer)) {
+        runs.get(answer) is some(run) and run.first <= at <= run.last
+      }
+    })
+    and every at, state in states {
+      match state {
+        :open => outcomes[at] is none
+        :untestable => outcomes[at] is some(:untestable)
+        :settled => any _, run in runs { run.first <= at <= run.last }
+      }
+    }
+}

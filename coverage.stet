@@ -57,9 +57,17 @@ pub fn Coverage.mark_item<Answer: Key + Copy + Owned>(
     marked == if at == probed or repeats.has(at) { some(outcome) } else { (old @outcomes)[at] }
   }
 
+  claim every at, state in @states {
+    if state is :open { (old @states)[at] is :open }
+  }
+
   @mark(probed, outcome)
   for i, at in repeats {
     invariant @states.size == old @states.size
+    invariant every other, state in @states {
+      if state is :open { (old @states)[other] is :open }
+    }
+
     invariant every other, marked in @outcomes {
       marked
         == if other == probed or repeats[..i].has(other) {
@@ -79,6 +87,9 @@ fn Coverage.mark<Answer: Key + Copy + Owned>(edit self, at: Size, outcome: Outco
   proved require @outcomes[at] is none or @outcomes[at] == outcome
   claim @states.size == old @states.size
   claim @outcomes == (old @outcomes).with_item_at(at, some(outcome))
+  claim every other, state in @states {
+    if state is :open { (old @states)[other] is :open }
+  }
 
   @outcomes = proof_only(@outcomes.with_item_at(at, some(outcome)))
   if @is_promise_broken { return }
@@ -102,6 +113,7 @@ fn settle(edit states: List<State>, start: Int, end: Int) -> Bool {
   claim states.size == old states.size
   proved require 0 <= start and end <= states.size
   claim result == every at in start..end { (old states)[at] is not :settled }
+  claim every at, state in states { state is :settled or state == (old states)[at] }
   claim if result {
     every at, state in states {
       state == if start <= at < end { :settled } else { (old states)[at] }

@@ -7,7 +7,7 @@ import ./budget { Budget }
 import ./coverage { Span, State }
 
 // The position to probe, and the span that it splits.
-pub type Pick { pub readonly at: Size, span: Span }
+pub type Pick { pub readonly at: Size, pub readonly span: Span }
 
 pub type Planner {
   // A span is enclosed if the items on both sides of it are untestable. Either heap may hold spans
@@ -18,6 +18,10 @@ pub type Planner {
 }
 
 pub fn Planner.new(states: [State], outcome_count: Size) -> Planner {
+  claim every at, state in states {
+    if state is :open { result.is_queued(at) }
+  }
+
   var planner = Planner { outcome_count }
   planner.add_open_spans(states, 0, states.size)
   planner
@@ -30,7 +34,20 @@ pub fn Planner.next(edit self, states: [State], costs: [Size], budget: Budget) -
     pick.at < states.size and states[pick.at] is :open and budget.can_afford(costs[pick.at])
   }
 
+  // An open item is only dropped if it can't be afforded.
+  claim every at, state in states {
+    if state is :open and budget.can_afford(costs[at]) and (old self).is_queued(at) {
+      result is some(pick) and (@is_queued(at) or pick.span.first <= at <= pick.span.last)
+    }
+  }
+
   while @pop_span(states.size) is some(span) {
+    invariant every at, state in states {
+      if state is :open and budget.can_afford(costs[at]) and (old self).is_queued(at) {
+        @is_queued(at)
+      }
+    }
+
     if states[span.first..span.last + 1].any(state => state is not :open) {
       @add_open_spans(states, span.first, span.last + 1)
     } else if choose(span, costs, budget) is some(at) {
@@ -43,14 +60,30 @@ pub fn Planner.next(edit self, states: [State], costs: [Size], budget: Budget) -
 
 // Call this once the states show the pick's outcome.
 pub fn Planner.record(edit self, states: [State], pick: Pick) {
+  claim every at, state in states {
+    if state is :open and ((old self).is_queued(at) or pick.span.first <= at <= pick.span.last) {
+      @is_queued(at)
+    }
+  }
+
   @outcome_count += 1
   @add_open_spans(states, pick.span.first, pick.span.last + 1)
 }
 
 // Adds a span for each stretch of open items in start..end.
 fn Planner.add_open_spans(edit self, states: [State], start: Size, end: Size) {
+  claim every at, state in states {
+    if state is :open and ((old self).is_queued(at) or start <= at < end) { @is_queued(at) }
+  }
+
   var first = start
   for at in start..end {
+    invariant every other, state in states {
+      if state is :open and ((old self).is_queued(other) or start <= other < first) {
+        @is_queued(other)
+      }
+    }
+
     if states[at] is :open { continue }
     @add_span(states, first, at)
     first = at + 1
@@ -60,6 +93,10 @@ fn Planner.add_open_spans(edit self, states: [State], start: Size, end: Size) {
 }
 
 fn Planner.add_span(edit self, states: [State], start: Size, end: Size) {
+  claim every at: Int {
+    @is_queued(at) == ((old self).is_queued(at) or start <= at < end)
+  }
+
   if start >= end { return }
   is_enclosed = states.get(start - 1) == :untestable and states.get(end) == :untestable
   edit spans = if is_enclosed { @enclosed } else { @exposed }
@@ -71,6 +108,11 @@ fn Planner.add_span(edit self, states: [State], start: Size, end: Size) {
 // enclosed spans sit out every other turn. The turn depends only on how many outcomes there are, so
 // that a resumed search makes the same probes as one that was never stopped.
 fn Planner.pop_span(edit self, count: Size) -> Span? {
+  claim every at: Int {
+    (old self).is_queued(at)
+      == (result is some(span) and (@is_queued(at) or span.first <= at <= span.last))
+  }
+
   takes_enclosed = match (@enclosed.peek(), @exposed.peek()) {
     (some(enclosed), some(exposed)) =>
       @outcome_count % 2 == 1 and is_sooner(enclosed, exposed, count)
@@ -98,6 +140,12 @@ fn choose(span: Span, costs: [Size], budget: Budget) -> Size? {
     span.first <= at <= span.last and at < costs.size and budget.can_afford(costs[at])
   }
 
+  claim if result is none {
+    every at, cost in costs {
+      if span.first <= at <= span.last { not budget.can_afford(cost) }
+    }
+  }
+
   if span.first == 0 {
     return costs[..span.last + 1].find_where(cost => budget.can_afford(cost))
   }
@@ -106,11 +154,11 @@ fn choose(span: Span, costs: [Size], budget: Budget) -> Size? {
     return span.first + try costs[span.first..].find_last_where(cost => budget.can_afford(cost))
   }
 
-  var best: Size? = none, best_price = (F64.infinity(), 0)
+  var best: Size? = none, best_price = (0.0, 0)
   for at in span.first..span.last + 1 {
     if not budget.can_afford(costs[at]) { continue }
     price = price_of_split(costs[at], at - span.first + 1, span.last - at + 1)
-    if price < best_price {
+    if best is none or price < best_price {
       best = at
       best_price = price
     }
@@ -125,4 +173,10 @@ fn choose(span: Span, costs: [Size], budget: Budget) -> Size? {
 // middle.
 fn price_of_split(cost: Size, below: Int, above: Int) -> (F64, Int) {
   (F64(cost) / (F64(below) * F64(above)), (below - above).abs())
+}
+
+// Whether one of the spans that are waiting their turn holds this position.
+pub spec fn Planner.is_queued(self, at: Int) -> Bool {
+  @enclosed.items().any(span => span.first <= at <= span.last)
+    or @exposed.items().any(span => span.first <= at <= span.last)
 }

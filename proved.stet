@@ -48,6 +48,9 @@ pub fn search_builds(
     }
   }
 
+  // With no limit, a search leaves only untestable builds uncertain.
+  claim if succeeds and budget is :unlimited { result.is_finished() }
+
   find_runs(builds, edit known, build => Tester.try_build(build), budget, build => build.minutes)
 }
 

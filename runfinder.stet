@@ -63,6 +63,21 @@ pub fn find_runs<Item: Key + Copy + Owned, Answer: Key + Copy + Owned, E>(
     spent <= limit and every ask<Item>(item, _, _) failed { spent + cost(item) <= limit }
   }
 
+  // A search leaves an item uncertain only if it's untestable, or the rest of the budget can't
+  // afford it.
+  claim if succeeds {
+    outcomes = items.map(item => known.get(item))
+    every at, item in items {
+      if report.is_uncertain(outcomes, at) {
+        match budget {
+          :unlimited => false
+          :probes(limit) => ask.calls.size == limit
+          :cost(limit) => total_cost(known, cost) - total_cost(old known, cost) + cost(item) > limit
+        }
+      }
+    }
+  }
+
   // The report is true to what's known, and a broken promise is reported exactly when it's seen.
   claim if succeeds {
     outcomes = items.map(item => known.get(item))
@@ -85,8 +100,14 @@ pub fn find_runs<Item: Key + Copy + Owned, Answer: Key + Copy + Owned, E>(
     invariant every item, outcome in old known { known.get(item) == outcome }
     invariant every item: Item { known.has(item) or ask<Item>(item) never called }
     invariant ask never failed
+    invariant every at, state in coverage.states {
+      if not coverage.is_promise_broken and state is :open and left.can_afford(costs[at]) {
+        planner.is_queued(at)
+      }
+    }
+
     invariant match budget {
-      :unlimited => true
+      :unlimited => left is :unlimited
       :probes(limit) => left is :probes(rest) and rest + ask.calls.size == limit
       :cost(limit) => left is :cost(rest)
         and rest + total_cost(known, cost) == limit + total_cost(old known, cost)
@@ -103,6 +124,7 @@ pub fn find_runs<Item: Key + Copy + Owned, Answer: Key + Copy + Owned, E>(
     planner.record(coverage.states, pick)
   }
 
+  proof states_are_right(coverage)
   prove every ask<Item>(_, _, _) failed { false }
   report.summarize(outcomes_of(items, known))
 }

@@ -57,6 +57,7 @@ pub fn Coverage.mark_item<Answer: Key + Copy + Owned>(
     marked == if at == probed or repeats.has(at) { some(outcome) } else { (old @outcomes)[at] }
   }
 
+  claim unprobed(@outcomes) < unprobed(old @outcomes)
   claim every at, state in @states {
     if state is :open { (old @states)[at] is :open }
   }
@@ -64,6 +65,7 @@ pub fn Coverage.mark_item<Answer: Key + Copy + Owned>(
   @mark(probed, outcome)
   for i, at in repeats {
     invariant @states.size == old @states.size
+    invariant unprobed(@outcomes) < unprobed(old @outcomes)
     invariant every other, state in @states {
       if state is :open { (old @states)[other] is :open }
     }
@@ -134,6 +136,10 @@ pub proof fn states_are_right<Answer: Key + Owned>(coverage: Coverage<Answer>) {
   claim if not coverage.is_promise_broken {
     every at, state in coverage.states { (state is :open) == is_uncertain(coverage.outcomes, at) }
   }
+}
+
+pub spec fn unprobed<Answer>(outcomes: [Outcome<Answer>?]) -> Int {
+  outcomes.count(outcome => outcome is none)
 }
 
 spec fn are_in_step<Answer: Key>(

@@ -42,6 +42,7 @@ pub fn Planner.next(edit self, states: [State], costs: [Size], budget: Budget) -
   }
 
   while @pop_span(states.size) is some(span) {
+    decreases @total_width()
     invariant every at, state in states {
       if state is :open and budget.can_afford(costs[at]) and (old self).is_queued(at) {
         @is_queued(at)
@@ -72,12 +73,17 @@ pub fn Planner.record(edit self, states: [State], pick: Pick) {
 
 // Adds a span for each stretch of open items in start..end.
 fn Planner.add_open_spans(edit self, states: [State], start: Size, end: Size) {
+  require start <= end <= states.size
   claim every at, state in states {
     if state is :open and ((old self).is_queued(at) or start <= at < end) { @is_queued(at) }
   }
 
+  claim @total_width() == (old self).total_width() + open_count(states[start..end])
+
   var first = start
   for at in start..end {
+    invariant @total_width() + at - first
+      == (old self).total_width() + open_count(states[start..at])
     invariant every other, state in states {
       if state is :open and ((old self).is_queued(other) or start <= other < first) {
         @is_queued(other)
@@ -97,6 +103,8 @@ fn Planner.add_span(edit self, states: [State], start: Size, end: Size) {
     @is_queued(at) == ((old self).is_queued(at) or start <= at < end)
   }
 
+  claim @total_width() == (old self).total_width() + max(end - start, 0)
+
   if start >= end { return }
   is_enclosed = states.get(start - 1) == :untestable and states.get(end) == :untestable
   edit spans = if is_enclosed { @enclosed } else { @exposed }
@@ -108,6 +116,7 @@ fn Planner.add_span(edit self, states: [State], start: Size, end: Size) {
 // enclosed spans sit out every other turn. The turn depends only on how many outcomes there are, so
 // that a resumed search makes the same probes as one that was never stopped.
 fn Planner.pop_span(edit self, count: Size) -> Span? {
+  claim if result is some(span) { @total_width() == (old self).total_width() - width(span) }
   claim every at: Int {
     (old self).is_queued(at)
       == (result is some(span) and (@is_queued(at) or span.first <= at <= span.last))
@@ -180,3 +189,13 @@ pub spec fn Planner.is_queued(self, at: Int) -> Bool {
   @enclosed.items().any(span => span.first <= at <= span.last)
     or @exposed.items().any(span => span.first <= at <= span.last)
 }
+
+spec fn Planner.total_width(self) -> Int {
+  claim result >= 0
+
+  @enclosed.items().sum(width) + @exposed.items().sum(width)
+}
+
+spec fn width(span: Span) -> Int { span.last - span.first + 1 }
+
+spec fn open_count(states: [State]) -> Int { states.count(state => state is :open) }

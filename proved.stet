@@ -14,6 +14,9 @@ pub fn search_builds(
   edit known: Known<Build, Text>,
   budget: Budget,
 ) -> Report<Text> {
+  // A search always ends, if each probe does.
+  claim terminates
+
   // An exact boundary lies between neighbors that were both probed, and gave different answers.
   claim if succeeds {
     every boundary in result.boundaries {

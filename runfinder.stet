@@ -2,8 +2,10 @@
 
 pub module
 
+must terminate
+
 import ./budget as budgets
-import ./coverage { Coverage, states_are_right }
+import ./coverage { Coverage, states_are_right, unprobed }
 import ./planner { Planner }
 import ./repeats { Repeats }
 import ./report
@@ -96,6 +98,7 @@ pub fn find_runs<Item: Key + Copy + Owned, Answer: Key + Copy + Owned, E>(
   var planner = Planner.new(coverage.states, earlier.count(outcome => outcome is not none))
   while not coverage.is_promise_broken
       and planner.next(coverage.states, costs, left) is some(pick) {
+    decreases unprobed(coverage.outcomes)
     invariant coverage.outcomes == items.map(item => known.get(item))
     invariant every item, outcome in old known { known.get(item) == outcome }
     invariant every item: Item { known.has(item) or ask<Item>(item) never called }

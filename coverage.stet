@@ -23,6 +23,7 @@ pub type Coverage<Answer: Key + Owned> {
   claim if not @is_promise_broken { are_in_step(@states, @runs, @outcomes) }
 
 pub fn Coverage.new<Answer: Key + Copy + Owned>(outcomes: [Outcome<Answer>?]) -> Coverage<Answer> {
+  claim result.states.size == outcomes.size
   claim result.outcomes == outcomes
 
   var coverage = Coverage<Answer> {
@@ -49,8 +50,7 @@ pub fn Coverage.mark_item<Answer: Key + Copy + Owned>(
   repeats: [Size],
   outcome: Outcome<Answer>,
 ) {
-  require probed < @states.size
-  proved require @outcomes[probed] is none
+  proved require probed < @states.size and @outcomes[probed] is none
   proved require every at in repeats { at < @states.size and @outcomes[at] is none }
   claim @states.size == old @states.size
   claim every at, marked in @outcomes {
@@ -85,8 +85,7 @@ pub fn Coverage.mark_item<Answer: Key + Copy + Owned>(
 
 // An answer that has been seen before stretches its run as far as this position.
 fn Coverage.mark<Answer: Key + Copy + Owned>(edit self, at: Size, outcome: Outcome<Answer>) {
-  require at < @states.size
-  proved require @outcomes[at] is none or @outcomes[at] == outcome
+  proved require at < @states.size and (@outcomes[at] is none or @outcomes[at] == outcome)
   claim @states.size == old @states.size
   claim @outcomes == (old @outcomes).with_item_at(at, some(outcome))
   claim every other, state in @states {
@@ -96,7 +95,7 @@ fn Coverage.mark<Answer: Key + Copy + Owned>(edit self, at: Size, outcome: Outco
   @outcomes = proof_only(@outcomes.with_item_at(at, some(outcome)))
   if @is_promise_broken { return }
   :answer(answer) = outcome else {
-    if @states[at] is :open { @states[at] = :untestable }
+    rule_out(edit @states, at)
     return
   }
 
@@ -110,10 +109,18 @@ fn Coverage.mark<Answer: Key + Copy + Owned>(edit self, at: Size, outcome: Outco
   @is_promise_broken = not settle(edit @states, start, end)
 }
 
+// The states are indexed in these two functions, since claims can't rule out a panic in generic
+// code.
+fn rule_out(edit states: List<State>, at: Size) {
+  proved require at < states.size
+
+  if states[at] is :open { states[at] = :untestable }
+}
+
 // Returns false if another run is in the way.
 fn settle(edit states: List<State>, start: Int, end: Int) -> Bool {
-  claim states.size == old states.size
   proved require 0 <= start and end <= states.size
+  claim states.size == old states.size
   claim result == every at in start..end { (old states)[at] is not :settled }
   claim every at, state in states { state is :settled or state == (old states)[at] }
   claim if result {

@@ -10,28 +10,34 @@ import ./coverage { Span, State }
 pub type Pick { pub readonly at: Size, pub readonly span: Span }
 
 pub type Planner {
+  pub readonly item_count: Size,
+
   // A span is enclosed if the items on both sides of it are untestable. Either heap may hold spans
   // whose items are no longer all open, which are cut up when their turn comes.
   enclosed: Heap<Span> = Heap(),
   exposed: Heap<Span> = Heap(),
-  outcome_count: Size,
+  has_odd_outcomes: Bool,
 }
+  claim every span in @enclosed.items() { span.last < @item_count }
+  claim every span in @exposed.items() { span.last < @item_count }
 
 pub fn Planner.new(states: [State], outcome_count: Size) -> Planner {
+  claim result.item_count == states.size
   claim every at, state in states {
     if state is :open { result.is_queued(at) }
   }
 
-  var planner = Planner { outcome_count }
+  var planner = Planner { item_count: states.size, has_odd_outcomes: outcome_count % 2 == 1 }
   planner.add_open_spans(states, 0, states.size)
   planner
 }
 
 // Returns none when the search is over. Otherwise, pass the pick to `record` before asking again.
 pub fn Planner.next(edit self, states: [State], costs: [Size], budget: Budget) -> Pick? {
-  require costs.size == states.size
+  proved require states.size == @item_count and costs.size == @item_count
+  claim if result is some(pick) { pick.span.last < @item_count }
   claim if result is some(pick) {
-    pick.at < states.size and states[pick.at] is :open and budget.can_afford(costs[pick.at])
+    pick.at < costs.size and budget.can_afford(costs[pick.at]) and states[pick.at] is :open
   }
 
   // An open item is only dropped if it can't be afforded.
@@ -41,7 +47,7 @@ pub fn Planner.next(edit self, states: [State], costs: [Size], budget: Budget) -
     }
   }
 
-  while @pop_span(states.size) is some(span) {
+  while @pop_span() is some(span) {
     decreases @total_width()
     invariant every at, state in states {
       if state is :open and budget.can_afford(costs[at]) and (old self).is_queued(at) {
@@ -61,19 +67,20 @@ pub fn Planner.next(edit self, states: [State], costs: [Size], budget: Budget) -
 
 // Call this once the states show the pick's outcome.
 pub fn Planner.record(edit self, states: [State], pick: Pick) {
+  proved require pick.span.last < states.size and states.size == @item_count
   claim every at, state in states {
     if state is :open and ((old self).is_queued(at) or pick.span.first <= at <= pick.span.last) {
       @is_queued(at)
     }
   }
 
-  @outcome_count += 1
+  @has_odd_outcomes = not @has_odd_outcomes
   @add_open_spans(states, pick.span.first, pick.span.last + 1)
 }
 
 // Adds a span for each stretch of open items in start..end.
 fn Planner.add_open_spans(edit self, states: [State], start: Size, end: Size) {
-  require start <= end <= states.size
+  require start <= end <= states.size and states.size == @item_count
   claim every at, state in states {
     if state is :open and ((old self).is_queued(at) or start <= at < end) { @is_queued(at) }
   }
@@ -99,6 +106,7 @@ fn Planner.add_open_spans(edit self, states: [State], start: Size, end: Size) {
 }
 
 fn Planner.add_span(edit self, states: [State], start: Size, end: Size) {
+  require end <= @item_count
   claim every at: Int {
     @is_queued(at) == ((old self).is_queued(at) or start <= at < end)
   }
@@ -115,16 +123,17 @@ fn Planner.add_span(edit self, states: [State], start: Size, end: Size) {
 // form a block, and then the probes in an enclosed span are wasted. There's no telling which, so
 // enclosed spans sit out every other turn. The turn depends only on how many outcomes there are, so
 // that a resumed search makes the same probes as one that was never stopped.
-fn Planner.pop_span(edit self, count: Size) -> Span? {
+fn Planner.pop_span(edit self) -> Span? {
+  claim if result is some(span) { span.last < @item_count }
   claim if result is some(span) { @total_width() == (old self).total_width() - width(span) }
   claim every at: Int {
     (old self).is_queued(at)
       == (result is some(span) and (@is_queued(at) or span.first <= at <= span.last))
   }
 
+  count: Size = @item_count
   takes_enclosed = match (@enclosed.peek(), @exposed.peek()) {
-    (some(enclosed), some(exposed)) =>
-      @outcome_count % 2 == 1 and is_sooner(enclosed, exposed, count)
+    (some(enclosed), some(exposed)) => @has_odd_outcomes and is_sooner(enclosed, exposed, count)
     (_, none) => true
     (none, _) => false
   }
@@ -145,8 +154,9 @@ fn rank(span: Span, count: Size) -> (Bool, Int, Int) {
 // Returns the best item in the span that the budget can afford, if there is one. At an end of the
 // list that's the outermost, however much it costs, since no other probe can vouch for it.
 fn choose(span: Span, costs: [Size], budget: Budget) -> Size? {
+  require span.last < costs.size
   claim if result is some(at) {
-    span.first <= at <= span.last and at < costs.size and budget.can_afford(costs[at])
+    span.first <= at <= span.last and budget.can_afford(costs[at])
   }
 
   claim if result is none {
@@ -180,7 +190,7 @@ fn choose(span: Span, costs: [Size], budget: Budget) -> Size? {
 // number that it can be expected to rule out is in proportion to their product, so the best probe
 // has the least cost for that. If several tie, as free ones do, it's the one that's nearest the
 // middle.
-fn price_of_split(cost: Size, below: Int, above: Int) -> (F64, Int) {
+fn price_of_split(cost: Size, below: Size, above: Size) -> (F64, Int) {
   (F64(cost) / (F64(below) * F64(above)), (below - above).abs())
 }
 

@@ -60,10 +60,12 @@ fn runs_in<Answer: Key + Copy + Owned>(outcomes: [Outcome<Answer>?]) -> List<Run
     shows_return(outcomes, broken.earlier, broken.between, broken.later)
   }
 
+  claim if succeeds { result.all(run => run.first < outcomes.size) }
   claim if succeeds { are_runs_of(result, outcomes, outcomes.size) }
 
   var runs = List<Run<Answer>>(), first_seen = Map<Answer, Size>()
   for at, outcome in outcomes {
+    invariant runs.all(run => run.first < outcomes.size)
     invariant are_runs_of(runs, outcomes, at)
     invariant every run in runs { first_seen.has(run.answer) }
     invariant every answer, first in first_seen {
@@ -110,6 +112,7 @@ fn boundaries_between<Answer: Equal + Copy + Owned>(runs: [Run<Answer>]) -> List
 }
 
 fn zones_around<Answer: Equal>(runs: [Run<Answer>], outcomes: [Outcome<Answer>?]) -> List<Zone> {
+  require runs.all(run => run.first < outcomes.size)
   proved require are_runs_of(runs, outcomes, outcomes.size)
   claim every zone in result { is_zone_of(zone, outcomes) }
   claim are_apart(result)
@@ -132,6 +135,8 @@ fn zones_around<Answer: Equal>(runs: [Run<Answer>], outcomes: [Outcome<Answer>?]
 }
 
 fn zone_of<Answer>(outcomes: [Outcome<Answer>?], first: Size, last: Size) -> Zone {
+  require first <= last < outcomes.size
+
   has_unprobed = outcomes[first..last + 1].any(outcome => outcome is none)
   Zone { first, last, doubt: if has_unprobed { :unfinished } else { :untestable } }
 }

@@ -2,6 +2,7 @@
 
 pub module
 
+must not panic
 must terminate
 
 import ./budget as budgets
@@ -99,6 +100,7 @@ pub fn find_runs<Item: Key + Copy + Owned, Answer: Key + Copy + Owned, E>(
   while not coverage.is_promise_broken
       and planner.next(coverage.states, costs, left) is some(pick) {
     decreases unprobed(coverage.outcomes)
+    invariant coverage.states.size == items.size and planner.item_count == items.size
     invariant coverage.outcomes == items.map(item => known.get(item))
     invariant every item, outcome in old known { known.get(item) == outcome }
     invariant every item: Item { known.has(item) or ask<Item>(item) never called }

@@ -23,6 +23,7 @@ pub type Planner {
 
 pub fn Planner.new(states: [State], outcome_count: Size) -> Planner {
   claim result.item_count == states.size
+  claim result.total_width() <= states.size
   claim every at, state in states {
     if state is :open { result.is_queued(at) }
   }
@@ -35,6 +36,8 @@ pub fn Planner.new(states: [State], outcome_count: Size) -> Planner {
 // Returns none when the search is over. Otherwise, pass the pick to `record` before asking again.
 pub fn Planner.next(edit self, states: [State], costs: [Size], budget: Budget) -> Pick? {
   proved require states.size == @item_count and costs.size == @item_count
+  proved require @total_width() <= @item_count
+  claim if result is some(pick) { @total_width() + width(pick.span) <= @item_count }
   claim if result is some(pick) { pick.span.last < @item_count }
   claim if result is some(pick) {
     pick.at < costs.size and budget.can_afford(costs[pick.at]) and states[pick.at] is :open
@@ -47,14 +50,17 @@ pub fn Planner.next(edit self, states: [State], costs: [Size], budget: Budget) -
     }
   }
 
-  while @pop_span() is some(span) {
-    decreases @total_width()
+  // Each turn drops at least one item from the spans, so the turns never run out early. With a
+  // `while`, `stet add` would warn that the loop may not end.
+  for turn in 0..@item_count {
+    invariant @total_width() <= @item_count - turn
     invariant every at, state in states {
       if state is :open and budget.can_afford(costs[at]) and (old self).is_queued(at) {
         @is_queued(at)
       }
     }
 
+    span = @pop_span() else break
     if states[span.first..span.last + 1].any(state => state is not :open) {
       @add_open_spans(states, span.first, span.last + 1)
     } else if choose(span, costs, budget) is some(at) {
@@ -68,6 +74,7 @@ pub fn Planner.next(edit self, states: [State], costs: [Size], budget: Budget) -
 // Call this once the states show the pick's outcome.
 pub fn Planner.record(edit self, states: [State], pick: Pick) {
   proved require pick.span.last < states.size and states.size == @item_count
+  claim @total_width() <= (old self).total_width() + width(pick.span)
   claim every at, state in states {
     if state is :open and ((old self).is_queued(at) or pick.span.first <= at <= pick.span.last) {
       @is_queued(at)
@@ -200,12 +207,15 @@ pub spec fn Planner.is_queued(self, at: Int) -> Bool {
     or @exposed.items().any(span => span.first <= at <= span.last)
 }
 
-spec fn Planner.total_width(self) -> Int {
+pub spec fn Planner.total_width(self) -> Int {
   claim result >= 0
+  claim if result == 0 {
+    every at: Int { not @is_queued(at) }
+  }
 
   @enclosed.items().sum(width) + @exposed.items().sum(width)
 }
 
-spec fn width(span: Span) -> Int { span.last - span.first + 1 }
+pub spec fn width(span: Span) -> Int { span.last - span.first + 1 }
 
 spec fn open_count(states: [State]) -> Int { states.count(state => state is :open) }

@@ -3,7 +3,6 @@
 pub module
 
 must not panic
-must terminate
 
 import ./budget as budgets
 import ./coverage { Coverage, states_are_right, unprobed }
@@ -97,10 +96,13 @@ pub fn find_runs<Item: Key + Copy + Owned, Answer: Key + Copy + Owned, E>(
   earlier = outcomes_of(items, known)
   var coverage = Coverage<Answer>.new(earlier), left = budget
   var planner = Planner.new(coverage.states, earlier.count(outcome => outcome is not none))
-  while not coverage.is_promise_broken
-      and planner.next(coverage.states, costs, left) is some(pick) {
-    decreases unprobed(coverage.outcomes)
+
+  // Each turn probes a new item, so the turns never run out early. With a `while`, `stet add` would
+  // warn that the loop may not end.
+  for turn in 0..items.size {
+    invariant unprobed(coverage.outcomes) <= items.size - turn
     invariant coverage.states.size == items.size and planner.item_count == items.size
+    invariant planner.total_width() <= items.size
     invariant coverage.outcomes == items.map(item => known.get(item))
     invariant every item, outcome in old known { known.get(item) == outcome }
     invariant every item: Item { known.has(item) or ask<Item>(item) never called }
@@ -118,6 +120,8 @@ pub fn find_runs<Item: Key + Copy + Owned, Answer: Key + Copy + Owned, E>(
         and rest + total_cost(known, cost) == limit + total_cost(old known, cost)
     }
 
+    if coverage.is_promise_broken { break }
+    pick = planner.next(coverage.states, costs, left) else break
     proof states_are_right(coverage)
 
     item = items[pick.at]

@@ -90,6 +90,20 @@ test "after the ends, a probe splits the widest zone, and no item there is a bet
   }
 }
 
+test "the ends come first, whatever is known and whatever they cost" (
+  lengths: RunLengths,
+  known_already: List<Size>,
+) {
+  truth = outcomes_of(lengths)
+  last = truth.size - 1
+  var known = Map.of(known_already.map(n => n % truth.size), at => (Int(at), truth[at]))
+  _ = find_runs(positions(truth.size), edit known, at => truth[at], :probes(2), at => {
+    if at == 0 or at == last { 1000 } else { 1 }
+  })
+
+  expect known.has(0) and known.has(last)
+}
+
 // The tests below allow what the others rule out: repeated items, and broken promises.
 
 fn answers_along(items: [Int], known: Known<Int, Int>) -> List<Int> {

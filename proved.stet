@@ -17,6 +17,10 @@ pub fn search_builds(
   // A search always ends, if each probe does.
   claim terminates
 
+  // The claims of find_runs are about the calls of `ask`. Those are the real probes, one for one.
+  claim Tester.try_build.calls.size == runfinder.ask.calls.size
+  claim every Tester.try_build(build) returned outcome { known.get(build) == outcome }
+
   // An exact boundary lies between neighbors that were both probed, and gave different answers.
   claim if succeeds {
     every boundary in result.boundaries {

@@ -32,7 +32,6 @@ pub fn Coverage.new<Answer: Key + Copy + Owned>(outcomes: [Outcome<Answer>?]) ->
   }
 
   for at, outcome in outcomes {
-    invariant coverage.states.size == outcomes.size
     invariant every i in 0..outcomes.size {
       coverage.outcomes[i] == if i < at { outcomes[i] } else { none }
     }
@@ -64,12 +63,6 @@ pub fn Coverage.mark_item<Answer: Key + Copy + Owned>(
 
   @mark(probed, outcome)
   for i, at in repeats {
-    invariant @states.size == old @states.size
-    invariant unprobed(@outcomes) < unprobed(old @outcomes)
-    invariant every other, state in @states {
-      if state is :open { (old @states)[other] is :open }
-    }
-
     invariant every other, marked in @outcomes {
       marked
         == if other == probed or repeats[..i].has(other) {

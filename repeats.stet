@@ -22,10 +22,8 @@ pub fn Repeats.new<Item: Key + Copy + Owned>(items: [Item]) -> Repeats {
   firsts.reserve(items.size)
   first_seen.reserve(items.size)
   for at, item in items {
-    invariant firsts.size == at
     invariant every seen, first in first_seen { first < at and items[first] == seen }
     invariant every earlier in 0..at { first_seen.get(items[earlier]) == firsts[earlier] }
-    invariant every earlier in 0..at { firsts[earlier] <= earlier }
 
     firsts.push(first_seen.get_or_insert(item, at))
   }

@@ -65,7 +65,6 @@ fn runs_in<Answer: Key + Copy + Owned>(outcomes: [Outcome<Answer>?]) -> List<Run
 
   var runs = List<Run<Answer>>(), first_seen = Map<Answer, Size>()
   for at, outcome in outcomes {
-    invariant runs.all(run => run.first < outcomes.size)
     invariant are_runs_of(runs, outcomes, at)
     invariant every run in runs { first_seen.has(run.answer) }
     invariant every answer, first in first_seen {

@@ -3,6 +3,7 @@
 ## Open questions about the spec
 - **What does a budget count?** The spec doesn't say, so the caller chooses: a number of probes, or a total cost.
 - **What makes two items the same?** Their values, and not their positions. Earlier answers therefore stay right when the list grows or is trimmed, and an item that's listed twice is probed once.
+- **Do a repeated item's two positions make a run?** Yes. Both have its answer, so the promise covers all that lies between them, and none of that is probed. An item that's listed again in the wrong place can therefore hide other runs, unless one of their answers is already known.
 - **Does an untestable item belong to the run around it?** Yes. If the items on both sides of it gave the same answer, the promise covers it, and it makes no uncertain zone.
 - **Does a search go on after the promise is broken?** No. Its runs could be false, so it spends nothing more, and fails with the three items that show the break. The answers are kept.
 
@@ -14,6 +15,8 @@
 5. If I keep my promise, every item in a run has that run's answer, and every other item is in an uncertain zone.
 6. An answer that I paid for is never lost, even if the budget runs out or a later probe fails.
 7. With enough budget, only untestable items are left uncertain.
+8. No probe is spent on an item that a run already covers, or after the promise is seen to be broken.
+9. A search ends, if each probe does.
 
 ## Other rules
 - The ends of the list are probed first, whatever they cost. If the budget can't afford one, the nearest item that it can afford stands in.

@@ -43,7 +43,7 @@ demo/main.stet also gives the builds costs, and saves its answers as JSON to res
 | `known` | A Map from each item that has been probed to its outcome. Each new outcome is added at once. |
 | `probe` | Returns `:answer(value)` or `:untestable` for an item. If it fails, the search fails in the same way. |
 | `budget` | `:probes(n)`, `:cost(total)` or, by default, `:unlimited`. It's for this call alone. |
-| `cost` | What probing an item would take, as a whole number from 0, in any unit. By default it's 1. It's called once for every item, so it should be quick. |
+| `cost` | What probing an item would take, as a whole number from 0, in any unit. By default it's 1. It's called once for each position in `items`, so it should be quick. |
 
 A report gives positions in `items`, and its ranges include both ends.
 
@@ -60,18 +60,28 @@ A report gives positions in `items`, and its ranges include both ends.
 
 ## What's proved
 - No item is probed twice, and none that's already in `known` is probed at all.
+- No item is probed that a run already covers, and none once `known` shows an answer returning. An item that's listed twice is probed only if one of its positions is uncertain.
 - A call never makes more probes, or spends more, than its budget. That counts a probe that fails.
+- A report leaves an item uncertain only if it's untestable, or the rest of the budget can't afford it. So with no limit, every report `is_finished()`.
+- `is_finished()` is true exactly when every item is in a run, or was probed and is untestable.
 - `known` keeps all that it had, and gains each probe's outcome and nothing else, even if the call fails.
 - A boundary is called exact only if its two items are neighbors, and `known` has their different answers.
 - A call never returns a report while `known` shows an answer returning, and the three positions in a BrokenPromise do show one.
 - If you keep the promise, every item in a run has that run's answer.
-- Every item is in exactly one run or zone. No zone holds a known answer, and a zone is called untestable exactly when all of its items are.
+- Every item is in exactly one run or zone. Runs, boundaries and zones are each in order of position.
+- A zone holds no known answer, and reaches to a run or an end of the list on both sides. It's called untestable exactly when all of its items are.
+- A search ends if each probe does, and the package's own code never panics.
 
-The proofs are checked for items that are records and answers that are text, with any probe and any costs (proved.stet).
+**Where the proofs stop.** They're checked for items that are records and answers that are text, with any probe, and any cost that depends only on the item (proved.stet). Other types run the same code, but aren't proved separately, so some of its indexes are still checked at run time. The proofs don't cover running out of memory, or a panic in your `probe` or `cost`. They say that each probe is of an uncertain item, but not that it's the best one.
 
 ## What's only tested
-The choice of probes is only tested, against brute force on generated lists and on lists of a million items. That covers these:
-- A search ends, and with enough budget it leaves only untestable items uncertain.
-- It takes few probes, favors cheap items, and steps over blocks of untestable ones.
-- It stops probing when the promise is broken.
+These are tested on generated lists (tests/), and some on lists of a million items (test/large.stet).
+- If all items cost the same and can be tested, a search takes no more probes than bisection: the two ends, and about log₂ of the list's size for each change.
+- One block of untestable items at most doubles that, counting its edges as changes and leaving out the items that end up in a zone.
+- The ends are probed first. Where all items can be tested, each later probe splits the widest zone, and any item nearer its middle costs more.
 - In a list without repeated items, a search that's resumed after a budget of probes makes the same probes as one that never stopped.
+
+These are tested on chosen lists alone:
+- Scattered untestable items cost only a few more probes.
+- A cheap item is preferred to a dear one, unless it makes a lopsided split.
+- `cost` is called once for each position in the list.

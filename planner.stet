@@ -1,8 +1,7 @@
 // Chooses which item to probe next.
 //
 // The items that are still worth probing form spans. Each probe splits one span in two, and a span
-// is dropped once the same answer has been seen on both sides of it, or nothing in it is
-// affordable.
+// is dropped once a run covers it, or nothing in it is affordable.
 import ./budget { Budget }
 import ./coverage { Span, State }
 

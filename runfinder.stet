@@ -30,7 +30,7 @@ pub type Known<Item: Key, Answer> = Map<Item, Outcome<Answer>>
 // budget runs out, or `probe` fails and its failure is passed on, calling this again resumes the
 // search.
 //
-// `cost` says what probing an item would take, in any unit. It's called once for each item.
+// `cost` says what probing an item would take, in any unit. It's called once for each position.
 pub fn find_runs<Item: Key + Copy + Owned, Answer: Key + Copy + Owned, E>(
   items: [Item],
   edit known: Known<Item, Answer>,

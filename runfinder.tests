@@ -270,6 +270,15 @@ test "a long block of untestable items beside a change is stepped over" {
   }
 }
 
+test "a block is also stepped over one probe at a time, in a list that repeats its items" {
+  // The first item is listed once, and each of the others twice.
+  items = numbers(1, 4000).map(n => n / 2)
+  var check = Check(2000, [800])
+  check.make_untestable(801, 1101)
+  while not check.search_in(items, :probes(1)).is_finished() {}
+  expect check.asked.size <= 45
+}
+
 test "scattered untestable items cost only a few more probes" {
   var rng = random.new(1), probes = 0
   for _ in 0..50 {

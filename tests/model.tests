@@ -31,7 +31,17 @@ fn search(
   edit asked: List<Int>,
   budget: Budget,
 ) -> Report<Int> {
-  items = List.filled_by(builds.size, at => at)
+  search_in(List.filled_by(builds.size, at => at), builds, edit known, edit asked, budget)
+}
+
+// Each item is the index of its build.
+fn search_in(
+  items: [Int],
+  builds: [Build],
+  edit known: Known<Int, Int>,
+  edit asked: List<Int>,
+  budget: Budget,
+) -> Report<Int> {
   find_runs(items, edit known, at => probe(builds, at, edit asked), budget, at => builds[at].cost)
 }
 
@@ -109,6 +119,42 @@ test "a search in installments makes the same probes" (
     == search(builds, edit known_at_once, edit asked_at_once, :unlimited)
 
   expect asked == asked_at_once
+}
+
+// Between installments, `known` also gains items that aren't in the list, as it would if it were
+// shared with a search of another.
+fn expect_same_probes_when_resumed(items: [Int], builds: [Build], limit: Size) {
+  var known_at_once = Known<Int, Int>(), asked_at_once = List<Int>()
+  _ = search_in(items, builds, edit known_at_once, edit asked_at_once, :unlimited)
+
+  var known = Known<Int, Int>(), asked = List<Int>()
+  while not search_in(items, builds, edit known, edit asked, :probes(limit)).is_finished() {
+    known[-1 - known.size] = :untestable
+  }
+
+  expect asked == asked_at_once
+}
+
+test "installments make the same probes when items are listed several times in a row" (
+  stretches: List<Stretch>,
+  repeats: List<Size>,
+  limit: Small,
+) {
+  builds = builds_of(stretches)
+  if builds.is_empty() { return }
+  items = List.filled_by(builds.size, at => at) + repeats.map(n => n % builds.size)
+  expect_same_probes_when_resumed(items.sorted(), builds, limit + 1)
+}
+
+test "installments make the same probes when testable items are repeated later in their runs" (
+  stretches: List<Stretch>,
+  repeats: List<Size>,
+  limit: Small,
+) {
+  builds = builds_of(stretches).map(build => Build { ..build, is_untestable: false })
+  if builds.is_empty() { return }
+  items = List.filled_by(builds.size, at => at) + repeats.map(n => n % builds.size)
+  expect_same_probes_when_resumed(items.sorted_by(item => builds[item].answer), builds, limit + 1)
 }
 
 test "a search stops only when it can't afford any uncertain item" (

@@ -79,7 +79,7 @@ These are tested on generated lists (tests/), and some on lists of a million ite
 - If all items cost the same and can be tested, a search takes no more probes than bisection: the two ends, and about log₂ of the list's size for each change.
 - One block of untestable items at most doubles that, counting its edges as changes and leaving out the items that end up in a zone.
 - The ends are probed first. Where all items can be tested, each later probe splits the widest zone, and any item nearer its middle costs more.
-- In a list without repeated items, a search that's resumed after a budget of probes makes the same probes as one that never stopped.
+- A search that's resumed after a budget of probes makes the same probes as one that never stopped. They may differ if the list has untestable items, and also repeats an item with others in between.
 
 These are tested on chosen lists alone:
 - Scattered untestable items cost only a few more probes.

@@ -15,19 +15,19 @@ pub type Planner {
   // whose items are no longer all open, which are cut up when their turn comes.
   enclosed: Heap<Span> = Heap(),
   exposed: Heap<Span> = Heap(),
-  has_odd_outcomes: Bool,
+  has_odd_probes: Bool,
 }
   claim every span in @enclosed.items() { span.last < @item_count }
   claim every span in @exposed.items() { span.last < @item_count }
 
-pub fn Planner.new(states: [State], outcome_count: Size) -> Planner {
+pub fn Planner.new(states: [State], probe_count: Size) -> Planner {
   claim result.item_count == states.size
   claim result.total_width() <= states.size
   claim every at, state in states {
     if state is :open { result.is_queued(at) }
   }
 
-  var planner = Planner { item_count: states.size, has_odd_outcomes: outcome_count % 2 == 1 }
+  var planner = Planner { item_count: states.size, has_odd_probes: probe_count % 2 == 1 }
   planner.add_open_spans(states, 0, states.size)
   planner
 }
@@ -80,7 +80,7 @@ pub fn Planner.record(edit self, states: [State], pick: Pick) {
     }
   }
 
-  @has_odd_outcomes = not @has_odd_outcomes
+  @has_odd_probes = not @has_odd_probes
   @add_open_spans(states, pick.span.first, pick.span.last + 1)
 }
 
@@ -127,8 +127,8 @@ fn Planner.add_span(edit self, states: [State], start: Size, end: Size) {
 
 // Untestable items may be scattered, and then the widest span is the best one to split. Or they may
 // form a block, and then the probes in an enclosed span are wasted. There's no telling which, so
-// enclosed spans sit out every other turn. The turn depends only on how many outcomes there are, so
-// that a resumed search makes the same probes as one that was never stopped.
+// enclosed spans sit out every other turn. The turn depends only on how many items have been
+// probed, so that a resumed search carries on where the last one stopped.
 fn Planner.pop_span(edit self) -> Span? {
   claim if result is some(span) { span.last < @item_count }
   claim if result is some(span) { @total_width() == (old self).total_width() - width(span) }
@@ -139,7 +139,7 @@ fn Planner.pop_span(edit self) -> Span? {
 
   count: Size = @item_count
   takes_enclosed = match (@enclosed.peek(), @exposed.peek()) {
-    (some(enclosed), some(exposed)) => @has_odd_outcomes and is_sooner(enclosed, exposed, count)
+    (some(enclosed), some(exposed)) => @has_odd_probes and is_sooner(enclosed, exposed, count)
     (_, none) => true
     (none, _) => false
   }

@@ -93,9 +93,8 @@ pub fn find_runs<Item: Key + Copy + Owned, Answer: Key + Copy + Owned, E>(
 
   costs = items.map(cost)
   repeats = Repeats.new(items)
-  earlier = outcomes_of(items, known)
-  var coverage = Coverage<Answer>.new(earlier), left = budget
-  var planner = Planner.new(coverage.states, earlier.count(outcome => outcome is not none))
+  var coverage = Coverage<Answer>.new(outcomes_of(items, known)), left = budget
+  var planner = Planner.new(coverage.states, count_probed(items, known))
 
   // Each turn probes a new item, so the turns never run out early. With a `while`, `stet add` would
   // warn that the loop may not end.
@@ -156,6 +155,14 @@ fn outcomes_of<Item: Key, Answer: Copy + Owned>(
   known: Known<Item, Answer>,
 ) -> List<Outcome<Answer>?> {
   items.map(item => known.get(item))
+}
+
+// An item that's listed twice took one probe, so it counts once.
+fn count_probed<Item: Key + Copy + Owned, Answer>(
+  items: [Item],
+  known: Known<Item, Answer>,
+) -> Size {
+  Set.of(items.filter(item => known.has(item))).size
 }
 
 spec fn total_cost<Item: Key + Copy, Answer: Copy>(

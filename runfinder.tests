@@ -294,3 +294,9 @@ test "scattered untestable items cost only a few more probes" {
   // With nothing untestable, a search takes 13.
   expect probes <= 50 * 26
 }
+
+test "ten years of dates are still bisected when the weekends are known to be untestable" {
+  var check = Check(3650, [3000])
+  for day in numbers(0, 3650).filter(day => day % 7 >= 5) { check.known[day] = :untestable }
+  expect check.search().boundaries[0].after == 3000 and check.asked.size <= 60
+}

@@ -61,6 +61,40 @@ test "a block of untestable items at most doubles the probes" (
   expect known.size - in_zones <= 2 * most_probes(truth.size, lengths.size + 1)
 }
 
+// Where the answer changes, in twentieths of the list.
+type Twentieths = Int where 0 <= it <= 20
+
+fn outcomes_changing_at(change: Twentieths, count: Size) -> List<Outcome<Int>> {
+  List.filled_by(count, at => :answer(if at < count * change / 20 { 0 } else { 1 }))
+}
+
+type Gap = Int where 1 <= it <= 12
+type GapCount = Int where 1 <= it <= 300
+type Spacing = even | widening | narrowing
+
+test "untestable items that are known in advance don't turn a search into a scan" (
+  gap: Gap,
+  gap_count: GapCount,
+  spacing: Spacing,
+  change: Twentieths,
+) {
+  var known = Known<Int, Int>(), count = 0
+  for i in 0..gap_count {
+    known[count] = :untestable
+    extra = match spacing {
+      :even => 0
+      :widening => i / 2
+      :narrowing => (gap_count - i) / 2
+    }
+
+    count += 1 + gap + extra
+  }
+
+  truth = outcomes_changing_at(change, count)
+  expect find_runs(positions(count), edit known, at => truth[at]).is_finished()
+  expect known.size - gap_count <= 10 * most_probes(count, 1)
+}
+
 type Pattern = List<Small> where it.size > 0
 
 test "after the ends, a probe splits the widest zone, and no item there is a better buy" (

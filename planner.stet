@@ -2,6 +2,7 @@
 //
 // The items that are still worth probing form spans. Each probe splits one span in two, and a span
 // is dropped once a run covers it, or nothing in it is affordable.
+import random
 import ./budget { Budget }
 import ./coverage { Span, State }
 
@@ -122,7 +123,10 @@ fn Planner.add_span(edit self, states: [State], start: Size, end: Size) {
   if start >= end { return }
   is_enclosed = states.get(start - 1) == :untestable and states.get(end) == :untestable
   edit spans = if is_enclosed { @enclosed } else { @exposed }
-  spans.push(Span { first: start, last: end - 1 }, (a, b) => is_sooner(a, b, states.size))
+  spans.push(
+    Span { first: start, last: end - 1 },
+    (a, b) => is_sooner(a, b, is_enclosed, states.size),
+  )
 }
 
 // Untestable items may be scattered, and then the widest span is the best one to split. Or they may
@@ -139,22 +143,43 @@ fn Planner.pop_span(edit self) -> Span? {
 
   count: Size = @item_count
   takes_enclosed = match (@enclosed.peek(), @exposed.peek()) {
-    (some(enclosed), some(exposed)) => @has_odd_probes and is_sooner(enclosed, exposed, count)
+    (some(enclosed), some(exposed)) => {
+      @has_odd_probes and enclosed_rank(enclosed) < exposed_rank(exposed, count)
+    }
     (_, none) => true
     (none, _) => false
   }
 
   edit spans = if takes_enclosed { @enclosed } else { @exposed }
-  spans.pop((a, b) => is_sooner(a, b, count))
+  spans.pop((a, b) => is_sooner(a, b, takes_enclosed, count))
+}
+
+// Whether a span is away from the list's ends, its negated width, and what breaks a tie. The span
+// with the lowest rank goes first.
+type Rank = (Bool, Int, u64)
+
+fn is_sooner(a: Span, b: Span, are_enclosed: Bool, count: Size) -> Bool {
+  if are_enclosed { return enclosed_rank(a) < enclosed_rank(b) }
+  exposed_rank(a, count) < exposed_rank(b, count)
 }
 
 // The ends of the list come first. After that the widest span does, so that a search which stops
 // early has narrowed all of its zones, and not just the first.
-fn is_sooner(a: Span, b: Span, count: Size) -> Bool { rank(a, count) < rank(b, count) }
-
-fn rank(span: Span, count: Size) -> (Bool, Int, Int) {
+fn exposed_rank(span: Span, count: Size) -> Rank {
   is_inside = span.first > 0 and span.last < count - 1
-  (is_inside, span.first - span.last, span.first)
+  (is_inside, -(span.last - span.first + 1), u64(span.first))
+}
+
+// A zone can hold many enclosed spans, and taking those in the list's order would rule out just one
+// with each probe. So their widths are rounded down to a power of two, and ties are shuffled.
+fn enclosed_rank(span: Span) -> Rank {
+  (true, -(1 << ((span.last - span.first + 1).bit_width() - 1)), scramble(span))
+}
+
+// A number that looks random, but is the same in a resumed search.
+fn scramble(span: Span) -> u64 {
+  var rng = random.stream(span.first, span.last)
+  rng.next()
 }
 
 // Returns the best item in the span that the budget can afford, if there is one. At an end of the

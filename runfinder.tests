@@ -300,3 +300,12 @@ test "ten years of dates are still bisected when the weekends are known to be un
   for day in numbers(0, 3650).filter(day => day % 7 >= 5) { check.known[day] = :untestable }
   expect check.search().boundaries[0].after == 3000 and check.asked.size <= 60
 }
+
+test "untestable items that fall on every midpoint are stepped around" {
+  // Halving 897 days from a Sunday lands on a Sunday, seven times over.
+  for (count, period) in [(897, 7), (1025, 2)] {
+    var check = Check(count, [600])
+    for item in 0..count by period { check.truth[item] = :untestable }
+    expect check.search().is_finished() and check.asked.size <= 60
+  }
+}

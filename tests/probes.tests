@@ -95,6 +95,31 @@ test "untestable items that are known in advance don't turn a search into a scan
   expect known.size - gap_count <= 10 * most_probes(count, 1)
 }
 
+type Period = Int where 2 <= it <= 12
+type Doublings = Int where 0 <= it <= 9
+
+// Up to half of each period is untestable. The list's size is about a period times a power of two,
+// so that halving it keeps landing on the same place in the period.
+test "untestable items that recur don't have to be probed one by one" (
+  period: Period,
+  phase: Size,
+  more_untestable: Size,
+  doublings: Doublings,
+  extra_items: Small,
+  change: Twentieths,
+  cost: Small,
+) {
+  var truth = outcomes_changing_at(change, (period << doublings) + extra_items)
+  for at in 0..truth.size {
+    if (at + phase) % period <= more_untestable % (period / 2) { truth[at] = :untestable }
+  }
+
+  var known = Known<Int, Int>()
+  expect find_runs(positions(truth.size), edit known, at => truth[at], cost: _ => cost)
+    .is_finished()
+  expect known.size <= 10 * most_probes(truth.size, 1)
+}
+
 type Pattern = List<Small> where it.size > 0
 
 test "after the ends, a probe splits the widest zone, and no item there is a better buy" (

@@ -21,7 +21,7 @@
 ## Other rules
 - The ends of the list are probed first, whatever they cost. If the budget can't afford one, the nearest item that it can afford stands in.
 - After the ends, wider stretches come before narrower ones, so a small budget narrows every zone and doesn't settle just the first.
-- A stretch between two untestable items gets at most every other probe while there are other stretches to probe. Those of about the same width are taken in a shuffled order, which is the same in every search.
+- A stretch between two untestable items gets at most every other probe while there are other stretches to probe. Those of about the same width are taken in a shuffled order, and each is split off center. Both choices are the same in every search.
 - A search skips the items that it can't afford, and goes on while any uncertain item is affordable. Under a `:cost` budget, an item that costs 0 always is.
 - An untestable item is charged to the budget like any other.
 - A zone is only called untestable once each of its items has been probed, since any of them could hold a run of its own.

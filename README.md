@@ -78,7 +78,7 @@ A report gives positions in `items`, and its ranges include both ends.
 These are tested on generated lists (tests/), and some on lists of a million items (test/large.stet).
 - If all items cost the same and can be tested, a search takes no more probes than bisection: the two ends, and about log₂ of the list's size for each change.
 - One block of untestable items at most doubles that, counting its edges as changes and leaving out the items that end up in a zone.
-- Untestable items that are already in `known`, with even, widening or narrowing gaps, take at most ten times the probes of bisection.
+- One change takes at most ten times the probes of bisection if untestable items recur, filling up to half of a period of at most 12. The same goes if they're already in `known`, with even, widening or narrowing gaps.
 - The ends are probed first. Where all items can be tested, each later probe splits the widest zone, and any item nearer its middle costs more.
 - A search that's resumed after a budget of probes makes the same probes as one that never stopped. They may differ if the list has untestable items, and also repeats an item with others in between.
 

@@ -63,7 +63,7 @@ pub fn Planner.next(edit self, states: [State], costs: [Size], budget: Budget) -
     span = @pop_span() else break
     if states[span.first..span.last + 1].any(state => state is not :open) {
       @add_open_spans(states, span.first, span.last + 1)
-    } else if choose(span, costs, budget) is some(at) {
+    } else if choose(span, is_enclosed(span, states), costs, budget) is some(at) {
       return Pick { at, span }
     }
   }
@@ -121,12 +121,14 @@ fn Planner.add_span(edit self, states: [State], start: Size, end: Size) {
   claim @total_width() == (old self).total_width() + max(end - start, 0)
 
   if start >= end { return }
-  is_enclosed = states.get(start - 1) == :untestable and states.get(end) == :untestable
-  edit spans = if is_enclosed { @enclosed } else { @exposed }
-  spans.push(
-    Span { first: start, last: end - 1 },
-    (a, b) => is_sooner(a, b, is_enclosed, states.size),
-  )
+  span = Span { first: start, last: end - 1 }
+  goes_in_enclosed = is_enclosed(span, states)
+  edit spans = if goes_in_enclosed { @enclosed } else { @exposed }
+  spans.push(span, (a, b) => is_sooner(a, b, goes_in_enclosed, states.size))
+}
+
+fn is_enclosed(span: Span, states: [State]) -> Bool {
+  states.get(span.first - 1) == :untestable and states.get(span.last + 1) == :untestable
 }
 
 // Untestable items may be scattered, and then the widest span is the best one to split. Or they may
@@ -184,7 +186,7 @@ fn scramble(span: Span) -> u64 {
 
 // Returns the best item in the span that the budget can afford, if there is one. At an end of the
 // list that's the outermost, however much it costs, since no other probe can vouch for it.
-fn choose(span: Span, costs: [Size], budget: Budget) -> Size? {
+fn choose(span: Span, is_off_center: Bool, costs: [Size], budget: Budget) -> Size? {
   require span.last < costs.size
   claim if result is some(at) {
     span.first <= at <= span.last and budget.can_afford(costs[at])
@@ -204,10 +206,13 @@ fn choose(span: Span, costs: [Size], budget: Budget) -> Size? {
     return span.first + try costs[span.first..].find_last_where(cost => budget.can_afford(cost))
   }
 
+  (extra_below, extra_above) = if is_off_center { padding(span) } else { (0, 0) }
   var best: Size? = none, best_price = (0.0, 0)
   for at in span.first..span.last + 1 {
     if not budget.can_afford(costs[at]) { continue }
-    price = price_of_split(costs[at], at - span.first + 1, span.last - at + 1)
+    below = at - span.first + 1 + extra_below
+    above = span.last - at + 1 + extra_above
+    price = price_of_split(costs[at], below, above)
     if best is none or price < best_price {
       best = at
       best_price = price
@@ -217,11 +222,21 @@ fn choose(span: Span, costs: [Size], budget: Budget) -> Size? {
   best
 }
 
+// If untestable items recur, as weekends do, the middle of two is often a third. So an enclosed
+// span is priced as if it had extra items on one side, which moves its middle by up to a quarter.
+fn padding(span: Span) -> (Size, Size) {
+  most = (span.last - span.first + 2) / 2
+  extra = Int(scramble(span) % u64(2 * most + 1)) - most
+  (max(extra, 0), max(-extra, 0))
+}
+
 // A probe leaves `below` places for a change on one side of it, and `above` on the other. The
 // number that it can be expected to rule out is in proportion to their product, so the best probe
 // has the least cost for that. If several tie, as free ones do, it's the one that's nearest the
 // middle.
-fn price_of_split(cost: Size, below: Size, above: Size) -> (F64, Int) {
+fn price_of_split(cost: Size, below: Int, above: Int) -> (F64, Int) {
+  require below > 0 and above > 0
+
   (F64(cost) / (F64(below) * F64(above)), (below - above).abs())
 }
 

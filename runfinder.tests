@@ -309,3 +309,14 @@ test "untestable items that fall on every midpoint are stepped around" {
     expect check.search().is_finished() and check.asked.size <= 60
   }
 }
+
+test "a cheap item is still preferred between two untestable ones" {
+  for cheap in 30..70 {
+    var check = Check(101, [])
+    check.known = Map.of_pairs([(0, :untestable), (100, :untestable)])
+    check.costs = List.filled(101, Size(60))
+    check.costs[cheap] = 2
+    _ = check.search(:probes(1))
+    expect check.asked == [cheap]
+  }
+}

@@ -37,6 +37,14 @@ fn main() {
     item => item * item,
   )
   search("all untestable", items, 0, count, _ => :untestable, unit_cost)
+  search(
+    "every midpoint untestable",
+    items[..(1 << 19) + 1],
+    2,
+    200,
+    item => if item % 2 == 0 { :untestable } else { :answer(item / 300_000) },
+    unit_cost,
+  )
 
   half = count / 2
   search("in pairs", items.map(at => at / 2), half, half, item => :answer(item), unit_cost)

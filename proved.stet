@@ -21,6 +21,19 @@ pub fn search_builds(
   claim Tester.try_build.calls.size == runfinder.ask.calls.size
   claim every Tester.try_build(build) returned outcome { known.get(build) == outcome }
 
+  // No build is probed twice, and `known` gains nothing but what real probes returned.
+  claim before Tester.try_build(build) {
+    not (old known).has(build) and Tester.try_build(build) never called
+  }
+
+  claim every build, outcome in known {
+    (old known).has(build) or Tester.try_build(build) returned outcome
+  }
+
+  // A probe's failure ends the search and is passed on, so it's never taken for an outcome.
+  claim before Tester.try_build { Tester.try_build never failed }
+  claim (fails Offline) == (Tester.try_build failed)
+
   // An exact boundary lies between neighbors that were both probed, and gave different answers.
   claim if succeeds {
     every boundary in result.boundaries {

@@ -6,9 +6,12 @@
 - **Do a repeated item's two positions make a run?** Yes. Both have its answer, so the promise covers all that lies between them, and none of that is probed. An item that's listed again in the wrong place can therefore hide other runs, unless one of their answers is already known.
 - **Does an untestable item belong to the run around it?** Yes. If the items on both sides of it gave the same answer, the promise covers it, and it makes no uncertain zone.
 - **Does a search go on after the promise is broken?** No. Its runs could be false, so it spends nothing more, and fails with the three items that show the break. The answers are kept.
+- **Does a probe that fails count as having probed its item?** No. It's charged to that call's budget, but it has no outcome, so a resumed search tries the item again. One that always fails therefore blocks the search until the caller marks it untestable. Marking it automatically would instead hide an item for good after a passing fault.
+- **What if the cheap items are the untestable ones?** They're still favored. In ten years of dates whose weekends are untestable and cost a twentieth as much, one change takes 566 probes and costs over three times what ignoring the costs would. Ignoring costs after an untestable probe would avoid that, but would pass over cheap items that do work.
+- **Must a resumed search make the very probes of an unbroken one?** Not always. If a list has untestable items and also repeats an item with others in between, they may differ, though their number is about the same on average. Matching exactly would need an index from each position to its stretch.
 
 ## Rules that must always hold
-1. No item is probed twice, in one search or after resuming it.
+1. No item is probed twice in one search, and none that gave an outcome is probed again after resuming it.
 2. A search never spends more than its budget.
 3. A boundary is called exact only when the items on both sides of it were probed.
 4. If an answer is seen to return after a different one, I'm told, and I'm never told so falsely.

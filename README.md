@@ -54,17 +54,18 @@ A report gives positions in `items`, and its ranges include both ends.
 | `boundaries` | The answer changes `from` one `to` another between the positions `before` and `after`. It `is_exact` if those are neighbors. |
 | `is_finished()` | No more probing could narrow any zone. |
 
-**To resume,** call it again with the same `known`, after the budget ran out or a probe failed. The list may have grown or been trimmed since. To retry an untestable item, remove it from `known`. A budget of `:probes(0)` just reports what's known, and `:probes(1)` in a loop lets you save after each probe. A `:cost` budget never finishes while a needed item costs more than all of it.
+**To resume,** call it again with the same `known`, after the budget ran out or a probe failed. The list may have grown or been trimmed since. A probe that failed has no outcome, so its item is tried again: return `:untestable` for one that would always fail. To retry an untestable item, remove it from `known`. A budget of `:probes(0)` just reports what's known, and `:probes(1)` in a loop lets you save after each probe. A `:cost` budget never finishes while a needed item costs more than all of it.
 
 **If an answer is seen to return,** the call fails with `BrokenPromise { earlier, between, later }`, which are three positions that show it. Only probed items can show that: if two of them agree, nothing between them is probed.
 
 ## What's proved
-- No item is probed twice, and none that's already in `known` is probed at all.
+- No item is probed twice in a call, and none that's already in `known` is probed at all.
 - No item is probed that a run already covers, and none once `known` shows an answer returning. An item that's listed twice is probed only if one of its positions is uncertain.
 - A call never makes more probes, or spends more, than its budget. That counts a probe that fails.
 - A report leaves an item uncertain only if it's untestable, or the rest of the budget can't afford it. So with no limit, every report `is_finished()`.
 - `is_finished()` is true exactly when every item is in a run, or was probed and is untestable.
 - `known` keeps all that it had, and gains each probe's outcome and nothing else, even if the call fails.
+- A probe that fails is the call's last, and its failure is passed on.
 - A boundary is called exact only if its two items are neighbors, and `known` has their different answers.
 - A call never returns a report while `known` shows an answer returning, and the three positions in a BrokenPromise do show one.
 - If you keep the promise, every item in a run has that run's answer.
@@ -78,11 +79,11 @@ A report gives positions in `items`, and its ranges include both ends.
 These are tested on generated lists (tests/), and some on lists of a million items (test/large.stet).
 - If all items cost the same and can be tested, a search takes no more probes than bisection: the two ends, and about log₂ of the list's size for each change.
 - One block of untestable items at most doubles that, counting its edges as changes and leaving out the items that end up in a zone.
-- One change takes at most ten times the probes of bisection if untestable items recur, filling up to half of a period of at most 12. The same goes if they're already in `known`, with even, widening or narrowing gaps.
+- Untestable items that recur, as weekends do, don't force a scan. With equal costs, one change takes at most ten times the probes of bisection if they fill up to half of a period of at most 12. The same goes for single ones that are already in `known`, with even, widening or narrowing gaps.
 - The ends are probed first. Where all items can be tested, each later probe splits the widest zone, and any item nearer its middle costs more.
 - A search that's resumed after a budget of probes makes the same probes as one that never stopped. They may differ if the list has untestable items, and also repeats an item with others in between.
 
 These are tested on chosen lists alone:
-- Scattered untestable items cost only a few more probes.
-- A cheap item is preferred to a dear one, unless it makes a lopsided split.
+- If three items in ten are untestable, at random, a search takes at most twice the probes on average.
+- A cheap item is preferred to a dear one, unless the saving is small and the split is lopsided.
 - `cost` is called once for each position in the list.

@@ -320,3 +320,54 @@ test "a cheap item is still preferred between two untestable ones" {
     expect check.asked == [cheap]
   }
 }
+
+// Ten years of days. The weekends are untestable, and the other days cost 20.
+fn days(change: Int, weekend_cost: Size) -> Check {
+  var check = Check(3650, [change])
+  for day in 0..3650 {
+    is_weekend = day % 7 >= 5
+    check.costs[day] = if is_weekend { weekend_cost } else { 20 }
+    if is_weekend { check.truth[day] = :untestable }
+  }
+
+  check
+}
+
+// Every seventh of 2,000 builds is untestable.
+fn builds(change: Int, cost: fn(Size) -> Size) -> Check {
+  var check = Check(2000, [change])
+  for build in 0..2000 { check.costs[build] = cost(build) }
+  for build in 3..2000 by 7 { check.truth[build] = :untestable }
+  check
+}
+
+fn Check.spent(self) -> Int { @asked.sum(item => @costs[item]) }
+
+// Searches each list to the end, and returns the average number of probes and the average cost,
+// both rounded up.
+fn averages(take checks: List<Check>) -> (Int, Int) {
+  for edit check in checks { expect check.search().is_finished() }
+  probes = checks.sum(check => check.asked.size)
+  (probes.ceil_div(checks.size), checks.sum(check => check.spent()).ceil_div(checks.size))
+}
+
+test "sixty probes find a change in ten years of days whose weekends are cheap and untestable" {
+  var check = days(2004, 10)
+  found = check.search(:probes(60))
+  expect found.runs.map(run => (run.first, run.last)) == [(0, 2003), (2004, 3649)]
+  expect found.is_finished() and found.boundaries[0].is_exact and found.zones.is_empty()
+}
+
+test "untestable weekends that are cheap or free take few probes, and cost little" {
+  (weekend_cost, most_cost) = each((Size(10), 650), (Size(0), 570))
+  (probes, cost) = averages(numbers(1, 37).map(n => days(100 * n, weekend_cost)))
+  expect probes <= 54 and cost <= most_cost
+}
+
+test "so do untestable builds that stop early, each at its own cost" {
+  (probes, cost) = averages(numbers(1, 40).map(n => {
+    builds(50 * n, build => if build % 7 == 3 { 1 + build % 5 } else { 15 + build % 11 })
+  }))
+
+  expect probes <= 44 and cost <= 535
+}

@@ -1,4 +1,5 @@
 // Checks which items are probed, and how many, on generated lists.
+import random
 import runfinder { BrokenPromise, Budget, Known, Outcome, find_runs }
 
 type Small = Int where 0 <= it <= 5
@@ -118,6 +119,47 @@ test "untestable items that recur don't have to be probed one by one" (
   expect find_runs(positions(truth.size), edit known, at => truth[at], cost: _ => cost)
     .is_finished()
   expect known.size <= 10 * most_probes(truth.size, 1)
+}
+
+type Layout = recurring | scattered
+type Tenths = Int where 0 <= it <= 9
+
+// The costs from `least` to `least + spread`.
+type CostRange { least: Cost, spread: Cost }
+type Cost = Int where 0 <= it <= 1000
+
+// Up to half of the items are untestable, and draw their costs from one range. The others draw from
+// a second, apart from a few that cost as the untestable ones do. The answers at the start of the
+// list may be known already, so what worked there mustn't excuse a scan of the rest.
+test "no costs make a search probe untestable items one by one" (
+  layout: Layout,
+  period: Period,
+  more_untestable: Size,
+  untestable_costs: CostRange,
+  other_costs: CostRange,
+  known_share: Tenths,
+  change: Twentieths,
+  seed: u16,
+) {
+  count = 4000
+  var truth = outcomes_changing_at(change, count), rng = random.new(seed)
+  var costs = List<Size>(), known = Known<Int, Int>()
+  for at in 0..count {
+    place = if layout is :recurring { (at + seed) % period } else { rng.below(period) }
+    is_untestable = place <= more_untestable % (period / 2)
+    range = if is_untestable or rng.below(50) == 0 { untestable_costs } else { other_costs }
+    costs.push(range.least + rng.below(range.spread + 1))
+    if is_untestable {
+      truth[at] = :untestable
+    } else if at < count * known_share / 10 {
+      known[at] = truth[at]
+    }
+  }
+
+  already = known.size
+  expect find_runs(positions(count), edit known, at => truth[at], cost: at => costs[at])
+    .is_finished()
+  expect known.size - already <= 10 * most_probes(count, 1)
 }
 
 type Pattern = List<Small> where it.size > 0

@@ -4,6 +4,7 @@
 // is dropped once a run covers it, or nothing in it is affordable.
 import random
 import ./budget { Budget }
+import ./cost_groups { CostGroups }
 import ./coverage { Span, State }
 
 // The position to probe, and the span that it splits.
@@ -34,7 +35,13 @@ pub fn Planner.new(states: [State], probe_count: Size) -> Planner {
 }
 
 // Returns none when the search is over. Otherwise, pass the pick to `record` before asking again.
-pub fn Planner.next(edit self, states: [State], costs: [Size], budget: Budget) -> Pick? {
+pub fn Planner.next(
+  edit self,
+  states: [State],
+  costs: [Size],
+  untestable_costs: CostGroups,
+  budget: Budget,
+) -> Pick? {
   proved require states.size == @item_count and costs.size == @item_count
   proved require @total_width() <= @item_count
   claim if result is some(pick) { @total_width() + width(pick.span) <= @item_count }
@@ -63,7 +70,7 @@ pub fn Planner.next(edit self, states: [State], costs: [Size], budget: Budget) -
     span = @pop_span() else break
     if states[span.first..span.last + 1].any(state => state is not :open) {
       @add_open_spans(states, span.first, span.last + 1)
-    } else if choose(span, is_enclosed(span, states), costs, budget) is some(at) {
+    } else if choose(span, is_enclosed(span, states), costs, untestable_costs, budget) is some(at) {
       return Pick { at, span }
     }
   }
@@ -186,7 +193,13 @@ fn scramble(span: Span) -> u64 {
 
 // Returns the best item in the span that the budget can afford, if there is one. At an end of the
 // list that's the outermost, however much it costs, since no other probe can vouch for it.
-fn choose(span: Span, is_off_center: Bool, costs: [Size], budget: Budget) -> Size? {
+fn choose(
+  span: Span,
+  is_between_untestable: Bool,
+  costs: [Size],
+  untestable_costs: CostGroups,
+  budget: Budget,
+) -> Size? {
   require span.last < costs.size
   claim if result is some(at) {
     span.first <= at <= span.last and budget.can_afford(costs[at])
@@ -206,13 +219,17 @@ fn choose(span: Span, is_off_center: Bool, costs: [Size], budget: Budget) -> Siz
     return span.first + try costs[span.first..].find_last_where(cost => budget.can_afford(cost))
   }
 
-  (extra_below, extra_above) = if is_off_center { padding(span) } else { (0, 0) }
+  // The cheap items may be the untestable ones, and favoring them would then probe every one. So in
+  // an enclosed span, an item that costs about the same as an untestable one counts as the dearest.
+  dearest = if is_between_untestable { costs[span.first..span.last + 1].max() } else { none }
+  (extra_below, extra_above) = if is_between_untestable { padding(span) } else { (0, 0) }
   var best: Size? = none, best_price = (0.0, 0)
   for at in span.first..span.last + 1 {
     if not budget.can_afford(costs[at]) { continue }
     below = at - span.first + 1 + extra_below
     above = span.last - at + 1 + extra_above
-    price = price_of_split(costs[at], below, above)
+    cost = if dearest is some(most) and untestable_costs.has(costs[at]) { most } else { costs[at] }
+    price = price_of_split(cost, below, above)
     if best is none or price < best_price {
       best = at
       best_price = price

@@ -5,6 +5,7 @@ pub module
 must not panic
 
 import ./budget as budgets
+import ./cost_groups { CostGroups }
 import ./coverage { Coverage, states_are_right, unprobed }
 import ./planner { Planner }
 import ./repeats { Repeats }
@@ -95,6 +96,7 @@ pub fn find_runs<Item: Key + Copy + Owned, Answer: Key + Copy + Owned, E>(
   repeats = Repeats.new(items)
   var coverage = Coverage<Answer>.new(outcomes_of(items, known)), left = budget
   var planner = Planner.new(coverage.states, count_probed(items, known))
+  var untestable_costs = costs_of_untestable(items, known, costs)
 
   // Each turn probes a new item, so the turns never run out early. With a `while`, `stet add` would
   // warn that the loop may not end.
@@ -120,7 +122,7 @@ pub fn find_runs<Item: Key + Copy + Owned, Answer: Key + Copy + Owned, E>(
     }
 
     if coverage.is_promise_broken { break }
-    pick = planner.next(coverage.states, costs, left) else break
+    pick = planner.next(coverage.states, costs, untestable_costs, left) else break
     proof states_are_right(coverage)
 
     item = items[pick.at]
@@ -128,6 +130,7 @@ pub fn find_runs<Item: Key + Copy + Owned, Answer: Key + Copy + Owned, E>(
     outcome = ask(item, probe, proof_only(known))
     known[item] = outcome
 
+    if outcome is :untestable { untestable_costs.add(costs[pick.at]) }
     coverage.mark_item(pick.at, repeats.positions_of(pick.at), outcome)
     planner.record(coverage.states, pick)
   }
@@ -163,6 +166,22 @@ fn count_probed<Item: Key + Copy + Owned, Answer>(
   known: Known<Item, Answer>,
 ) -> Size {
   Set.of(items.filter(item => known.has(item))).size
+}
+
+// Those that a run has since covered count too, as they do in a search that never stopped.
+fn costs_of_untestable<Item: Key, Answer>(
+  items: [Item],
+  known: Known<Item, Answer>,
+  costs: [Size],
+) -> CostGroups {
+  require items.size <= costs.size
+
+  var groups = CostGroups()
+  for at, item in items {
+    if known.get(item) is some(:untestable) { groups.add(costs[at]) }
+  }
+
+  groups
 }
 
 spec fn total_cost<Item: Key + Copy, Answer: Copy>(

@@ -371,3 +371,86 @@ test "so do untestable builds that stop early, each at its own cost" {
 
   expect probes <= 44 and cost <= 535
 }
+
+fn cost_with_cache(build: Size) -> Size {
+  if build % 50 == 0 { 1 } else { 20 }
+}
+
+test "cached builds are still favored when some builds are untestable" {
+  (_, cost) = averages(numbers(0, 40).map(n => builds(25 + 50 * n, cost_with_cache)))
+  expect cost <= 200
+}
+
+test "with nothing untestable, cached builds leave only six others to probe" {
+  var check = Check(2000, [1234])
+  for build in 0..2000 { check.costs[build] = cost_with_cache(build) }
+  expect check.search().is_finished() and check.asked.size == 14 and check.spent() == 147
+}
+
+test "cheap items that work are still favored when the untestable ones are cheaper yet" {
+  (probes, cost) = averages(numbers(1, 37).map(n => {
+    var check = days(100 * n, 1)
+    for day in numbers(0, 3650).filter(day => day % 7 < 5) {
+      check.costs[day] = if day % 20 == 0 { 5 } else { 100 }
+    }
+
+    check
+  }))
+
+  // The probes of a search without costs come to about 1,250.
+  expect probes <= 54 and cost <= 750
+}
+
+test "between two untestable items, just the costs in an untestable item's group stop counting" {
+  // The stretch is between items 0 and 100, and item 102 is inside a run. Item 10 is so far from
+  // the middle that only its cost could get it picked.
+  for (cost, is_favored) in [
+    (0, false),
+    (1, true),
+    (2, false),
+    (3, false),
+    (4, true),
+    (7, true),
+    (8, false),
+    (15, false),
+    (16, true),
+  ] {
+    var check = Check(104, [101])
+    check.known = Map.of_pairs([(0, :untestable), (100, :untestable), (102, :untestable)])
+    for item in [101, 103] { check.known[item] = check.truth[item] }
+    check.costs = List.filled(104, Size(1000))
+    for (item, its_cost) in [(0, 8), (100, 0), (102, 2), (10, cost)] {
+      check.costs[item] = its_cost
+    }
+
+    _ = check.search(:probes(1))
+    expect (check.asked == [10]) == is_favored
+  }
+}
+
+test "cheap untestable weekends get the same probes one at a time as in one call" {
+  var at_once = days(2004, 10), resumed = days(2004, 10)
+  _ = at_once.search(:probes(60))
+  while not resumed.search(:probes(1)).is_finished() {}
+  expect resumed.asked == at_once.asked
+}
+
+test "a budget that can only afford a weekend is spent on one" {
+  var check = days(2004, 10)
+  found = check.search(:cost(15))
+  expect check.asked == [5] and found.runs.is_empty()
+  expect found.zones == [Zone { first: 0, last: 3649, doubt: :unfinished }]
+}
+
+test "an item that costs the same as the untestable ones can still hold a run" {
+  var check = Check(15, [6, 7])
+  check.costs = List.filled(15, Size(20))
+  for item in [5, 6, 12, 13] { check.costs[item] = 10 }
+  for item in [5, 12, 13] { check.truth[item] = :untestable }
+  found = check.search()
+  expect found.runs.map(run => (run.first, run.last, run.answer))
+    == [(0, 4, 0), (6, 6, 1), (7, 14, 2)]
+
+  expect found.zones == [Zone { first: 5, last: 5, doubt: :untestable }]
+  expect found.boundaries.map(boundary => boundary.is_exact) == [false, true]
+}

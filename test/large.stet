@@ -45,6 +45,22 @@ fn main() {
     item => if item % 2 == 0 { :untestable } else { :answer(item / 300_000) },
     unit_cost,
   )
+  search(
+    "free untestable weekends",
+    items,
+    2,
+    200,
+    item => if item % 7 >= 5 { :untestable } else { :answer(item / 600_000) },
+    item => if item % 7 >= 5 { 0 } else { 20 },
+  )
+  search(
+    "all untestable, with rising costs",
+    items,
+    0,
+    count,
+    _ => :untestable,
+    item => item * item,
+  )
 
   half = count / 2
   search("in pairs", items.map(at => at / 2), half, half, item => :answer(item), unit_cost)

@@ -162,6 +162,26 @@ test "no costs make a search probe untestable items one by one" (
   expect known.size - already <= 10 * most_probes(count, 1)
 }
 
+fn probes_of(truth: [Outcome<Int>], cost: fn(Int) -> Size) -> List<Int> {
+  var known = Known<Int, Int>()
+  _ = find_runs(positions(truth.size), edit known, at => truth[at], :unlimited, cost)
+  known.keys()
+}
+
+test "items that all cost the same get the probes of a search without costs" (
+  lengths: RunLengths,
+  untestable_share: Tenths,
+  cost: Cost,
+  seed: u16,
+) {
+  var truth = outcomes_of(lengths), rng = random.new(seed)
+  for edit outcome in truth {
+    if rng.below(10) < untestable_share { outcome = :untestable }
+  }
+
+  expect probes_of(truth, _ => cost) == probes_of(truth, _ => 1)
+}
+
 type Pattern = List<Small> where it.size > 0
 
 test "after the ends, a probe splits the widest zone, and no item there is a better buy" (

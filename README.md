@@ -58,6 +58,17 @@ A report gives positions in `items`, and its ranges include both ends.
 
 **If an answer is seen to return,** the call fails with `BrokenPromise { earlier, between, later }`, which are three positions that show it. Only probed items can show that: if two of them agree, nothing between them is probed.
 
+## When a low cost stops counting
+The items that can't be tested are often the cheap ones. So costs are grouped by powers of two: 0, 1, 2 to 3, 4 to 7, 8 to 15 and so on. **In a stretch between two untestable items, an item counts as the stretch's dearest if any item of the list in its group has proved untestable.** Everywhere else, a cheap item is favored. This only changes which item is chosen: each probe is charged its true cost, and no item is taken to be untestable without one.
+
+Take ten years of days, whose weekends are untestable and cost 10, and whose other days cost 20. One change takes 42 probes on average, and costs about 575. A search can still cost more than it might:
+- **If no cheap item works,** they're still tried wherever a stretch has an answer beside it. That takes two to three times the probes of a search without costs, so leave `cost` out if you know that it's so. Those days then take 18 probes, which come to 325.
+- **If cheap items that work share a group with an untestable one,** they're passed over between two untestable items, even for much dearer ones. One untestable item is enough for that.
+- **If the untestable items' costs are spread over many groups,** each group can waste a probe of its own.
+- **If a `:cost` budget can only afford the untestable items,** what's left of it goes on them one by one, since any of them might work. If they're free, that's every one that is still uncertain. A budget of `:probes` doesn't have this problem.
+
+The groups are worked out again when a search resumes, so `cost` should still give an item's old cost after it has been probed.
+
 ## What's proved
 - No item is probed twice in a call, and none that's already in `known` is probed at all.
 - No item is probed that a run already covers, and none once `known` shows an answer returning. An item that's listed twice is probed only if one of its positions is uncertain.
@@ -80,10 +91,14 @@ These are tested on generated lists (tests/), and some on lists of a million ite
 - If all items cost the same and can be tested, a search takes no more probes than bisection: the two ends, and about log₂ of the list's size for each change.
 - One block of untestable items at most doubles that, counting its edges as changes and leaving out the items that end up in a zone.
 - Untestable items that recur, as weekends do, don't force a scan. With equal costs, one change takes at most ten times the probes of bisection if they fill up to half of a period of at most 12. The same goes for single ones that are already in `known`, with even, widening or narrowing gaps.
+- Nor do cheap ones. In 4,000 items of which up to half are untestable, whether they recur or are scattered, one change takes at most ten times the probes of bisection. That's tested with costs from 0 to 2,000, and with answers known beforehand.
+- Items that all cost the same get the probes of a search without costs.
 - The ends are probed first. Where all items can be tested, each later probe splits the widest zone, and any item nearer its middle costs more.
 - A search that's resumed after a budget of probes makes the same probes as one that never stopped. They may differ if the list has untestable items, and also repeats an item with others in between.
 
 These are tested on chosen lists alone:
 - If three items in ten are untestable, at random, a search takes at most twice the probes on average.
 - A cheap item is preferred to a dear one, unless the saving is small and the split is lopsided.
+- If the cheap items are the untestable ones, as in the days above, a search averages at most three times the probes and twice the cost of one without costs.
+- Cheap items that work are still favored if some items are untestable, and lose that only by the rule above.
 - `cost` is called once for each position in the list.

@@ -62,7 +62,7 @@ A report gives positions in `items`, and its ranges include both ends.
 The items that can't be tested are often the cheap ones. So costs are grouped by powers of two: 0, 1, 2 to 3, 4 to 7, 8 to 15 and so on. **In a stretch between two untestable items, an item counts as the stretch's dearest if any item of the list in its group has proved untestable.** Everywhere else, a cheap item is favored. This only changes which item is chosen: each probe is charged its true cost, and no item is taken to be untestable without one.
 
 Take ten years of days, whose weekends are untestable and cost 10, and whose other days cost 20. One change takes 42 probes on average, and costs about 575. A search can still cost more than it might:
-- **If no cheap item works,** they're still tried wherever a stretch has an answer beside it. That takes two to three times the probes of a search without costs, so leave `cost` out if you know that it's so. Those days then take 18 probes, which come to 325.
+- **If no cheap item works,** they're still tried wherever a stretch has an answer beside it. That can take two to three times the probes of a search without costs, so leave `cost` out if you know that it's so. Those days then take 18 probes, which come to 325.
 - **If cheap items that work share a group with an untestable one,** they're passed over between two untestable items, even for much dearer ones. One untestable item is enough for that.
 - **If the untestable items' costs are spread over many groups,** each group can waste a probe of its own.
 - **If a `:cost` budget can only afford the untestable items,** what's left of it goes on them one by one, since any of them might work. If they're free, that's every one that is still uncertain. A budget of `:probes` doesn't have this problem.

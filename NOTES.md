@@ -1,7 +1,7 @@
 # Notes
 
 ## Open questions about the spec
-- **What if a `:cost` budget can only afford the cheap untestable items?** The search goes on while any uncertain item is affordable, so it then probes them one by one, despite rule 10. If they're free, it probes all that are uncertain. Stopping sooner would leave an item uncertain that might work and that the budget can afford, so a loop of such calls might never finish.
+None.
 
 ## Rules that must always hold
 1. No item is probed twice in one search, and none that gave an outcome is probed again after resuming it.
@@ -10,10 +10,12 @@
 4. If an answer is seen to return after a different one, I'm told, and I'm never told so falsely.
 5. If I keep my promise, every item in a run has that run's answer, and every other item is in an uncertain zone.
 6. An answer that I paid for is never lost, even if the budget runs out or a later probe fails.
-7. With enough budget, only untestable items are left uncertain, however cheap or dear the others are.
-8. No probe is spent on an item that a run already covers, or after the promise is seen to be broken.
+7. With enough budget, an item is left uncertain only if it's untestable or my goal allows it, however cheap or dear it is.
+8. No probe is spent on an item that a run already covers, in a zone that already meets my goal, or after the promise is seen to be broken.
 9. A search ends, if each probe does.
-10. Cheap untestable items that are scattered or recur through the list don't make the search probe them one by one.
+10. Cheap untestable items that are scattered or recur through the list don't make the search probe them one by one. The exception is a `:cost` budget that can only afford untestable items, which is still spent on them.
+11. A zone that's given up never hides more consecutive working items than my gap.
+12. A goal never makes a report say more than is known. An item that it skips stays in a zone, and is never recorded as untestable.
 
 ## Other rules
 - A budget counts a number of probes or a total cost, as the caller chooses.
@@ -22,12 +24,19 @@
 - An untestable item belongs to the run around it. If the items on both sides of it gave the same answer, it makes no uncertain zone.
 - A search doesn't go on after the promise is broken. It spends nothing more, and fails with the three items that show the break. The answers are kept.
 - A probe that fails is charged to that call's budget, but has no outcome, so a resumed search tries the item again. It's never marked untestable for the caller, so one that always fails blocks the search until the caller marks it.
-- A resumed search makes the probes of an unbroken one, except that they may differ if a list has untestable items and also repeats an item with others in between.
-- The ends of the list are probed first, whatever they cost. If the budget can't afford one, the nearest item that it can afford stands in.
+- A search that's resumed with the same goal makes the probes of an unbroken one, except that they may differ if a list has untestable items and also repeats an item with others in between.
+- The ends of the list are probed first, whatever they cost. If the budget can't afford one, the nearest item that it can afford stands in. An end in an unwanted zone isn't probed.
 - After the ends, wider stretches come before narrower ones, so a small budget narrows every zone and doesn't settle just the first.
 - A stretch between two untestable items gets at most every other probe while there are other stretches to probe. Those of about the same width are taken in a shuffled order, and each is split off center. Both choices are the same in every search.
-- A search skips the items that it can't afford, and goes on while any uncertain item is affordable. Under a `:cost` budget, an item that costs 0 always is.
+- A search skips the items that it can't afford, and goes on while it can afford an unprobed item in an unfinished zone. Under a `:cost` budget, an item that costs 0 always is.
 - An untestable item is charged to the budget like any other.
 - A zone is only called untestable once each of its items has been probed, since any of them could hold a run of its own.
 - If an item is listed twice, its outcome counts at both positions as soon as it's probed.
 - Entries in `known` for items that aren't in the list are kept, and have no effect on the report or on which items are probed.
+- A goal has up to three parts: the answers that I want, a width and a gap. Naming no answers wants them all, and a width or a gap of 0 is the same as none.
+- A zone is unwanted if each wanted answer has a run in this list, and none of those runs is directly beside the zone.
+- A zone is narrow enough if it lies between two runs, and has no more items than the width.
+- A zone is given up if its first and last items have proved untestable, at least eight of its items have, and it has no more consecutive unprobed items than the gap.
+- Widths, gaps and the eight count positions, so a repeated item counts at each of its own.
+- A zone is the first of these that fits: untestable, unwanted, narrow enough, given up, unfinished. That follows from the list, the known outcomes and this call's goal alone. A report is finished when no zone is unfinished.
+- If a repeated item's answer lands in a zone that was given up, what's left of the zone is judged afresh, and is searched again if it's unfinished.

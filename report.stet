@@ -2,6 +2,8 @@
 // mistake in choosing them can waste probes, but can't make a report false.
 //
 // `outcomes` has an entry for each item, which is none if that item hasn't been probed.
+import ./goal { Goal, survey_of }
+import ./survey { Doubt, Survey }
 
 // What probing one item gave.
 pub type Outcome<Answer> = answer(Answer) | untestable
@@ -21,9 +23,6 @@ pub data Boundary<Answer> {
 // The items at positions first..=last, whose answers are uncertain. They may hide whole runs.
 pub data Zone { first: Size, last: Size, doubt: Doubt }
 
-// Either all of a zone's items are untestable, or it has some that are still to be probed.
-pub type Doubt = untestable | unfinished
-
 // Each list is in order of position. Every item is in exactly one run or zone, and no two zones
 // touch.
 pub data Report<Answer> {
@@ -41,10 +40,13 @@ pub BrokenPromise is Shown {
   }
 }
 
-// Whether there's nothing left that a probe could settle.
-pub fn Report.is_finished(self) -> Bool { @zones.all(zone => zone.doubt is :untestable) }
+// Whether there's nothing left that a probe could settle, apart from what the goal allows.
+pub fn Report.is_finished(self) -> Bool { @zones.all(zone => zone.doubt is not :unfinished) }
 
-pub fn summarize<Answer: Key + Copy + Owned>(outcomes: [Outcome<Answer>?]) -> Report<Answer> {
+pub fn summarize<Answer: Key + Copy + Owned>(
+  outcomes: [Outcome<Answer>?],
+  goal: Goal<Answer>,
+) -> Report<Answer> {
   claim if fails BrokenPromise(broken) {
     shows_return(outcomes, broken.earlier, broken.between, broken.later)
   }
@@ -52,7 +54,8 @@ pub fn summarize<Answer: Key + Copy + Owned>(outcomes: [Outcome<Answer>?]) -> Re
   claim if succeeds { keeps_promise(outcomes) and is_faithful(result, outcomes) }
 
   runs = runs_in(outcomes)
-  Report { boundaries: boundaries_between(runs), zones: zones_around(runs, outcomes), runs }
+  zones = zones_around(runs, outcomes, survey_of(outcomes, goal))
+  Report { boundaries: boundaries_between(runs), zones, runs }
 }
 
 fn runs_in<Answer: Key + Copy + Owned>(outcomes: [Outcome<Answer>?]) -> List<Run<Answer>> {
@@ -110,8 +113,12 @@ fn boundaries_between<Answer: Equal + Copy + Owned>(runs: [Run<Answer>]) -> List
   boundaries
 }
 
-fn zones_around<Answer: Equal>(runs: [Run<Answer>], outcomes: [Outcome<Answer>?]) -> List<Zone> {
-  require runs.all(run => run.first < outcomes.size)
+fn zones_around<Answer: Equal>(
+  runs: [Run<Answer>],
+  outcomes: [Outcome<Answer>?],
+  survey: Survey,
+) -> List<Zone> {
+  require runs.all(run => run.first < outcomes.size) and survey.marks.size == outcomes.size
   proved require are_runs_of(runs, outcomes, outcomes.size)
   claim every zone in result { is_zone_of(zone, outcomes) }
   claim are_apart(result)
@@ -125,19 +132,18 @@ fn zones_around<Answer: Equal>(runs: [Run<Answer>], outcomes: [Outcome<Answer>?]
       times_covered(at, runs[..i], zones) == if at < start { 1 } else { 0 }
     }
 
-    if start < run.first { zones.push(zone_of(outcomes, start, run.first - 1)) }
+    if start < run.first { zones.push(zone_of(survey, start, run.first - 1)) }
     start = run.last + 1
   }
 
-  if start < outcomes.size { zones.push(zone_of(outcomes, start, outcomes.size - 1)) }
+  if start < outcomes.size { zones.push(zone_of(survey, start, outcomes.size - 1)) }
   zones
 }
 
-fn zone_of<Answer>(outcomes: [Outcome<Answer>?], first: Size, last: Size) -> Zone {
-  require first <= last < outcomes.size
+fn zone_of(survey: Survey, first: Size, last: Size) -> Zone {
+  require first <= last < survey.marks.size
 
-  has_unprobed = outcomes[first..last + 1].any(outcome => outcome is none)
-  Zone { first, last, doubt: if has_unprobed { :unfinished } else { :untestable } }
+  Zone { first, last, doubt: survey.doubt(first, last) }
 }
 
 // The claims above are written in terms of these definitions, which are never compiled.

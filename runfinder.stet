@@ -7,9 +7,11 @@ must not panic
 import ./budget as budgets
 import ./cost_groups { CostGroups }
 import ./coverage { Coverage, states_are_right, unprobed }
+import ./goal { Goal }
 import ./planner { Planner }
 import ./repeats { Repeats }
 import ./report
+import ./survey
 
 pub type Budget = budgets.Budget
 pub type Outcome<Answer> = report.Outcome<Answer>
@@ -17,7 +19,7 @@ pub type Report<Answer> = report.Report<Answer>
 pub type Run<Answer> = report.Run<Answer>
 pub type Boundary<Answer> = report.Boundary<Answer>
 pub type Zone = report.Zone
-pub type Doubt = report.Doubt
+pub type Doubt = survey.Doubt
 pub type BrokenPromise = report.BrokenPromise
 
 // What each item gave when it was probed. It's an ordinary Map, so you can save it, fill it with
@@ -137,7 +139,7 @@ pub fn find_runs<Item: Key + Copy + Owned, Answer: Key + Copy + Owned, E>(
 
   proof states_are_right(coverage)
   prove every ask<Item>(_, _, _) failed { false }
-  report.summarize(outcomes_of(items, known))
+  report.summarize(outcomes_of(items, known), Goal<Answer> {})
 }
 
 // The default cost, which favors no item over another.

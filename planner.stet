@@ -1,11 +1,12 @@
 // Chooses which item to probe next.
 //
 // The items that are still worth probing form spans. Each probe splits one span in two, and a span
-// is dropped once a run covers it, or nothing in it is affordable.
+// is dropped once a run covers it, its zone meets the goal, or nothing in it is affordable.
 import random
 import ./budget { Budget }
 import ./cost_groups { CostGroups }
 import ./coverage { Span, State }
+import ./focus { Focus }
 
 // The position to probe, and the span that it splits.
 pub type Pick { pub readonly at: Size, pub readonly span: Span }
@@ -41,6 +42,7 @@ pub fn Planner.next(
   costs: [Size],
   untestable_costs: CostGroups,
   budget: Budget,
+  focus: Focus,
 ) -> Pick? {
   proved require states.size == @item_count and costs.size == @item_count
   proved require @total_width() <= @item_count
@@ -70,7 +72,11 @@ pub fn Planner.next(
     span = @pop_span() else break
     if states[span.first..span.last + 1].any(state => state is not :open) {
       @add_open_spans(states, span.first, span.last + 1)
-    } else if choose(span, is_enclosed(span, states), costs, untestable_costs, budget) is some(at) {
+      continue
+    }
+
+    if focus.skips(span) { continue }
+    if choose(span, is_enclosed(span, states), costs, untestable_costs, budget) is some(at) {
       return Pick { at, span }
     }
   }

@@ -7,13 +7,15 @@ must not panic
 import ./budget as budgets
 import ./cost_groups { CostGroups }
 import ./coverage { Coverage, states_are_right, unprobed }
-import ./goal { Goal }
+import ./focus { Focus }
+import ./goal as goals { Wishlist, survey_of }
 import ./planner { Planner }
 import ./repeats { Repeats }
 import ./report
 import ./survey
 
 pub type Budget = budgets.Budget
+pub type Goal<Answer> = goals.Goal<Answer>
 pub type Outcome<Answer> = report.Outcome<Answer>
 pub type Report<Answer> = report.Report<Answer>
 pub type Run<Answer> = report.Run<Answer>
@@ -34,12 +36,15 @@ pub type Known<Item: Key, Answer> = Map<Item, Outcome<Answer>>
 // search.
 //
 // `cost` says what probing an item would take, in any unit. It's called once for each position.
+//
+// `goal` says when the search has found enough. No probe is made in a zone that meets it.
 pub fn find_runs<Item: Key + Copy + Owned, Answer: Key + Copy + Owned, E>(
   items: [Item],
   edit known: Known<Item, Answer>,
   probe: fn(Item) -> Outcome<Answer> fails E,
   budget: Budget = :unlimited,
   cost: fn(Item) -> Size = unit_cost,
+  goal: Goal<Answer> = Goal {},
 ) -> Report<Answer> fails BrokenPromise | E {
   // No item is probed twice, and no outcome is lost, even if the call fails.
   claim before ask<Item>(item, _, _) { not (old known).has(item) and ask<Item>(item) never called }
@@ -99,6 +104,8 @@ pub fn find_runs<Item: Key + Copy + Owned, Answer: Key + Copy + Owned, E>(
   var coverage = Coverage<Answer>.new(outcomes_of(items, known)), left = budget
   var planner = Planner.new(coverage.states, count_probed(items, known))
   var untestable_costs = costs_of_untestable(items, known, costs)
+  var wishlist = Wishlist<Answer>.new(goal.wanted, outcomes_of(items, known))
+  var focus = Focus.new(survey_of(outcomes_of(items, known), goal))
 
   // Each turn probes a new item, so the turns never run out early. With a `while`, `stet add` would
   // warn that the loop may not end.
@@ -124,7 +131,7 @@ pub fn find_runs<Item: Key + Copy + Owned, Answer: Key + Copy + Owned, E>(
     }
 
     if coverage.is_promise_broken { break }
-    pick = planner.next(coverage.states, costs, untestable_costs, left) else break
+    pick = planner.next(coverage.states, costs, untestable_costs, left, focus) else break
     proof states_are_right(coverage)
 
     item = items[pick.at]
@@ -135,11 +142,15 @@ pub fn find_runs<Item: Key + Copy + Owned, Answer: Key + Copy + Owned, E>(
     if outcome is :untestable { untestable_costs.add(costs[pick.at]) }
     coverage.mark_item(pick.at, repeats.positions_of(pick.at), outcome)
     planner.record(coverage.states, pick)
+
+    focus.mark_item(pick.at, repeats.positions_of(pick.at), wishlist.mark_of(outcome))
+    wishlist.cross_off(outcome)
+    if wishlist.is_complete() { focus.drop_unwanted() }
   }
 
   proof states_are_right(coverage)
   prove every ask<Item>(_, _, _) failed { false }
-  report.summarize(outcomes_of(items, known), Goal<Answer> {})
+  report.summarize(outcomes_of(items, known), goal)
 }
 
 // The default cost, which favors no item over another.

@@ -4,6 +4,7 @@ import random
 type Check {
   truth: List<Outcome<Int>>,
   costs: List<Size>,
+  goal: Goal<Int> = Goal {},
   known: Known<Int, Int> = Map(),
   asked: List<Int> = [],
 }
@@ -36,6 +37,7 @@ fn Check.search_in(edit self, items: [Int], budget: Budget = :unlimited) -> Repo
     item => probe(item, @truth, edit @asked),
     budget,
     item => @costs[item],
+    @goal,
   )
 }
 
@@ -453,4 +455,127 @@ test "an item that costs the same as the untestable ones can still hold a run" {
 
   expect found.zones == [Zone { first: 5, last: 5, doubt: :untestable }]
   expect found.boundaries.map(boundary => boundary.is_exact) == [false, true]
+}
+
+fn ranges_of(found: Report<Int>) -> List<(Size, Size)> {
+  found.runs.map(run => (run.first, run.last))
+}
+
+// The answer changes among 300 builds that don't compile.
+fn broken_builds(goal: Goal<Int>) -> Check {
+  var check = Check { ..Check(2000, [1000, 1100]), goal }
+  check.make_untestable(900, 1200)
+  check
+}
+
+test "a block of untestable builds is given up, and can be finished later" {
+  var check = broken_builds(Goal { gap: 30 })
+  found = check.search()
+  expect found.is_finished() and check.asked.size <= 50
+  expect ranges_of(found) == [(0, 899), (1200, 1999)] and not found.boundaries[0].is_exact
+  expect found.zones == [Zone { first: 900, last: 1199, doubt: :given_up }]
+
+  skipped = numbers(900, 1200).filter(build => not check.asked.has(build))
+  check = Check { ..check, goal: Goal {}, asked: [] }
+  expect check.search().zones == [Zone { first: 900, last: 1199, doubt: :untestable }]
+  expect check.asked.sorted() == skipped
+}
+
+test "a working stretch that's longer than the gap is found, even one probe at a time" {
+  var check = broken_builds(Goal { gap: 30 })
+  for build in 1040..=1070 { check.truth[build] = :answer(1) }
+  var resumed = copy check
+  found = check.search()
+  expect found.is_finished() and check.asked.size <= 70
+  expect ranges_of(found) == [(0, 899), (1040, 1070), (1200, 1999)]
+  expect found.zones.map(zone => zone.doubt) == [:given_up, :given_up]
+
+  while not resumed.search(:probes(1)).is_finished() {}
+  expect resumed.asked == check.asked
+}
+
+test "a width leaves each change in a zone that's no wider" {
+  var check = Check { ..Check(3650, [1000, 2500]), goal: Goal { width: 30 } }
+  found = check.search()
+  expect found.is_finished() and check.asked.size == 15
+  expect found.boundaries.map(boundary => boundary.is_exact) == [false, false]
+  expect found.zones == [
+    Zone { first: 998, last: 1025, doubt: :narrow_enough },
+    Zone { first: 2480, last: 2507, doubt: :narrow_enough },
+  ]
+}
+
+// The answers are 0 to 5.
+fn six_runs(wanted: [Int]) -> Check {
+  Check { ..Check(2000, [300, 700, 1100, 1500, 1800]), goal: Goal { wanted } }
+}
+
+test "wanting the latest answer skips the older changes" {
+  var check = six_runs([5])
+  found = check.search()
+  expect check.asked.size <= 13 and found.zones.all(zone => zone.doubt is :unwanted)
+  expect found.runs.last() == Run { first: 1800, last: 1999, answer: 5 }
+  expect found.boundaries.last()?.is_exact == true
+}
+
+test "a wanted answer in the middle gets exact boundaries on both sides" {
+  var check = six_runs([2])
+  found = check.search()
+  expect found.is_finished() and check.asked.size <= 25
+  expect found.runs.has(Run { first: 700, last: 1099, answer: 2 })
+  expect found.boundaries.count(edge => edge.is_exact and (edge.from == 2 or edge.to == 2)) == 2
+}
+
+test "wanting an answer that never comes is the same as wanting them all" {
+  var check = six_runs([5, 25]), plain = six_runs([])
+  found = check.search()
+  expect found == plain.search() and found.runs.size == 6 and found.zones.is_empty()
+  expect check.asked == plain.asked and check.asked.size == 48
+}
+
+test "untestable builds before an unwanted run are left alone" {
+  var check = Check { ..Check(2000, [1500]), goal: Goal { wanted: [1] } }
+  check.make_untestable(0, 500)
+  found = check.search()
+  expect check.asked.size <= 15
+  expect found.boundaries
+    == [Boundary { from: 0, to: 1, before: 1499, after: 1500, is_exact: true }]
+
+  expect found.zones.map(zone => (zone.first, zone.doubt)) == [(0, :unwanted)]
+}
+
+fn Check.doubts(edit self, goal: Goal<Int>) -> List<Doubt> {
+  @goal = goal
+  @search(:probes(0)).zones.map(zone => zone.doubt)
+}
+
+test "with no probes, the zones are judged by what's known and this call's goal" {
+  var check = Check(27, [4, 7, 9, 13, 24])
+  for item in [0, 4, 7, 9, 13, 24] { check.known[item] = check.truth[item] }
+  for item in [8, 14, 15, 16, 17, 20, 21, 22, 23] { check.known[item] = :untestable }
+  goal = Goal<Int> { wanted: [2, 4, 5], width: 2, gap: 2 }
+  check.goal = goal
+  expect check.search(:probes(0)).zones == [
+    Zone { first: 1, last: 3, doubt: :unwanted },
+    Zone { first: 5, last: 6, doubt: :narrow_enough },
+    Zone { first: 8, last: 8, doubt: :untestable },
+    Zone { first: 10, last: 12, doubt: :unfinished },
+    Zone { first: 14, last: 23, doubt: :given_up },
+    Zone { first: 25, last: 26, doubt: :unfinished },
+  ]
+
+  expect check.doubts(Goal { ..goal, wanted: [2, 4, 5, 25] })[0] is :unfinished
+  expect check.doubts(Goal { ..goal, gap: 1 })[4] is :unfinished
+  _ = check.known.swap_remove(15)
+  expect check.doubts(goal)[4] is :unfinished and check.asked.is_empty()
+}
+
+test "a broken promise among unwanted answers is still reported" {
+  var check = Check { ..Check(10, []), goal: Goal { wanted: [2] } }
+  for (item, answer) in [(0, 0), (3, 1), (6, 0), (7, 2), (9, 2)] {
+    check.known[item] = :answer(answer)
+  }
+
+  expect check.search() fails BrokenPromise { earlier: 0, between: 3, later: 6 }
+  expect check.asked.is_empty()
 }

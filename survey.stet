@@ -6,11 +6,16 @@ pub type Doubt = untestable | unfinished | unwanted | narrow_enough | given_up
 // All that a goal needs to know of one item.
 pub type Mark = unprobed | untestable | wanted_answer | other_answer
 
+pub fn Mark.is_answer(self) -> Bool { self is :wanted_answer | :other_answer }
+
 // A list's outcomes and a goal, without the answers themselves.
 pub data Survey { marks: List<Mark>, has_all_wanted: Bool, width: Size, gap: Size }
 
 // With fewer, some scattered untestable items could pass for a block.
 const least_untestable = 8
+
+// Whether no zone can meet the goal for now.
+pub fn Survey.has_no_goal(self) -> Bool { not @has_all_wanted and @width == 0 and @gap == 0 }
 
 // Judges the zone at positions first..=last.
 pub fn Survey.doubt(self, first: Size, last: Size) -> Doubt {

@@ -1,6 +1,6 @@
 // Searches a million items in the shapes that give the planner the most work. If a probe ever took
 // time in proportion to the whole list, this would run for hours.
-import runfinder { Known, Outcome, find_runs, unit_cost }
+import runfinder { Goal, Known, Outcome, Run, Zone, find_runs, unit_cost }
 
 const count = 1_000_000
 
@@ -23,8 +23,26 @@ fn search(
   }
 }
 
+fn give_up_on_half(items: [Int]) {
+  var known = Known<Int, Text>()
+  report = find_runs(
+    items,
+    edit known,
+    item => if item < 500_000 { :untestable } else { :answer("a") },
+    goal: Goal { gap: 10_000 },
+  )
+
+  Console.print("half given up: {known.size} probes")
+  if known.size > 160
+      or report.runs != [Run<Text> { first: 500_000, last: 999_999, answer: "a" }]
+      or report.zones != [Zone { first: 0, last: 499_999, doubt: :given_up }] {
+    fail Miscount { shape: "half given up", runs: report.runs.size, probes: known.size }
+  }
+}
+
 fn main() {
   items = List.filled_by(count, at => at)
+  give_up_on_half(items)
   search("ten runs", items, 10, 200, item => :answer(item / 100_000), unit_cost)
   search("rising costs", items, 10, 400, item => :answer(item / 100_000), item => item * item)
   search("all different", items, count, count, item => :answer(item), unit_cost)

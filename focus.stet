@@ -15,10 +15,23 @@ pub fn Focus.skips(self, span: Span) -> Bool {
   @survey.doubt(zone.first, zone.last) is not :unfinished
 }
 
-// Marks the position that was probed, and any others that have the same item.
-pub fn Focus.mark_item(edit self, probed: Size, repeats: [Size], mark: Mark) {
-  @survey.marks[probed] = mark
-  for at in repeats { @survey.marks[at] = mark }
+// Marks the position that was probed, and any others that have the same item. An answer at one of
+// those may split a zone that was skipped, and then this returns the items to consider again.
+pub fn Focus.mark_item(edit self, probed: Size, repeats: [Size], mark: Mark) -> Span? {
+  var reopened = @mark(probed, mark)
+  for at in repeats {
+    zone = @mark(at, mark) else continue
+    others = reopened else zone
+    reopened = Span { first: min(others.first, zone.first), last: max(others.last, zone.last) }
+  }
+
+  reopened
+}
+
+fn Focus.mark(edit self, at: Size, mark: Mark) -> Span? {
+  is_reopened = mark.is_answer() and @skips(Span { first: at, last: at })
+  @survey.marks[at] = mark
+  if is_reopened { zone_around(@survey.marks, at) } else { none }
 }
 
 // Call this once every wanted answer has a run.

@@ -19,6 +19,9 @@ pub type Planner {
   enclosed: Heap<Span> = Heap(),
   exposed: Heap<Span> = Heap(),
   has_odd_probes: Bool,
+
+  // The total width of what has been queued again, which the heaps may now hold twice.
+  pub readonly requeued: Size = 0,
 }
   claim every span in @enclosed.items() { span.last < @item_count }
   claim every span in @exposed.items() { span.last < @item_count }
@@ -61,7 +64,7 @@ pub fn Planner.next(
 
   // Each turn drops at least one item from the spans, so the turns never run out early. With a
   // `while`, `stet add` would warn that the loop may not end.
-  for turn in 0..@item_count {
+  for turn in 0..@item_count + @requeued {
     invariant @total_width() <= @item_count - turn
     invariant every at, state in states {
       if state is :open and budget.can_afford(costs[at]) and (old self).is_queued(at) {
@@ -96,6 +99,20 @@ pub fn Planner.record(edit self, states: [State], pick: Pick) {
 
   @has_odd_probes = not @has_odd_probes
   @add_open_spans(states, pick.span.first, pick.span.last + 1)
+}
+
+// Queues this span's open items again, in case they were dropped. Starting afresh takes a pass over
+// the whole list, so that waits until the heaps could hold a whole list's worth of duplicates.
+pub fn Planner.requeue(edit self, states: [State], span: Span) {
+  proved require span.last < states.size and states.size == @item_count
+
+  requeued = @requeued + span.last - span.first + 1
+  if requeued <= @item_count {
+    @requeued = requeued
+    @add_open_spans(states, span.first, span.last + 1)
+  } else {
+    self = Planner.new(states, if @has_odd_probes { 1 } else { 0 })
+  }
 }
 
 // Adds a span for each stretch of open items in start..end.

@@ -143,7 +143,8 @@ pub fn find_runs<Item: Key + Copy + Owned, Answer: Key + Copy + Owned, E>(
     coverage.mark_item(pick.at, repeats.positions_of(pick.at), outcome)
     planner.record(coverage.states, pick)
 
-    focus.mark_item(pick.at, repeats.positions_of(pick.at), wishlist.mark_of(outcome))
+    reopened = focus.mark_item(pick.at, repeats.positions_of(pick.at), wishlist.mark_of(outcome))
+    if reopened is some(span) { planner.requeue(coverage.states, span) }
     wishlist.cross_off(outcome)
     if wishlist.is_complete() { focus.drop_unwanted() }
   }

@@ -579,3 +579,17 @@ test "a broken promise among unwanted answers is still reported" {
   expect check.search() fails BrokenPromise { earlier: 0, between: 3, later: 6 }
   expect check.asked.is_empty()
 }
+
+test "a zone that was given up is searched again if a repeated item's answer lands in it" {
+  // Item 24 is listed again after item 9, and is probed once the rest has been given up.
+  var items = numbers(0, 26), check = Check { ..Check(26, [5, 25]), goal: Goal { gap: 5 } }
+  items.insert(10, 24)
+  for item in [0, 1, 2, 3, 8, 13, 17, 21, 22] { check.known[item] = :untestable }
+  for item in [23, 25] { check.known[item] = check.truth[item] }
+  var resumed = copy check
+  found = check.search_in(items)
+  expect found.is_finished() and ranges_of(found) == [(4, 4), (5, 25), (26, 26)]
+
+  while not resumed.search_in(items, :probes(1)).is_finished() {}
+  expect resumed.asked == check.asked and check.asked[0] == 24
+}

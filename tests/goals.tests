@@ -200,3 +200,33 @@ test "a finished search misses only what its goal allows" (seed: u64) {
     }
   }
 }
+
+// A zone that may be given up lies before a run, and lists some of the items that come after it.
+// Those are in narrower stretches, so their turn comes once the zone has been passed over.
+fn scene_with_shared_items(edit rng: random.Rng) -> Scene {
+  var scene = Scene {}
+  for item in 0..48 {
+    is_untestable = if item < 40 { item % 3 == 0 or rng.below(4) == 0 } else { item % 2 == 1 }
+    scene.items.push(item)
+    scene.costs.push(rng.below(4))
+    scene.truth.push(if is_untestable { :untestable } else { :answer((item + 13) / 30) })
+    if is_untestable or item == 40 { scene.known[item] = scene.truth[item] }
+  }
+
+  for _ in 0..=rng.below(4) { scene.items.insert(10 + rng.below(30), 41 + rng.below(7)) }
+  scene
+}
+
+test "a goal is also followed when items are listed again, even where they break the promise" (
+  seed: u64,
+) {
+  var rng = random.new(seed)
+  for _ in 0..rounds {
+    var scene = random_scene(edit rng)
+    scene.repeat_items(edit rng, rng.below(40))
+    if rng.below(2) == 0 { scene = scene_with_shared_items(edit rng) }
+    goal = random_goal(edit rng)
+    scene.expect_goal_followed(goal, :cost(rng.below(12)))
+    scene.expect_goal_followed(goal, :unlimited)
+  }
+}

@@ -1,18 +1,37 @@
 // Tells the planner which items the goal lets it skip, as outcomes arrive.
+//
+// A zone may be most of the list, and take a probe for each of its items. So its verdict is kept
+// until an outcome could change it.
 import ./coverage { Span }
 import ./survey { Mark, Survey }
 
-pub type Focus { pub readonly survey: Survey }
+// What was last decided about the zone that an item is in. In a zone that's needed, the watched
+// items are those that keep it from being given up.
+type Verdict = undecided | skipped | needed | watched
 
-pub fn Focus.new(take survey: Survey) -> Focus { Focus { survey } }
+pub type Focus { pub readonly survey: Survey, verdicts: List<Verdict> }
+
+pub fn Focus.new(take survey: Survey) -> Focus {
+  Focus { verdicts: List.filled(survey.marks.size, Verdict.undecided), survey }
+}
 
 // Whether this span of unprobed items is in a zone that meets the goal.
-pub fn Focus.skips(self, span: Span) -> Bool {
+pub fn Focus.skips(edit self, span: Span) -> Bool {
   require span.last < @survey.marks.size
 
   if @survey.has_no_goal() { return false }
-  zone = zone_around(@survey.marks, span.first)
-  @survey.doubt(zone.first, zone.last) is not :unfinished
+  if @verdicts[span.first] is :undecided { @decide(zone_around(@survey.marks, span.first)) }
+  @verdicts[span.first] is :skipped
+}
+
+fn Focus.decide(edit self, zone: Span) {
+  if @survey.doubt(zone.first, zone.last) is not :unfinished {
+    fill(edit @verdicts, zone, :skipped)
+    return
+  }
+
+  fill(edit @verdicts, zone, :needed)
+  if @survey.obstacle(zone.first, zone.last) is some(part) { fill(edit @verdicts, part, :watched) }
 }
 
 // Marks the position that was probed, and any others that have the same item. An answer at one of
@@ -29,13 +48,28 @@ pub fn Focus.mark_item(edit self, probed: Size, repeats: [Size], mark: Mark) -> 
 }
 
 fn Focus.mark(edit self, at: Size, mark: Mark) -> Span? {
-  is_reopened = mark.is_answer() and @skips(Span { first: at, last: at })
+  if @survey.marks[at] is not :unprobed { return none }
+  verdict = @verdicts[at]
   @survey.marks[at] = mark
-  if is_reopened { zone_around(@survey.marks, at) } else { none }
+  if verdict is :undecided or (mark is :untestable and verdict is not :watched) { return none }
+
+  zone = zone_around(@survey.marks, at)
+  fill(edit @verdicts, zone, :undecided)
+  if verdict is :skipped { zone } else { none }
 }
 
-// Call this once every wanted answer has a run.
-pub fn Focus.drop_unwanted(edit self) { @survey.has_all_wanted = true }
+// Call this once every wanted answer has a run. Any zone that was needed may then be unwanted.
+pub fn Focus.drop_unwanted(edit self) {
+  if @survey.has_all_wanted { return }
+  @survey.has_all_wanted = true
+  @verdicts = @verdicts.map(verdict => if verdict is :skipped { verdict } else { :undecided })
+}
+
+fn fill(edit verdicts: List<Verdict>, span: Span, verdict: Verdict) {
+  require span.last < verdicts.size
+
+  for at in span.first..span.last + 1 { verdicts[at] = verdict }
+}
 
 // Returns the stretch without answers that this position is in.
 fn zone_around(marks: [Mark], at: Size) -> Span {

@@ -45,7 +45,7 @@ pub fn Planner.next(
   costs: [Size],
   untestable_costs: CostGroups,
   budget: Budget,
-  focus: Focus,
+  edit focus: Focus,
 ) -> Pick? {
   proved require states.size == @item_count and costs.size == @item_count
   proved require @total_width() <= @item_count

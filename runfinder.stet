@@ -101,11 +101,12 @@ pub fn find_runs<Item: Key + Copy + Owned, Answer: Key + Copy + Owned, E>(
 
   costs = items.map(cost)
   repeats = Repeats.new(items)
-  var coverage = Coverage<Answer>.new(outcomes_of(items, known)), left = budget
+  at_first = outcomes_of(items, known)
+  var coverage = Coverage<Answer>.new(at_first), left = budget
   var planner = Planner.new(coverage.states, count_probed(items, known))
   var untestable_costs = costs_of_untestable(items, known, costs)
-  var wishlist = Wishlist<Answer>.new(goal.wanted, outcomes_of(items, known))
-  var focus = Focus.new(survey_of(outcomes_of(items, known), goal))
+  var wishlist = Wishlist<Answer>.new(goal.wanted, at_first)
+  var focus = Focus.new(survey_of(at_first, goal))
 
   // Each turn probes a new item, so the turns never run out early. With a `while`, `stet add` would
   // warn that the loop may not end.
@@ -131,7 +132,7 @@ pub fn find_runs<Item: Key + Copy + Owned, Answer: Key + Copy + Owned, E>(
     }
 
     if coverage.is_promise_broken { break }
-    pick = planner.next(coverage.states, costs, untestable_costs, left, focus) else break
+    pick = planner.next(coverage.states, costs, untestable_costs, left, edit focus) else break
     proof states_are_right(coverage)
 
     item = items[pick.at]
@@ -140,10 +141,11 @@ pub fn find_runs<Item: Key + Copy + Owned, Answer: Key + Copy + Owned, E>(
     known[item] = outcome
 
     if outcome is :untestable { untestable_costs.add(costs[pick.at]) }
-    coverage.mark_item(pick.at, repeats.positions_of(pick.at), outcome)
+    positions = repeats.positions_of(pick.at)
+    coverage.mark_item(pick.at, positions, outcome)
     planner.record(coverage.states, pick)
 
-    reopened = focus.mark_item(pick.at, repeats.positions_of(pick.at), wishlist.mark_of(outcome))
+    reopened = focus.mark_item(pick.at, positions, wishlist.mark_of(outcome))
     if reopened is some(span) { planner.requeue(coverage.states, span) }
     wishlist.cross_off(outcome)
     if wishlist.is_complete() { focus.drop_unwanted() }

@@ -13,10 +13,11 @@ fn search(
   most_probes: Int,
   probe: fn(Int) -> Outcome<Int>,
   cost: fn(Int) -> Size,
+  goal: Goal<Int> = Goal {},
 ) {
   var known = Known<Int, Int>()
   started = Clock.monotonic()
-  report = find_runs(items, edit known, probe, :unlimited, cost)
+  report = find_runs(items, edit known, probe, :unlimited, cost, goal)
   Console.print("{shape}: {known.size} probes in {Clock.monotonic() - started}")
   if not report.is_finished() or report.runs.size != runs or known.size > most_probes {
     fail Miscount { shape, runs: report.runs.size, probes: known.size }
@@ -40,9 +41,53 @@ fn give_up_on_half(items: [Int]) {
   }
 }
 
+// These goals skip little, so the zones have to be judged again and again.
+fn search_with_goals(items: [Int]) {
+  half = count / 2
+  for goal in [
+    Goal<Int> { width: 1 },
+    Goal<Int> { gap: 1 },
+    Goal<Int> { wanted: [0, -1], gap: 2 },
+  ] {
+    search("all untestable, {goal}", items, 0, count, _ => :untestable, unit_cost, goal)
+  }
+
+  every_other = items.map(at => if at % 2 == 0 { 0 } else { at })
+  goal = Goal<Int> { wanted: items, gap: 1 }
+  search("all different and wanted", items, count, count, item => :answer(item), unit_cost, goal)
+  search(
+    "listed twice, with a gap",
+    items.map(at => at % half),
+    0,
+    half,
+    _ => :untestable,
+    unit_cost,
+    Goal { gap: 1 },
+  )
+  search(
+    "one item in every other place, with a width",
+    every_other,
+    half,
+    half + 1,
+    item => if item == 0 { :untestable } else { :answer(item) },
+    unit_cost,
+    Goal { width: 1 },
+  )
+  search(
+    "many blocks to give up",
+    items,
+    count / 100,
+    half,
+    item => if item % 100 < 60 { :untestable } else { :answer(item / 100) },
+    unit_cost,
+    Goal { gap: 5 },
+  )
+}
+
 fn main() {
   items = List.filled_by(count, at => at)
   give_up_on_half(items)
+  search_with_goals(items)
   search("ten runs", items, 10, 200, item => :answer(item / 100_000), unit_cost)
   search("rising costs", items, 10, 400, item => :answer(item / 100_000), item => item * item)
   search("all different", items, count, count, item => :answer(item), unit_cost)

@@ -2,8 +2,8 @@
 // mistake in choosing them can waste probes, but can't make a report false.
 //
 // `outcomes` has an entry for each item, which is none if that item hasn't been probed.
-import ./goal { Goal, survey_of }
-import ./survey { Doubt, Survey }
+import ./goal { Goal, doubt_of, survey_of }
+import ./survey { Doubt, Survey, is_zone }
 
 // What probing one item gave.
 pub type Outcome<Answer> = answer(Answer) | untestable
@@ -52,6 +52,11 @@ pub fn summarize<Answer: Key + Copy + Owned>(
   }
 
   claim if succeeds { keeps_promise(outcomes) and is_faithful(result, outcomes) }
+  claim if succeeds {
+    every zone in result.zones {
+      zone.doubt == doubt_of(outcomes, goal, zone.first, zone.last)
+    }
+  }
 
   runs = runs_in(outcomes)
   zones = zones_around(runs, outcomes, survey_of(outcomes, goal))
@@ -118,9 +123,16 @@ fn zones_around<Answer: Equal>(
   outcomes: [Outcome<Answer>?],
   survey: Survey,
 ) -> List<Zone> {
-  require runs.all(run => run.first < outcomes.size) and survey.marks.size == outcomes.size
+  require runs.all(run => run.first < outcomes.size)
+  proved require survey.marks.size == outcomes.size
   proved require are_runs_of(runs, outcomes, outcomes.size)
+  proved require every at, mark in survey.marks {
+    (mark is :unprobed) == (outcomes[at] is none)
+      and (mark is :untestable) == (outcomes[at] is some(:untestable))
+  }
+
   claim every zone in result { is_zone_of(zone, outcomes) }
+  claim every zone in result { zone.doubt == survey.ruling(zone.first, zone.last) }
   claim are_apart(result)
   claim every at in 0..outcomes.size { times_covered(at, runs, result) == 1 }
 
@@ -141,7 +153,7 @@ fn zones_around<Answer: Equal>(
 }
 
 fn zone_of(survey: Survey, first: Size, last: Size) -> Zone {
-  require first <= last < survey.marks.size
+  proved require is_zone(survey.marks, first, last)
 
   Zone { first, last, doubt: survey.doubt(first, last) }
 }

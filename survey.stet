@@ -20,7 +20,8 @@ pub fn Survey.has_no_goal(self) -> Bool { not @has_all_wanted and @width == 0 an
 
 // Judges the zone at positions first..=last.
 pub fn Survey.doubt(self, first: Size, last: Size) -> Doubt {
-  require first <= last < @marks.size
+  proved require is_zone(@marks, first, last)
+  claim result == @ruling(first, last)
 
   if not @marks[first..last + 1].has(:unprobed) { return :untestable }
   if @is_unwanted(first, last) { return :unwanted }
@@ -41,7 +42,12 @@ fn Survey.is_narrow_enough(self, first: Size, last: Size) -> Bool {
 // Returns none if the zone is to be given up. Otherwise it returns a part of the zone, and the zone
 // can't be given up until an item in that part is probed.
 pub fn Survey.obstacle(self, first: Size, last: Size) -> Span? {
-  require first <= last < @marks.size
+  proved require is_zone(@marks, first, last)
+  claim if result is some(part) {
+    is_obstacle(@marks, @gap, first, last, part.first, part.last)
+  }
+
+  claim (result is none) == is_given_up(@marks, @gap, first, last)
 
   if @marks[first] is :unprobed { return Span { first, last: first } }
   if @marks[last] is :unprobed { return Span { first: last, last } }
@@ -56,9 +62,27 @@ pub fn Survey.obstacle(self, first: Size, last: Size) -> Span? {
 // Returns where each stretch of more unprobed items than the gap starts.
 fn Survey.wide_stretches(self, first: Size, last: Size) -> List<Size> {
   require first <= last < @marks.size
+  claim every start in result {
+    first <= start and start + @gap <= last and are_unprobed(@marks, start, start + @gap)
+  }
+
+  claim if result.is_empty() {
+    every start in first..=last - @gap { not are_unprobed(@marks, start, start + @gap) }
+  }
 
   var starts = List<Size>(), start = first
   for at in first..last + 1 {
+    invariant first <= start <= at and are_unprobed(@marks, start, at - 1)
+    invariant start == first or @marks[start - 1] is not :unprobed
+    invariant every other in starts {
+      first <= other and other + @gap < at and are_unprobed(@marks, other, other + @gap)
+    }
+
+    invariant if starts.is_empty() {
+      at - start <= @gap
+        and every other in first..at - @gap { not are_unprobed(@marks, other, other + @gap) }
+    }
+
     if @marks[at] is not :unprobed {
       start = at + 1
     } else if at - start == @gap {
@@ -67,4 +91,74 @@ fn Survey.wide_stretches(self, first: Size, last: Size) -> List<Size> {
   }
 
   starts
+}
+
+// The claims are written in terms of these definitions, which are never compiled.
+
+// Whether these positions hold no answer, and reach to one or to an end of the list on each side.
+pub spec fn is_zone(marks: [Mark], first: Int, last: Int) -> Bool {
+  0 <= first <= last < marks.size
+    and (first == 0 or marks[first - 1].is_answer())
+    and (last == marks.size - 1 or marks[last + 1].is_answer())
+    and every at in first..=last { not marks[at].is_answer() }
+}
+
+pub spec fn Survey.ruling(self, first: Int, last: Int) -> Doubt {
+  doubt_by_rule(@marks, @has_all_wanted, @width, @gap, first, last)
+}
+
+pub spec fn doubt_by_rule(
+  marks: [Mark],
+  has_all_wanted: Bool,
+  width: Int,
+  gap: Int,
+  first: Int,
+  last: Int,
+) -> Doubt {
+  if every at in first..=last { is_marked(marks, at, :untestable) } { return :untestable }
+  if has_all_wanted
+      and not is_marked(marks, first - 1, :wanted_answer)
+      and not is_marked(marks, last + 1, :wanted_answer) {
+    return :unwanted
+  }
+
+  if 0 < first and last + 1 < marks.size and last - first < width { return :narrow_enough }
+  if is_given_up(marks, gap, first, last) { :given_up } else { :unfinished }
+}
+
+pub spec fn is_given_up(marks: [Mark], gap: Int, first: Int, last: Int) -> Bool {
+  is_marked(marks, first, :untestable)
+    and is_marked(marks, last, :untestable)
+    and untestable_count(marks, first, last) >= 8
+    and every start in first..=last - gap { not are_unprobed(marks, start, start + gap) }
+}
+
+// Whether the items at from..=to keep the zone at first..=last from being given up.
+pub spec fn is_obstacle(
+  marks: [Mark],
+  gap: Int,
+  first: Int,
+  last: Int,
+  from: Int,
+  to: Int,
+) -> Bool {
+  first <= from <= to <= last
+    and ((are_unprobed(marks, from, to) and (from == first or to == last or to == from + gap))
+      or (from == first and to == last and untestable_count(marks, first, last) < 8))
+}
+
+pub spec fn untestable_count(marks: [Mark], first: Int, last: Int) -> Int {
+  if 0 <= first <= last < marks.size {
+    marks[first..last + 1].count(mark => mark is :untestable)
+  } else {
+    0
+  }
+}
+
+pub spec fn are_unprobed(marks: [Mark], first: Int, last: Int) -> Bool {
+  every at in first..=last { is_marked(marks, at, :unprobed) }
+}
+
+pub spec fn is_marked(marks: [Mark], at: Int, mark: Mark) -> Bool {
+  0 <= at < marks.size and marks[at] == mark
 }

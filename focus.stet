@@ -3,42 +3,105 @@
 // A zone may be most of the list, and take a probe for each of its items. So its verdict is kept
 // until an outcome could change it.
 import ./coverage { Span }
-import ./survey { Mark, Survey }
+import ./survey { Mark, Survey, are_unprobed, is_given_up, is_obstacle, is_zone, untestable_count }
 
 // What was last decided about the zone that an item is in. In a zone that's needed, the watched
 // items are those that keep it from being given up.
 type Verdict = undecided | skipped | needed | watched
 
 pub type Focus { pub readonly survey: Survey, verdicts: List<Verdict> }
+  claim @verdicts.size == @survey.marks.size
+  claim are_current(@verdicts, @survey)
 
 pub fn Focus.new(take survey: Survey) -> Focus {
+  claim result.survey == old survey
+
   Focus { verdicts: List.filled(survey.marks.size, Verdict.undecided), survey }
 }
 
 // Whether this span of unprobed items is in a zone that meets the goal.
 pub fn Focus.skips(edit self, span: Span) -> Bool {
-  require span.last < @survey.marks.size
+  proved require are_unprobed(@survey.marks, span.first, span.last)
+    and span.last < @survey.marks.size
+  claim @survey == old @survey
+  claim every at: Int {
+    if (old self).is_skipped(at) { @is_skipped(at) }
+  }
 
+  claim every at in span.first..=span.last {
+    if result { @is_skipped(at) } else { @survey.needs(at) }
+  }
+
+  spec zone = zone_around(@survey.marks, span.first)
+  prove is_zone(@survey.marks, zone.first, zone.last) and span.last <= zone.last
+  prove is_current(@verdicts, @survey, zone.first, zone.last)
   if @survey.has_no_goal() { return false }
   if @verdicts[span.first] is :undecided { @decide(zone_around(@survey.marks, span.first)) }
+  prove is_current(@verdicts, @survey, zone.first, zone.last)
   @verdicts[span.first] is :skipped
 }
 
 fn Focus.decide(edit self, zone: Span) {
-  if @survey.doubt(zone.first, zone.last) is not :unfinished {
-    fill(edit @verdicts, zone, :skipped)
-    return
+  proved require is_zone(@survey.marks, zone.first, zone.last)
+  claim @survey == old @survey
+  claim every at, verdict in @verdicts {
+    if zone.first <= at <= zone.last {
+      verdict is not :undecided
+    } else {
+      verdict == (old @verdicts)[at]
+    }
   }
 
-  fill(edit @verdicts, zone, :needed)
-  if @survey.obstacle(zone.first, zone.last) is some(part) { fill(edit @verdicts, part, :watched) }
+  spec before = @verdicts
+  if @survey.doubt(zone.first, zone.last) is not :unfinished {
+    fill(edit @verdicts, zone, :skipped)
+  } else {
+    fill(edit @verdicts, zone, :needed)
+    if @survey.obstacle(zone.first, zone.last) is some(part) {
+      fill(edit @verdicts, part, :watched)
+      prove is_watched(@verdicts, @survey, zone.first, zone.last, part.first, part.last)
+    }
+  }
+
+  prove is_current(@verdicts, @survey, zone.first, zone.last)
+  prove every first in 0..@verdicts.size {
+    every last in first..@verdicts.size {
+      if is_zone(@survey.marks, first, last) { is_current(@verdicts, @survey, first, last) }
+    }
+  } by {
+    zones_are_apart(@survey.marks, first, last, zone.first, zone.last)
+    if last < zone.first or zone.last < first {
+      stays_current(before, @survey, @verdicts, @survey, first, last)
+    }
+  }
 }
 
 // Marks the position that was probed, and any others that have the same item. An answer at one of
 // those may split a zone that was skipped, and then this returns the items to consider again.
 pub fn Focus.mark_item(edit self, probed: Size, repeats: [Size], mark: Mark) -> Span? {
+  proved require mark is not :unprobed
+    and probed < @survey.marks.size
+    and @survey.marks[probed] is :unprobed
+  proved require every at in repeats { at < @survey.marks.size and @survey.marks[at] is :unprobed }
+  claim @survey.has_same_goal(old @survey)
+  claim every at, marked in @survey.marks {
+    marked == if at == probed or repeats.has(at) { mark } else { (old @survey.marks)[at] }
+  }
+
+  claim @reopens_only(old self, result)
+
   var reopened = @mark(probed, mark)
-  for at in repeats {
+  for i, at in repeats {
+    invariant @survey.has_same_goal(old @survey) and @reopens_only(old self, reopened)
+    invariant every other, marked in @survey.marks {
+      marked
+        == if other == probed or repeats[..i].has(other) {
+          mark
+        } else {
+          (old @survey.marks)[other]
+        }
+    }
+
     zone = @mark(at, mark) else continue
     others = reopened else zone
     reopened = Span { first: min(others.first, zone.first), last: max(others.last, zone.last) }
@@ -48,25 +111,70 @@ pub fn Focus.mark_item(edit self, probed: Size, repeats: [Size], mark: Mark) -> 
 }
 
 fn Focus.mark(edit self, at: Size, mark: Mark) -> Span? {
-  if @survey.marks[at] is not :unprobed { return none }
-  verdict = @verdicts[at]
-  @survey.marks[at] = mark
-  if verdict is :undecided or (mark is :untestable and verdict is not :watched) { return none }
+  proved require mark is not :unprobed and at < @survey.marks.size
+  proved require @survey.marks[at] is :unprobed or @survey.marks[at] == mark
+  claim @survey.has_same_goal(old @survey)
+  claim @survey.marks == (old @survey.marks).with_item_at(at, mark)
+  claim @reopens_only(old self, result)
 
-  zone = zone_around(@survey.marks, at)
-  fill(edit @verdicts, zone, :undecided)
-  if verdict is :skipped { zone } else { none }
+  if @survey.marks[at] is not :unprobed { return none }
+  spec before = self
+  spec around = zone_around(@survey.marks, at)
+  prove is_zone(@survey.marks, around.first, around.last)
+  prove is_current(@verdicts, @survey, around.first, around.last)
+
+  verdict = @verdicts[at]
+  var reopened: Span? = none
+  if verdict is :watched or (mark.is_answer() and verdict is not :undecided) {
+    zone = zone_around(@survey.marks, at)
+    fill(edit @verdicts, zone, :undecided)
+    if verdict is :skipped { reopened = zone }
+  }
+
+  @survey.marks[at] = mark
+  prove every first in 0..@verdicts.size {
+    every last in first..@verdicts.size {
+      if is_zone(@survey.marks, first, last) { is_current(@verdicts, @survey, first, last) }
+    }
+  } by {
+    if last < around.first or around.last < first {
+      prove is_zone(before.survey.marks, first, last)
+      stays_current(before.verdicts, before.survey, @verdicts, @survey, first, last)
+    } else if @verdicts[at] is :undecided {
+      prove around.first <= first and last <= around.last
+    } else {
+      prove first == around.first and last == around.last
+      outlasts_untestable(@verdicts, before.survey, @survey, first, last, at)
+    }
+  }
+
+  reopened
 }
 
 // Call this once every wanted answer has a run. Any zone that was needed may then be unwanted.
 pub fn Focus.drop_unwanted(edit self) {
+  claim @survey == Survey { ..old @survey, has_all_wanted: true }
+  claim every at: Int { @is_skipped(at) == (old self).is_skipped(at) }
+
+  spec before = self
   if @survey.has_all_wanted { return }
   @survey.has_all_wanted = true
   @verdicts = @verdicts.map(verdict => if verdict is :skipped { verdict } else { :undecided })
+  prove every first in 0..@verdicts.size {
+    every last in first..@verdicts.size {
+      if is_zone(@survey.marks, first, last) { is_current(@verdicts, @survey, first, last) }
+    }
+  } by {
+    prove is_current(before.verdicts, before.survey, first, last)
+  }
 }
 
 fn fill(edit verdicts: List<Verdict>, span: Span, verdict: Verdict) {
   require span.last < verdicts.size
+  claim verdicts.size == old verdicts.size
+  claim every at, given in verdicts {
+    given == if span.first <= at <= span.last { verdict } else { (old verdicts)[at] }
+  }
 
   for at in span.first..span.last + 1 { verdicts[at] = verdict }
 }
@@ -74,8 +182,151 @@ fn fill(edit verdicts: List<Verdict>, span: Span, verdict: Verdict) {
 // Returns the stretch without answers that this position is in.
 fn zone_around(marks: [Mark], at: Size) -> Span {
   require at < marks.size
+  claim result.first <= at <= result.last < marks.size
+  claim if not marks[at].is_answer() { is_zone(marks, result.first, result.last) }
 
   before = marks[..at].find_last_where(mark => mark.is_answer()) else -1
   after = marks[at + 1..].find_where(mark => mark.is_answer()) else (marks.size - at - 1)
   Span { first: before + 1, last: at + after }
+}
+
+pub spec fn Focus.is_skipped(self, at: Int) -> Bool {
+  0 <= at < @verdicts.size and @verdicts[at] is :skipped
+}
+
+// Whether every item that was skipped before still is, apart from those in this span.
+pub spec fn Focus.reopens_only(self, before: Focus, reopened: Span?) -> Bool {
+  (if reopened is some(span) { span.last < @survey.marks.size }) and every at: Int {
+    if before.is_skipped(at) {
+      @is_skipped(at) or (reopened is some(span) and span.first <= at <= span.last)
+    }
+  }
+}
+
+spec fn are_current(verdicts: [Verdict], survey: Survey) -> Bool {
+  every first in 0..verdicts.size {
+    every last in first..verdicts.size {
+      if is_zone(survey.marks, first, last) { is_current(verdicts, survey, first, last) }
+    }
+  }
+}
+
+// A zone is decided as a whole, or not at all.
+spec fn is_current(verdicts: [Verdict], survey: Survey, first: Int, last: Int) -> Bool {
+  opaque
+  0 <= first <= last < verdicts.size and match verdicts[first] {
+    :undecided => every at in first..=last { verdicts[at] is :undecided }
+    :skipped => survey.ruling(first, last) is not :unfinished
+      and every at in first..=last { verdicts[at] is :skipped }
+    :needed | :watched => survey.ruling(first, last) is :unfinished | :untestable
+      and (every at in first..=last { verdicts[at] is :needed | :watched })
+      and any from in first..=last {
+        any to in from..=last { is_watched(verdicts, survey, first, last, from, to) }
+      }
+  }
+}
+
+spec fn is_watched(
+  verdicts: [Verdict],
+  survey: Survey,
+  first: Int,
+  last: Int,
+  from: Int,
+  to: Int,
+) -> Bool {
+  is_obstacle(survey.marks, survey.gap, first, last, from, to)
+    and every at in from..=to { 0 <= at < verdicts.size and verdicts[at] is :watched }
+}
+
+// The goal allows whatever is skipped.
+pub proof fn skipped_is_not_needed(focus: Focus) {
+  claim every at: Int {
+    if focus.is_skipped(at) { not focus.survey.needs(at) }
+  }
+}
+
+proof fn zones_are_apart(marks: [Mark], first: Int, last: Int, other_first: Int, other_last: Int) {
+  claim if is_zone(marks, first, last) and is_zone(marks, other_first, other_last) {
+    last < other_first or other_last < first or (first == other_first and last == other_last)
+  }
+}
+
+// A verdict depends only on its zone, and on the items beside that.
+proof fn stays_current(
+  verdicts: [Verdict],
+  survey: Survey,
+  new_verdicts: [Verdict],
+  new_survey: Survey,
+  first: Int,
+  last: Int,
+) {
+  require new_survey.has_same_goal(survey)
+  require verdicts.size == survey.marks.size and new_verdicts.size == verdicts.size
+  require is_current(verdicts, survey, first, last)
+  require every at in first..=last { new_verdicts[at] == verdicts[at] }
+  require every at, mark in survey.marks {
+    if first - 1 <= at <= last + 1 { new_survey.marks[at] == mark }
+  }
+
+  claim is_current(new_verdicts, new_survey, first, last)
+
+  prove new_survey.marks[first..last + 1] == survey.marks[first..last + 1]
+  prove untestable_count(new_survey.marks, first, last)
+    == untestable_count(survey.marks, first, last)
+  prove every start in first..=last - survey.gap {
+    are_unprobed(new_survey.marks, start, start + survey.gap)
+      == are_unprobed(survey.marks, start, start + survey.gap)
+  }
+
+  prove is_given_up(new_survey.marks, survey.gap, first, last)
+    == is_given_up(survey.marks, survey.gap, first, last)
+  prove new_survey.ruling(first, last) == survey.ruling(first, last)
+  prove every from in first..=last {
+    every to in from..=last {
+      if is_watched(verdicts, survey, first, last, from, to) {
+        is_watched(new_verdicts, new_survey, first, last, from, to)
+      }
+    }
+  }
+}
+
+// An untestable item changes no verdict unless it was watched.
+proof fn outlasts_untestable(
+  verdicts: [Verdict],
+  survey: Survey,
+  new_survey: Survey,
+  first: Int,
+  last: Int,
+  at: Int,
+) {
+  require new_survey.has_same_goal(survey) and verdicts.size == survey.marks.size
+  require is_zone(survey.marks, first, last)
+    and first <= at <= last
+    and is_current(verdicts, survey, first, last)
+  require survey.marks[at] is :unprobed and verdicts[at] is not :watched
+  require new_survey.marks == survey.marks.with_item_at(at, :untestable)
+  claim is_current(verdicts, new_survey, first, last)
+
+  prove new_survey.marks[first..last + 1]
+    == survey.marks[first..last + 1].with_item_at(at - first, :untestable)
+  prove untestable_count(new_survey.marks, first, last)
+    >= untestable_count(survey.marks, first, last)
+  prove every start in first..=last - survey.gap {
+    if are_unprobed(new_survey.marks, start, start + survey.gap) {
+      are_unprobed(survey.marks, start, start + survey.gap)
+    }
+  }
+
+  prove if is_given_up(survey.marks, survey.gap, first, last) {
+    is_given_up(new_survey.marks, survey.gap, first, last)
+  }
+
+  prove every from in first..=last {
+    every to in from..=last {
+      if is_watched(verdicts, survey, first, last, from, to) {
+        is_watched(verdicts, new_survey, first, last, from, to)
+          and not is_given_up(new_survey.marks, survey.gap, first, last)
+      }
+    }
+  }
 }

@@ -1,6 +1,8 @@
 // What a caller asks of a search, and which of the answers that they want have turned up.
+import ./coverage { Span }
+import ./focus { Focus }
 import ./report { Outcome, gave }
-import ./survey { Doubt, Mark, Survey, doubt_by_rule }
+import ./survey { Doubt, Mark, Survey, doubt_by_rule, is_zone }
 
 // Says when a search has found enough. Each part may be left out.
 pub data Goal<Answer> {
@@ -32,14 +34,58 @@ pub fn Wishlist.new<Answer: Key + Copy + Owned>(
   wishlist
 }
 
-pub fn Wishlist.cross_off(edit self, outcome: Outcome<Answer>) {
+// Takes note of a probe's outcome, and passes it on to the focus. Returns what that reopened.
+pub fn Wishlist.record<Answer: Key + Copy + Owned>(
+  edit self,
+  edit focus: Focus,
+  probed: Size,
+  repeats: [Size],
+  outcome: Outcome<Answer>,
+  goal: ProofOnly<Goal<Answer>>,
+  before: ProofOnly<List<Outcome<Answer>?>>,
+  after: ProofOnly<List<Outcome<Answer>?>>,
+) -> Span? {
+  proved require are_in_step(self, focus.survey, before, goal)
+  proved require probed < before.size and before[probed] is none
+  proved require every at in repeats { at < before.size and before[at] is none }
+  proved require after.size == before.size and every at, marked in after {
+    marked == if at == probed or repeats.has(at) { some(outcome) } else { before[at] }
+  }
+
+  claim are_in_step(self, focus.survey, after, goal) and focus.survey.marks.size == after.size
+  claim focus.reopens_only(old focus, result)
+
+  prove every answer: Answer {
+    is_found(after, answer) == (is_found(before, answer) or outcome == :answer(answer))
+  } by {
+    prove if outcome == :answer(answer) { gave(after, probed, answer) }
+    prove every at in 0..after.size {
+      if gave(before, at, answer) { gave(after, at, answer) }
+    }
+
+    prove every at in 0..after.size {
+      if gave(after, at, answer) { gave(before, at, answer) or outcome == :answer(answer) }
+    }
+  }
+
+  reopened = focus.mark_item(probed, repeats, @mark_of(outcome))
+  prove focus.survey.marks == marks_of(after, goal.wanted)
+  @cross_off(outcome)
+  prove @is_in_step(goal.wanted, after)
+  proof complete_if_all_found(self, goal.wanted, after)
+  prove if has_all(before, goal.wanted) { has_all(after, goal.wanted) }
+  if @is_complete() { focus.drop_unwanted() }
+  reopened
+}
+
+fn Wishlist.cross_off(edit self, outcome: Outcome<Answer>) {
   if outcome is :answer(answer) { _ = @missing.swap_remove(answer) }
 }
 
 // If no answer was named, there may always be another to find.
-pub fn Wishlist.is_complete(self) -> Bool { not @wanted.is_empty() and @missing.is_empty() }
+fn Wishlist.is_complete(self) -> Bool { not @wanted.is_empty() and @missing.is_empty() }
 
-pub fn Wishlist.mark_of(self, outcome: Outcome<Answer>) -> Mark {
+fn Wishlist.mark_of(self, outcome: Outcome<Answer>) -> Mark {
   :answer(answer) = outcome else return :untestable
   if @wanted.has(answer) { :wanted_answer } else { :other_answer }
 }
@@ -51,6 +97,7 @@ pub fn survey_of<Answer: Key + Copy + Owned>(
   claim is_survey_of(result, outcomes, goal)
 
   wishlist = Wishlist<Answer>.new(goal.wanted, outcomes)
+  proof complete_if_all_found(wishlist, goal.wanted, outcomes)
   Survey {
     marks: outcomes.map(outcome => if outcome is some(known) {
       wishlist.mark_of(known)
@@ -82,6 +129,21 @@ pub spec fn doubt_of<Answer: Equal>(
   )
 }
 
+// Whether this position is in a zone that's still unfinished.
+pub spec fn is_needed<Answer: Equal>(
+  outcomes: [Outcome<Answer>?],
+  goal: Goal<Answer>,
+  at: Int,
+) -> Bool {
+  opaque
+  any first in 0..=at {
+    any last in at..outcomes.size {
+      is_zone(marks_of(outcomes, goal.wanted), first, last)
+        and doubt_of(outcomes, goal, first, last) is :unfinished
+    }
+  }
+}
+
 pub spec fn is_survey_of<Answer: Equal>(
   survey: Survey,
   outcomes: [Outcome<Answer>?],
@@ -109,9 +171,44 @@ spec fn is_found<Answer: Equal>(outcomes: [Outcome<Answer>?], answer: Answer) ->
   any at in 0..outcomes.size { gave(outcomes, at, answer) }
 }
 
+pub spec fn are_in_step<Answer: Key + Owned>(
+  wishlist: Wishlist<Answer>,
+  survey: Survey,
+  outcomes: [Outcome<Answer>?],
+  goal: Goal<Answer>,
+) -> Bool {
+  opaque
+  wishlist.is_in_step(goal.wanted, outcomes) and is_survey_of(survey, outcomes, goal)
+}
+
 pub spec fn Wishlist.is_in_step(self, wanted: [Answer], outcomes: [Outcome<Answer>?]) -> Bool {
   every answer: Answer {
     @wanted.has(answer) == wanted.has(answer)
       and @missing.has(answer) == (wanted.has(answer) and not is_found(outcomes, answer))
   }
+}
+
+// The survey that a search keeps up says what a report would.
+pub proof fn survey_is_right<Answer: Key + Owned>(
+  wishlist: Wishlist<Answer>,
+  survey: Survey,
+  outcomes: [Outcome<Answer>?],
+  goal: Goal<Answer>,
+) {
+  require are_in_step(wishlist, survey, outcomes, goal)
+  claim survey.marks.size == outcomes.size
+  claim every at, outcome in outcomes {
+    if outcome is none { survey.marks[at] is :unprobed }
+  }
+
+  claim every at: Int { survey.needs(at) == is_needed(outcomes, goal, at) }
+}
+
+proof fn complete_if_all_found<Answer: Key + Owned>(
+  wishlist: Wishlist<Answer>,
+  wanted: [Answer],
+  outcomes: [Outcome<Answer>?],
+) {
+  require wishlist.is_in_step(wanted, outcomes)
+  claim wishlist.is_complete() == has_all(outcomes, wanted)
 }

@@ -25,9 +25,10 @@ pub type Planner {
 }
   claim every span in @enclosed.items() { span.last < @item_count }
   claim every span in @exposed.items() { span.last < @item_count }
+  claim @requeued <= @item_count
 
 pub fn Planner.new(states: [State], probe_count: Size) -> Planner {
-  claim result.item_count == states.size
+  claim result.item_count == states.size and result.requeued == 0
   claim result.total_width() <= states.size
   claim every at, state in states {
     if state is :open { result.is_queued(at) }
@@ -48,16 +49,27 @@ pub fn Planner.next(
   edit focus: Focus,
 ) -> Pick? {
   proved require states.size == @item_count and costs.size == @item_count
-  proved require @total_width() <= @item_count
-  claim if result is some(pick) { @total_width() + width(pick.span) <= @item_count }
+  proved require @total_width() <= @item_count + @requeued
+  proved require focus.survey.marks.size == @item_count
+  proved require every at, state in states {
+    if state is :open { focus.survey.marks[at] is :unprobed }
+  }
+
+  claim if result is some(pick) { @total_width() + width(pick.span) <= @item_count + @requeued }
   claim if result is some(pick) { pick.span.last < @item_count }
   claim if result is some(pick) {
     pick.at < costs.size and budget.can_afford(costs[pick.at]) and states[pick.at] is :open
   }
 
-  // An open item is only dropped if it can't be afforded.
+  claim if result is some(pick) { focus.survey.needs(pick.at) }
+  claim focus.survey == old focus.survey and focus.reopens_only(old focus, none)
+
+  // An open item is only dropped if it can't be afforded, or the goal allows it.
   claim every at, state in states {
-    if state is :open and budget.can_afford(costs[at]) and (old self).is_queued(at) {
+    if state is :open
+        and budget.can_afford(costs[at])
+        and not focus.is_skipped(at)
+        and (old self).is_queued(at) {
       result is some(pick) and (@is_queued(at) or pick.span.first <= at <= pick.span.last)
     }
   }
@@ -65,9 +77,13 @@ pub fn Planner.next(
   // Each turn drops at least one item from the spans, so the turns never run out early. With a
   // `while`, `stet add` would warn that the loop may not end.
   for turn in 0..@item_count + @requeued {
-    invariant @total_width() <= @item_count - turn
+    invariant @total_width() <= @item_count + @requeued - turn
+    invariant focus.survey == old focus.survey and focus.reopens_only(old focus, none)
     invariant every at, state in states {
-      if state is :open and budget.can_afford(costs[at]) and (old self).is_queued(at) {
+      if state is :open
+          and budget.can_afford(costs[at])
+          and not focus.is_skipped(at)
+          and (old self).is_queued(at) {
         @is_queued(at)
       }
     }
@@ -105,6 +121,13 @@ pub fn Planner.record(edit self, states: [State], pick: Pick) {
 // the whole list, so that waits until the heaps could hold a whole list's worth of duplicates.
 pub fn Planner.requeue(edit self, states: [State], span: Span) {
   proved require span.last < states.size and states.size == @item_count
+  proved require @total_width() <= @item_count + @requeued
+  claim @item_count == old @item_count and @total_width() <= @item_count + @requeued
+  claim every at, state in states {
+    if state is :open and ((old self).is_queued(at) or span.first <= at <= span.last) {
+      @is_queued(at)
+    }
+  }
 
   requeued = @requeued + span.last - span.first + 1
   if requeued <= @item_count {

@@ -1,6 +1,6 @@
 // A generic function is proved only for the types and closures that it's given. This file gives
 // find_runs a probe that may answer anything or fail, and a cost that may differ for each item.
-import ./runfinder { BrokenPromise, Budget, Known, Outcome, Report, find_runs }
+import ./runfinder { BrokenPromise, Budget, Goal, Known, Outcome, Report, find_runs }
 
 pub data Build { id: Int, minutes: Size }
 pub data Offline {}
@@ -13,6 +13,7 @@ pub fn search_builds(
   builds: [Build],
   edit known: Known<Build, Text>,
   budget: Budget,
+  goal: Goal<Text>,
 ) -> Report<Text> {
   // A search always ends, if each probe does.
   claim terminates
@@ -60,18 +61,26 @@ pub fn search_builds(
     }
   }
 
-  // A report is finished exactly when each build is in a run, or has proved untestable.
-  claim if succeeds {
+  // Without a goal, a report is finished exactly when each build is in a run, or has proved
+  // untestable.
+  claim if succeeds and goal.wanted.is_empty() and goal.width == 0 and goal.gap == 0 {
     result.is_finished() == every at, build in builds {
       known.get(build) is some(:untestable)
         or any run in result.runs { run.first <= at <= run.last }
     }
   }
 
-  // With no limit, a search leaves only untestable builds uncertain.
+  // With no limit, a search leaves no zone unfinished.
   claim if succeeds and budget is :unlimited { result.is_finished() }
 
-  find_runs(builds, edit known, build => Tester.try_build(build), budget, build => build.minutes)
+  find_runs(
+    builds,
+    edit known,
+    build => Tester.try_build(build),
+    budget,
+    build => build.minutes,
+    goal,
+  )
 }
 
 // Whether these answers, one for each build, keep the promise and agree with what's known.

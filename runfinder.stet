@@ -7,8 +7,8 @@ must not panic
 import ./budget as budgets
 import ./cost_groups { CostGroups }
 import ./coverage { Coverage, states_are_right, unprobed }
-import ./focus { Focus }
-import ./goal as goals { Wishlist, survey_of }
+import ./focus { Focus, skipped_is_not_needed }
+import ./goal as goals { Wishlist, doubt_of, is_needed, survey_is_right, survey_of }
 import ./planner { Planner }
 import ./repeats { Repeats }
 import ./report
@@ -51,11 +51,13 @@ pub fn find_runs<Item: Key + Copy + Owned, Answer: Key + Copy + Owned, E>(
   claim every item, outcome in old known { known.get(item) == outcome }
   claim every ask<Item, Answer>(item, _, _) returned outcome { known.get(item) == outcome }
 
-  // No probe is wasted on an item that a run covers, or made once the promise is seen to be broken.
+  // No probe is wasted on an item that a run covers or in a zone that meets the goal, or made once
+  // the promise is seen to be broken.
   claim before ask<Item, Answer>(probed, _, known_then) {
     outcomes = items.map(item => known_then.get(item))
-    report.keeps_promise(outcomes)
-      and any at, item in items { item == probed and report.is_uncertain(outcomes, at) }
+    report.keeps_promise(outcomes) and any at, item in items {
+      item == probed and report.is_uncertain(outcomes, at) and is_needed(outcomes, goal, at)
+    }
   }
 
   // Nothing is made up: whatever is new in `known` came from a probe.
@@ -73,12 +75,12 @@ pub fn find_runs<Item: Key + Copy + Owned, Answer: Key + Copy + Owned, E>(
     spent <= limit and every ask<Item>(item, _, _) failed { spent + cost(item) <= limit }
   }
 
-  // A search leaves an item uncertain only if it's untestable, or the rest of the budget can't
-  // afford it.
+  // A search leaves an item uncertain only if it's untestable, the goal allows it, or the rest of
+  // the budget can't afford it.
   claim if succeeds {
     outcomes = items.map(item => known.get(item))
     every at, item in items {
-      if report.is_uncertain(outcomes, at) {
+      if report.is_uncertain(outcomes, at) and is_needed(outcomes, goal, at) {
         match budget {
           :unlimited => false
           :probes(limit) => ask.calls.size == limit
@@ -92,6 +94,13 @@ pub fn find_runs<Item: Key + Copy + Owned, Answer: Key + Copy + Owned, E>(
   claim if succeeds {
     outcomes = items.map(item => known.get(item))
     report.keeps_promise(outcomes) and report.is_faithful(result, outcomes)
+  }
+
+  claim if succeeds {
+    outcomes = items.map(item => known.get(item))
+    every zone in result.zones {
+      zone.doubt == doubt_of(outcomes, goal, zone.first, zone.last)
+    }
   }
 
   claim if fails BrokenPromise(broken) {
@@ -113,14 +122,15 @@ pub fn find_runs<Item: Key + Copy + Owned, Answer: Key + Copy + Owned, E>(
   for turn in 0..items.size {
     invariant unprobed(coverage.outcomes) <= items.size - turn
     invariant coverage.states.size == items.size and planner.item_count == items.size
-    invariant planner.total_width() <= items.size
+    invariant planner.total_width() <= items.size + planner.requeued
     invariant coverage.outcomes == items.map(item => known.get(item))
+    invariant goals.are_in_step(wishlist, focus.survey, coverage.outcomes, goal)
     invariant every item, outcome in old known { known.get(item) == outcome }
     invariant every item: Item { known.has(item) or ask<Item>(item) never called }
     invariant ask never failed
     invariant every at, state in coverage.states {
       if not coverage.is_promise_broken and state is :open and left.can_afford(costs[at]) {
-        planner.is_queued(at)
+        planner.is_queued(at) or focus.is_skipped(at)
       }
     }
 
@@ -132,8 +142,9 @@ pub fn find_runs<Item: Key + Copy + Owned, Answer: Key + Copy + Owned, E>(
     }
 
     if coverage.is_promise_broken { break }
-    pick = planner.next(coverage.states, costs, untestable_costs, left, edit focus) else break
     proof states_are_right(coverage)
+    proof survey_is_right(wishlist, focus.survey, coverage.outcomes, goal)
+    pick = planner.next(coverage.states, costs, untestable_costs, left, edit focus) else break
 
     item = items[pick.at]
     left.spend(costs[pick.at])
@@ -142,16 +153,26 @@ pub fn find_runs<Item: Key + Copy + Owned, Answer: Key + Copy + Owned, E>(
 
     if outcome is :untestable { untestable_costs.add(costs[pick.at]) }
     positions = repeats.positions_of(pick.at)
+    before = coverage.outcomes
     coverage.mark_item(pick.at, positions, outcome)
     planner.record(coverage.states, pick)
 
-    reopened = focus.mark_item(pick.at, positions, wishlist.mark_of(outcome))
+    reopened = wishlist.record(
+      edit focus,
+      pick.at,
+      positions,
+      outcome,
+      proof_only(goal),
+      before,
+      coverage.outcomes,
+    )
     if reopened is some(span) { planner.requeue(coverage.states, span) }
-    wishlist.cross_off(outcome)
-    if wishlist.is_complete() { focus.drop_unwanted() }
   }
 
   proof states_are_right(coverage)
+  proof survey_is_right(wishlist, focus.survey, coverage.outcomes, goal)
+  proof skipped_is_not_needed(focus)
+  prove outcomes_of(items, known) == coverage.outcomes
   prove every ask<Item>(_, _, _) failed { false }
   report.summarize(outcomes_of(items, known), goal)
 }

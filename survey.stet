@@ -103,6 +103,24 @@ pub spec fn is_zone(marks: [Mark], first: Int, last: Int) -> Bool {
     and every at in first..=last { not marks[at].is_answer() }
 }
 
+// Whether this position is in an unfinished zone.
+pub spec fn Survey.needs(self, at: Int) -> Bool {
+  opaque
+  any first in 0..=at {
+    any last in at..@marks.size {
+      is_zone(@marks, first, last) and @ruling(first, last) is :unfinished
+    }
+  }
+}
+
+// Whether the two differ in nothing but what has been marked.
+pub spec fn Survey.has_same_goal(self, other: Survey) -> Bool {
+  @marks.size == other.marks.size
+    and @has_all_wanted == other.has_all_wanted
+    and @width == other.width
+    and @gap == other.gap
+}
+
 pub spec fn Survey.ruling(self, first: Int, last: Int) -> Doubt {
   doubt_by_rule(@marks, @has_all_wanted, @width, @gap, first, last)
 }

@@ -1,5 +1,7 @@
 // A generic function is proved only for the types and closures that it's given. This file gives
 // find_runs a probe that may answer anything or fail, and a cost that may differ for each item.
+import ./goal { is_needed }
+import ./report { is_uncertain, unfinished_leaves_work }
 import ./runfinder { BrokenPromise, Budget, Goal, Known, Outcome, Report, find_runs }
 
 pub data Build { id: Int, minutes: Size }
@@ -70,10 +72,50 @@ pub fn search_builds(
     }
   }
 
+  // With any goal, a report is finished exactly when no build is left that's worth probing.
+  claim if succeeds {
+    outcomes = builds.map(build => known.get(build))
+    result.is_finished() == every at in 0..builds.size {
+      not (is_uncertain(outcomes, at) and is_needed(outcomes, goal, at))
+    }
+  }
+
+  // A zone that's given up has a build that proved untestable in any stretch longer than the gap.
+  claim if succeeds {
+    every zone in result.zones {
+      if zone.doubt is :given_up {
+        every start in zone.first..=zone.last - goal.gap {
+          any at in start..=start + goal.gap { known.get(builds[at]) is some(:untestable) }
+        }
+      }
+    }
+  }
+
+  // A zone that's narrow enough is within the width, and never holds the oldest or newest build.
+  claim if succeeds {
+    every zone in result.zones {
+      if zone.doubt is :narrow_enough {
+        zone.last - zone.first < goal.width and 0 < zone.first and zone.last < builds.size - 1
+      }
+    }
+  }
+
+  // If the caller keeps the promise, an unwanted zone hides no answer that they named.
+  claim every truth: List<Text> {
+    if could_be_true(truth, builds, known) and succeeds {
+      every zone in result.zones {
+        if zone.doubt is :unwanted {
+          not goal.wanted.is_empty()
+            and every at in zone.first..=zone.last { not goal.wanted.has(truth[at]) }
+        }
+      }
+    }
+  }
+
   // With no limit, a search leaves no zone unfinished.
   claim if succeeds and budget is :unlimited { result.is_finished() }
 
-  find_runs(
+  found = find_runs(
     builds,
     edit known,
     build => Tester.try_build(build),
@@ -81,6 +123,8 @@ pub fn search_builds(
     build => build.minutes,
     goal,
   )
+  proof unfinished_leaves_work(found, builds.map(build => known.get(build)), goal)
+  found
 }
 
 // Whether these answers, one for each build, keep the promise and agree with what's known.

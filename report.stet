@@ -2,7 +2,7 @@
 // mistake in choosing them can waste probes, but can't make a report false.
 //
 // `outcomes` has an entry for each item, which is none if that item hasn't been probed.
-import ./goal { Goal, doubt_of, survey_of }
+import ./goal { Goal, doubt_of, is_needed, marks_of, survey_of }
 import ./survey { Doubt, Survey, is_zone }
 
 // What probing one item gave.
@@ -270,4 +270,45 @@ spec fn are_apart(zones: [Zone]) -> Bool {
 spec fn times_covered<Answer>(at: Int, runs: [Run<Answer>], zones: [Zone]) -> Int {
   runs.count(run => run.first <= at <= run.last)
     + zones.count(zone => zone.first <= at <= zone.last)
+}
+
+// A report is unfinished exactly when some item is worth probing.
+pub proof fn unfinished_leaves_work<Answer: Equal>(
+  report: Report<Answer>,
+  outcomes: [Outcome<Answer>?],
+  goal: Goal<Answer>,
+) {
+  require keeps_promise(outcomes) and is_faithful(report, outcomes)
+  require every zone in report.zones {
+    zone.doubt == doubt_of(outcomes, goal, zone.first, zone.last)
+  }
+
+  claim report.zones.any(zone => zone.doubt is :unfinished)
+    == any at in 0..outcomes.size { is_uncertain(outcomes, at) and is_needed(outcomes, goal, at) }
+
+  marks = marks_of(outcomes, goal.wanted)
+  prove every zone in report.zones { is_zone(marks, zone.first, zone.last) }
+  prove every zone in report.zones {
+    if zone.doubt is :unfinished {
+      any at in zone.first..=zone.last {
+        is_uncertain(outcomes, at) and is_needed(outcomes, goal, at)
+      }
+    }
+  } by {
+    prove every at in zone.first..=zone.last { is_needed(outcomes, goal, at) }
+    prove every at in zone.first..=zone.last { not is_covered(outcomes, at) }
+  }
+
+  prove every at in 0..outcomes.size {
+    if is_uncertain(outcomes, at) and is_needed(outcomes, goal, at) {
+      any zone in report.zones { zone.doubt is :unfinished }
+    }
+  } by {
+    prove every run in report.runs { not run.first <= at <= run.last }
+    prove times_covered(at, report.runs, report.zones) == 1
+    prove any zone in report.zones { zone.first <= at <= zone.last }
+    prove every zone in report.zones {
+      if zone.first <= at <= zone.last { zone.doubt is :unfinished }
+    }
+  }
 }

@@ -3,7 +3,7 @@
 // A zone may be most of the list, and take a probe for each of its items. So its verdict is kept
 // until an outcome could change it.
 import ./coverage { Span }
-import ./survey { Mark, Survey, are_unprobed, is_given_up, is_obstacle, is_zone, untestable_count }
+import ./survey { Mark, Survey, are_unprobed, is_obstacle, is_zone }
 
 // What was last decided about the zone that an item is in. In a zone that's needed, the watched
 // items are those that keep it from being given up.
@@ -34,10 +34,8 @@ pub fn Focus.skips(edit self, span: Span) -> Bool {
 
   spec zone = zone_around(@survey.marks, span.first)
   prove is_zone(@survey.marks, zone.first, zone.last) and span.last <= zone.last
-  prove is_current(@verdicts, @survey, zone.first, zone.last)
   if @survey.has_no_goal() { return false }
   if @verdicts[span.first] is :undecided { @decide(zone_around(@survey.marks, span.first)) }
-  prove is_current(@verdicts, @survey, zone.first, zone.last)
   @verdicts[span.first] is :skipped
 }
 
@@ -59,17 +57,14 @@ fn Focus.decide(edit self, zone: Span) {
     fill(edit @verdicts, zone, :needed)
     if @survey.obstacle(zone.first, zone.last) is some(part) {
       fill(edit @verdicts, part, :watched)
-      prove is_watched(@verdicts, @survey, zone.first, zone.last, part.first, part.last)
     }
   }
 
-  prove is_current(@verdicts, @survey, zone.first, zone.last)
   prove every first in 0..@verdicts.size {
     every last in first..@verdicts.size {
       if is_zone(@survey.marks, first, last) { is_current(@verdicts, @survey, first, last) }
     }
   } by {
-    zones_are_apart(@survey.marks, first, last, zone.first, zone.last)
     if last < zone.first or zone.last < first {
       stays_current(before, @survey, @verdicts, @survey, first, last)
     }
@@ -91,16 +86,8 @@ pub fn Focus.mark_item(edit self, probed: Size, repeats: [Size], mark: Mark) -> 
   claim @reopens_only(old self, result)
 
   var reopened = @mark(probed, mark)
-  for i, at in repeats {
+  for at in repeats {
     invariant @survey.has_same_goal(old @survey) and @reopens_only(old self, reopened)
-    invariant every other, marked in @survey.marks {
-      marked
-        == if other == probed or repeats[..i].has(other) {
-          mark
-        } else {
-          (old @survey.marks)[other]
-        }
-    }
 
     zone = @mark(at, mark) else continue
     others = reopened else zone
@@ -138,13 +125,11 @@ fn Focus.mark(edit self, at: Size, mark: Mark) -> Span? {
     }
   } by {
     if last < around.first or around.last < first {
-      prove is_zone(before.survey.marks, first, last)
       stays_current(before.verdicts, before.survey, @verdicts, @survey, first, last)
     } else if @verdicts[at] is :undecided {
       prove around.first <= first and last <= around.last
     } else {
       prove first == around.first and last == around.last
-      outlasts_untestable(@verdicts, before.survey, @survey, first, last, at)
     }
   }
 
@@ -156,17 +141,9 @@ pub fn Focus.drop_unwanted(edit self) {
   claim @survey == Survey { ..old @survey, has_all_wanted: true }
   claim every at: Int { @is_skipped(at) == (old self).is_skipped(at) }
 
-  spec before = self
   if @survey.has_all_wanted { return }
   @survey.has_all_wanted = true
   @verdicts = @verdicts.map(verdict => if verdict is :skipped { verdict } else { :undecided })
-  prove every first in 0..@verdicts.size {
-    every last in first..@verdicts.size {
-      if is_zone(@survey.marks, first, last) { is_current(@verdicts, @survey, first, last) }
-    }
-  } by {
-    prove is_current(before.verdicts, before.survey, first, last)
-  }
 }
 
 fn fill(edit verdicts: List<Verdict>, span: Span, verdict: Verdict) {
@@ -245,12 +222,6 @@ pub proof fn skipped_is_not_needed(focus: Focus) {
   }
 }
 
-proof fn zones_are_apart(marks: [Mark], first: Int, last: Int, other_first: Int, other_last: Int) {
-  claim if is_zone(marks, first, last) and is_zone(marks, other_first, other_last) {
-    last < other_first or other_last < first or (first == other_first and last == other_last)
-  }
-}
-
 // A verdict depends only on its zone, and on the items beside that.
 proof fn stays_current(
   verdicts: [Verdict],
@@ -269,64 +240,4 @@ proof fn stays_current(
   }
 
   claim is_current(new_verdicts, new_survey, first, last)
-
-  prove new_survey.marks[first..last + 1] == survey.marks[first..last + 1]
-  prove untestable_count(new_survey.marks, first, last)
-    == untestable_count(survey.marks, first, last)
-  prove every start in first..=last - survey.gap {
-    are_unprobed(new_survey.marks, start, start + survey.gap)
-      == are_unprobed(survey.marks, start, start + survey.gap)
-  }
-
-  prove is_given_up(new_survey.marks, survey.gap, first, last)
-    == is_given_up(survey.marks, survey.gap, first, last)
-  prove new_survey.ruling(first, last) == survey.ruling(first, last)
-  prove every from in first..=last {
-    every to in from..=last {
-      if is_watched(verdicts, survey, first, last, from, to) {
-        is_watched(new_verdicts, new_survey, first, last, from, to)
-      }
-    }
-  }
-}
-
-// An untestable item changes no verdict unless it was watched.
-proof fn outlasts_untestable(
-  verdicts: [Verdict],
-  survey: Survey,
-  new_survey: Survey,
-  first: Int,
-  last: Int,
-  at: Int,
-) {
-  require new_survey.has_same_goal(survey) and verdicts.size == survey.marks.size
-  require is_zone(survey.marks, first, last)
-    and first <= at <= last
-    and is_current(verdicts, survey, first, last)
-  require survey.marks[at] is :unprobed and verdicts[at] is not :watched
-  require new_survey.marks == survey.marks.with_item_at(at, :untestable)
-  claim is_current(verdicts, new_survey, first, last)
-
-  prove new_survey.marks[first..last + 1]
-    == survey.marks[first..last + 1].with_item_at(at - first, :untestable)
-  prove untestable_count(new_survey.marks, first, last)
-    >= untestable_count(survey.marks, first, last)
-  prove every start in first..=last - survey.gap {
-    if are_unprobed(new_survey.marks, start, start + survey.gap) {
-      are_unprobed(survey.marks, start, start + survey.gap)
-    }
-  }
-
-  prove if is_given_up(survey.marks, survey.gap, first, last) {
-    is_given_up(new_survey.marks, survey.gap, first, last)
-  }
-
-  prove every from in first..=last {
-    every to in from..=last {
-      if is_watched(verdicts, survey, first, last, from, to) {
-        is_watched(verdicts, new_survey, first, last, from, to)
-          and not is_given_up(new_survey.marks, survey.gap, first, last)
-      }
-    }
-  }
 }

@@ -55,25 +55,9 @@ pub fn Wishlist.record<Answer: Key + Copy + Owned>(
   claim are_in_step(self, focus.survey, after, goal) and focus.survey.marks.size == after.size
   claim focus.reopens_only(old focus, result)
 
-  prove every answer: Answer {
-    is_found(after, answer) == (is_found(before, answer) or outcome == :answer(answer))
-  } by {
-    prove if outcome == :answer(answer) { gave(after, probed, answer) }
-    prove every at in 0..after.size {
-      if gave(before, at, answer) { gave(after, at, answer) }
-    }
-
-    prove every at in 0..after.size {
-      if gave(after, at, answer) { gave(before, at, answer) or outcome == :answer(answer) }
-    }
-  }
-
   reopened = focus.mark_item(probed, repeats, @mark_of(outcome))
-  prove focus.survey.marks == marks_of(after, goal.wanted)
   @cross_off(outcome)
-  prove @is_in_step(goal.wanted, after)
   proof complete_if_all_found(self, goal.wanted, after)
-  prove if has_all(before, goal.wanted) { has_all(after, goal.wanted) }
   if @is_complete() { focus.drop_unwanted() }
   reopened
 }
@@ -144,7 +128,7 @@ pub spec fn is_needed<Answer: Equal>(
   }
 }
 
-pub spec fn is_survey_of<Answer: Equal>(
+spec fn is_survey_of<Answer: Equal>(
   survey: Survey,
   outcomes: [Outcome<Answer>?],
   goal: Goal<Answer>,
@@ -163,7 +147,7 @@ pub spec fn marks_of<Answer: Equal>(outcomes: [Outcome<Answer>?], wanted: [Answe
   })
 }
 
-pub spec fn has_all<Answer: Equal>(outcomes: [Outcome<Answer>?], wanted: [Answer]) -> Bool {
+spec fn has_all<Answer: Equal>(outcomes: [Outcome<Answer>?], wanted: [Answer]) -> Bool {
   wanted.size > 0 and every answer in wanted { is_found(outcomes, answer) }
 }
 
@@ -181,7 +165,7 @@ pub spec fn are_in_step<Answer: Key + Owned>(
   wishlist.is_in_step(goal.wanted, outcomes) and is_survey_of(survey, outcomes, goal)
 }
 
-pub spec fn Wishlist.is_in_step(self, wanted: [Answer], outcomes: [Outcome<Answer>?]) -> Bool {
+spec fn Wishlist.is_in_step(self, wanted: [Answer], outcomes: [Outcome<Answer>?]) -> Bool {
   every answer: Answer {
     @wanted.has(answer) == wanted.has(answer)
       and @missing.has(answer) == (wanted.has(answer) and not is_found(outcomes, answer))

@@ -78,7 +78,6 @@ pub fn Planner.next(
   // `while`, `stet add` would warn that the loop may not end.
   for turn in 0..@item_count + @requeued {
     invariant @total_width() <= @item_count + @requeued - turn
-    invariant focus.survey == old focus.survey and focus.reopens_only(old focus, none)
     invariant every at, state in states {
       if state is :open
           and budget.can_afford(costs[at])

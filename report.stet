@@ -288,27 +288,4 @@ pub proof fn unfinished_leaves_work<Answer: Equal>(
 
   marks = marks_of(outcomes, goal.wanted)
   prove every zone in report.zones { is_zone(marks, zone.first, zone.last) }
-  prove every zone in report.zones {
-    if zone.doubt is :unfinished {
-      any at in zone.first..=zone.last {
-        is_uncertain(outcomes, at) and is_needed(outcomes, goal, at)
-      }
-    }
-  } by {
-    prove every at in zone.first..=zone.last { is_needed(outcomes, goal, at) }
-    prove every at in zone.first..=zone.last { not is_covered(outcomes, at) }
-  }
-
-  prove every at in 0..outcomes.size {
-    if is_uncertain(outcomes, at) and is_needed(outcomes, goal, at) {
-      any zone in report.zones { zone.doubt is :unfinished }
-    }
-  } by {
-    prove every run in report.runs { not run.first <= at <= run.last }
-    prove times_covered(at, report.runs, report.zones) == 1
-    prove any zone in report.zones { zone.first <= at <= zone.last }
-    prove every zone in report.zones {
-      if zone.first <= at <= zone.last { zone.doubt is :unfinished }
-    }
-  }
 }

@@ -8,7 +8,7 @@ import ./budget as budgets
 import ./cost_groups { CostGroups }
 import ./coverage { Coverage, states_are_right, unprobed }
 import ./focus { Focus, skipped_is_not_needed }
-import ./goal as goals { Wishlist, doubt_of, is_needed, survey_is_right, survey_of }
+import ./goal as goals { Wishlist, are_in_step, doubt_of, is_needed, survey_is_right, survey_of }
 import ./planner { Planner }
 import ./repeats { Repeats }
 import ./report
@@ -124,7 +124,6 @@ pub fn find_runs<Item: Key + Copy + Owned, Answer: Key + Copy + Owned, E>(
     invariant coverage.states.size == items.size and planner.item_count == items.size
     invariant planner.total_width() <= items.size + planner.requeued
     invariant coverage.outcomes == items.map(item => known.get(item))
-    invariant goals.are_in_step(wishlist, focus.survey, coverage.outcomes, goal)
     invariant every item, outcome in old known { known.get(item) == outcome }
     invariant every item: Item { known.has(item) or ask<Item>(item) never called }
     invariant ask never failed
@@ -133,6 +132,9 @@ pub fn find_runs<Item: Key + Copy + Owned, Answer: Key + Copy + Owned, E>(
         planner.is_queued(at) or focus.is_skipped(at)
       }
     }
+
+    // The focus judges each zone as a report would now.
+    invariant are_in_step(wishlist, focus.survey, coverage.outcomes, goal)
 
     invariant match budget {
       :unlimited => left is :unlimited

@@ -74,14 +74,6 @@ fn Survey.wide_stretches(self, first: Size, last: Size) -> List<Size> {
   for at in first..last + 1 {
     invariant first <= start <= at and are_unprobed(@marks, start, at - 1)
     invariant start == first or @marks[start - 1] is not :unprobed
-    invariant every other in starts {
-      first <= other and other + @gap < at and are_unprobed(@marks, other, other + @gap)
-    }
-
-    invariant if starts.is_empty() {
-      at - start <= @gap
-        and every other in first..at - @gap { not are_unprobed(@marks, other, other + @gap) }
-    }
 
     if @marks[at] is not :unprobed {
       start = at + 1
@@ -144,7 +136,7 @@ pub spec fn doubt_by_rule(
   if is_given_up(marks, gap, first, last) { :given_up } else { :unfinished }
 }
 
-pub spec fn is_given_up(marks: [Mark], gap: Int, first: Int, last: Int) -> Bool {
+spec fn is_given_up(marks: [Mark], gap: Int, first: Int, last: Int) -> Bool {
   is_marked(marks, first, :untestable)
     and is_marked(marks, last, :untestable)
     and untestable_count(marks, first, last) >= 8
@@ -165,7 +157,7 @@ pub spec fn is_obstacle(
       or (from == first and to == last and untestable_count(marks, first, last) < 8))
 }
 
-pub spec fn untestable_count(marks: [Mark], first: Int, last: Int) -> Int {
+spec fn untestable_count(marks: [Mark], first: Int, last: Int) -> Int {
   if 0 <= first <= last < marks.size {
     marks[first..last + 1].count(mark => mark is :untestable)
   } else {
@@ -177,6 +169,6 @@ pub spec fn are_unprobed(marks: [Mark], first: Int, last: Int) -> Bool {
   every at in first..=last { is_marked(marks, at, :unprobed) }
 }
 
-pub spec fn is_marked(marks: [Mark], at: Int, mark: Mark) -> Bool {
+spec fn is_marked(marks: [Mark], at: Int, mark: Mark) -> Bool {
   0 <= at < marks.size and marks[at] == mark
 }

@@ -593,3 +593,42 @@ test "a zone that was given up is searched again if a repeated item's answer lan
   while not resumed.search_in(items, :probes(1)).is_finished() {}
   expect resumed.asked == check.asked and check.asked[0] == 24
 }
+
+// Ten years of days, whose weekends are known to be untestable.
+fn known_weekends(goal: Goal<Int>) -> Check {
+  var check = Check { ..Check(3650, [2004]), goal }
+  for day in numbers(0, 3650).filter(day => day % 7 >= 5) { check.known[day] = :untestable }
+  check
+}
+
+test "known weekends get a wide zone given up, unless the gap is shorter than a working week" {
+  var check = known_weekends(Goal { gap: 5 })
+  expect check.search().zones == [Zone { first: 1986, last: 2120, doubt: :given_up }]
+
+  check = known_weekends(Goal { gap: 4 })
+  expect check.search().zones.is_empty()
+
+  // This list starts and ends on a Saturday.
+  check = known_weekends(Goal { gap: 5 })
+  expect check.search_in(numbers(5, 3646)).zones
+    == [Zone { first: 0, last: 3640, doubt: :given_up }]
+
+  expect check.asked.is_empty()
+}
+
+test "new builds are probed whatever the width, but not if only an older answer is wanted" {
+  var check = Check { ..Check(103, [50]), goal: Goal { wanted: [0] } }
+  _ = check.search_in(numbers(0, 100))
+  check.asked.clear()
+  expect check.search().is_finished() and check.asked.is_empty()
+
+  check.goal = Goal { width: 1000 }
+  expect check.search().zones.is_empty() and check.asked == [102]
+}
+
+test "cached builds are still favored with a goal" {
+  var check = Check { ..Check(2000, [1234]), goal: Goal { wanted: [1], width: 49, gap: 5 } }
+  for build in 0..2000 { check.costs[build] = cost_with_cache(build) }
+  expect check.search().zones == [Zone { first: 1201, last: 1249, doubt: :narrow_enough }]
+  expect check.asked.filter(build => check.costs[build] > 1) == [1999]
+}

@@ -84,10 +84,29 @@ fn search_with_goals(items: [Int]) {
   )
 }
 
+// Each block of 40 has a zone that's given up, until the answer of a repeated item lands in it.
+fn reopen_many_zones() {
+  items = List.filled_by(count, at => if at % 40 == 17 { at + 20 } else { at })
+  var known = Known<Int, Int>()
+  for at in 0..count {
+    place = at % 40
+    if place == 36 or place == 39 { known[at] = :answer(2 * (at / 40) + place / 39) }
+    if place == 38 or (place < 36 and (place % 3 == 0 or place == 35)) { known[at] = :untestable }
+  }
+
+  started = Clock.monotonic()
+  report = find_runs(items, edit known, item => :answer(2 * (item / 40)), goal: Goal { gap: 2 })
+  Console.print("many zones reopened: {Clock.monotonic() - started}")
+  if not report.is_finished() or report.runs.size != count / 20 {
+    fail Miscount { shape: "many zones reopened", runs: report.runs.size, probes: known.size }
+  }
+}
+
 fn main() {
   items = List.filled_by(count, at => at)
   give_up_on_half(items)
   search_with_goals(items)
+  reopen_many_zones()
   search("ten runs", items, 10, 200, item => :answer(item / 100_000), unit_cost)
   search("rising costs", items, 10, 400, item => :answer(item / 100_000), item => item * item)
   search("all different", items, count, count, item => :answer(item), unit_cost)

@@ -35,7 +35,7 @@ fn main() {
 demo/main.stet also gives the builds costs, and saves its answers as JSON to resume from.
 
 ## The call
-`find_runs(items, edit known, probe, budget, cost)` returns a Report. Items and answers can be of any type that a Map's keys can.
+`find_runs(items, edit known, probe, budget, cost, goal)` returns a Report. Items and answers can be of any type that a Map's keys can.
 
 | Argument | What it is |
 |-|-|
@@ -44,19 +44,59 @@ demo/main.stet also gives the builds costs, and saves its answers as JSON to res
 | `probe` | Returns `:answer(value)` or `:untestable` for an item. If it fails, the search fails in the same way. |
 | `budget` | `:probes(n)`, `:cost(total)` or, by default, `:unlimited`. It's for this call alone. |
 | `cost` | What probing an item would take, as a whole number from 0, in any unit. By default it's 1. It's called once for each position in `items`, so it should be quick. |
+| `goal` | When the search has found enough, as described below. By default it settles everything. It's for this call alone. |
 
 A report gives positions in `items`, and its ranges include both ends.
 
 | In the report | What it says |
 |-|-|
 | `runs` | The items from `first` to `last` have this `answer`. |
-| `zones` | The items from `first` to `last` are uncertain, and may hide other runs. The `doubt` is `:untestable` if all of them are, and `:unfinished` if the budget left some unprobed. |
+| `zones` | The items from `first` to `last` are uncertain, and may hide other runs. The `doubt` is `:untestable` if all of them are. Otherwise it's `:unwanted`, `:narrow_enough` or `:given_up` if the goal allows the zone, and `:unfinished` if the budget left it. |
 | `boundaries` | The answer changes `from` one `to` another between the positions `before` and `after`. It `is_exact` if those are neighbors. |
-| `is_finished()` | No more probing could narrow any zone. |
+| `is_finished()` | No zone is `:unfinished`. |
 
-**To resume,** call it again with the same `known`, after the budget ran out or a probe failed. The list may have grown or been trimmed since. A probe that failed has no outcome, so its item is tried again: return `:untestable` for one that would always fail. To retry an untestable item, remove it from `known`. A budget of `:probes(0)` just reports what's known, and `:probes(1)` in a loop lets you save after each probe. A `:cost` budget never finishes while a needed item costs more than all of it.
+**To resume,** call it again with the same `known`, after the budget ran out or a probe failed. The list may have grown or been trimmed since, and the goal may be the same, another or none. A probe that failed has no outcome, so its item is tried again: return `:untestable` for one that would always fail. To retry an untestable item, remove it from `known`. A budget of `:probes(0)` just reports what's known, and `:probes(1)` in a loop lets you save after each probe. A `:cost` budget never finishes while a needed item costs more than all of it.
 
 **If an answer is seen to return,** the call fails with `BrokenPromise { earlier, between, later }`, which are three positions that show it. Only probed items can show that: if two of them agree, nothing between them is probed.
+
+## Saying when it has found enough
+A goal has up to three parts, and works with any budget and costs. This search wants to know where "broken" began, and takes 35 probes. Without its goal it takes 322.
+
+```stet
+import local/runfinder { Goal, Known, Outcome, find_runs }
+
+fn check(build: Int) -> Outcome<Text> {
+  if 900 <= build < 1200 { return :untestable }
+  :answer(if build < 300 { "fast" } else if build < 900 { "slow" } else { "broken" })
+}
+
+fn main() {
+  builds = List.filled_by(2000, at => at)
+  var known = Known<Int, Text>()
+  goal = Goal<Text> { wanted: ["broken"], width: 5, gap: 30 }
+  report = find_runs(builds, edit known, check, goal: goal)
+
+  for zone in report.zones {
+    Console.print("{builds[zone.first]} to {builds[zone.last]}: {zone.doubt.name}")
+  }
+}
+```
+```
+1 to 498: unwanted
+900 to 1199: given_up
+```
+
+A search probes only in zones that are `:unfinished` at that moment. A zone that isn't wholly untestable gets the first of these that fits, and is unfinished if none does.
+
+| Part | The zone is | What it can miss |
+|-|-|-|
+| `wanted`, the answers whose runs matter | `:unwanted`, if each of them has a run, and none of those runs is directly beside it. | Any other run or change. That includes new items at the end of the list, if the last run isn't wanted. |
+| `width` | `:narrow_enough`, if it lies between two runs and has at most that many items. | Exactly where the answer changes, and whole runs that fit in the zone, even wanted ones. |
+| `gap` | `:given_up`, if its first and last items have proved untestable, at least eight of its items have, and it has no more consecutive unprobed items than the gap. | Any number of working stretches that are each no longer than the gap, and whatever runs and changes they hold, even wanted ones. |
+
+Naming no answers wants them all, and a width or a gap of 0 is the same as none. Widths, gaps and the eight count positions in the list. An item that's skipped stays in its zone and out of `known`, so a later search can probe it. A broken promise is reported whichever answers it involves, but not if it's hidden among the skipped items.
+
+**Untestable items that recur can make a wide zone be given up.** If the weekends are known beforehand to be untestable, no more than five days in a row are ever unprobed. So with a gap of 5 or more, any zone that starts and ends on a weekend and holds four of them is given up, though all its weekdays work. In ten years of days, that left one change in a zone of 135. If the list itself starts and ends on a weekend, all of it is given up without a probe. Keep the gap shorter than the stretches between such items, or leave them out of the list.
 
 ## When a low cost stops counting
 The items that can't be tested are often the cheap ones. So costs are grouped by powers of two: 0, 1, 2 to 3, 4 to 7, 8 to 15 and so on. **In a stretch between two untestable items, an item counts as the stretch's dearest if any item of the list in its group has proved untestable.** Everywhere else, a cheap item is favored. This only changes which item is chosen: each probe is charged its true cost, and no item is taken to be untestable without one.
@@ -65,16 +105,17 @@ Take ten years of days, whose weekends are untestable and cost 10, and whose oth
 - **If no cheap item works,** they're still tried wherever a stretch has an answer beside it. That can take two to three times the probes of a search without costs, so leave `cost` out if you know that it's so. Those days then take 18 probes, which come to 325.
 - **If cheap items that work share a group with an untestable one,** they're passed over between two untestable items, even for much dearer ones. One untestable item is enough for that.
 - **If the untestable items' costs are spread over many groups,** each group can waste a probe of its own.
-- **If a `:cost` budget can only afford the untestable items,** what's left of it goes on them one by one, since any of them might work. If they're free, that's every one that is still uncertain. A budget of `:probes` doesn't have this problem.
+- **If a `:cost` budget can only afford the untestable items,** what's left of it goes on them one by one, since any of them might work. If they're free, that's every one that is still in an unfinished zone. A budget of `:probes` doesn't have this problem.
 
 The groups are worked out again when a search resumes, so `cost` should still give an item's old cost after it has been probed.
 
 ## What's proved
 - No item is probed twice in a call, and none that's already in `known` is probed at all.
 - No item is probed that a run already covers, and none once `known` shows an answer returning. An item that's listed twice is probed only if one of its positions is uncertain.
+- No probe is spent in a zone that already meets the goal. For an item that's listed twice, one of its positions is in an unfinished zone.
 - A call never makes more probes, or spends more, than its budget. That counts a probe that fails.
-- A report leaves an item uncertain only if it's untestable, or the rest of the budget can't afford it. So with no limit, every report `is_finished()`.
-- `is_finished()` is true exactly when every item is in a run, or was probed and is untestable.
+- A report leaves an item uncertain only if it's untestable, its zone meets the goal, or the rest of the budget can't afford it. So with no limit, every report `is_finished()`.
+- `is_finished()` is true exactly when every item is in a run, was probed and is untestable, or is in a zone that meets the goal.
 - `known` keeps all that it had, and gains each probe's outcome and nothing else, even if the call fails.
 - A probe that fails is the call's last, and its failure is passed on.
 - A boundary is called exact only if its two items are neighbors, and `known` has their different answers.
@@ -82,6 +123,8 @@ The groups are worked out again when a search resumes, so `cost` should still gi
 - If you keep the promise, every item in a run has that run's answer.
 - Every item is in exactly one run or zone. Runs, boundaries and zones are each in order of position.
 - A zone holds no known answer, and reaches to a run or an end of the list on both sides. It's called untestable exactly when all of its items are.
+- A zone's doubt is the one that the rules above give, from the list, `known` and this call's goal.
+- A zone that's given up never hides more consecutive working items than the gap. One that's narrow enough is no wider than the width, and isn't at an end of the list. If you keep the promise, an unwanted one hides no answer that you named.
 - A search ends if each probe does, and the package's own code never panics.
 
 **Where the proofs stop.** They're checked for items that are records and answers that are text, with any probe, and any cost that depends only on the item (proved.stet). Other types run the same code, but aren't proved separately, so some of its indexes are still checked at run time. The proofs don't cover running out of memory, or a panic in your `probe` or `cost`. They say that each probe is of an uncertain item, but not that it's the best one.
@@ -93,8 +136,8 @@ These are tested on generated lists (tests/), and some on lists of a million ite
 - Untestable items that recur, as weekends do, don't force a scan. With equal costs, one change takes at most ten times the probes of bisection if they fill up to half of a period of at most 12. The same goes for single ones that are already in `known`, with even, widening or narrowing gaps.
 - Nor do cheap ones. In 4,000 items of which up to half are untestable, whether they recur or are scattered, one change takes at most ten times the probes of bisection. That's tested with costs from 0 to 2,000, and with answers known beforehand.
 - Items that all cost the same get the probes of a search without costs.
-- The ends are probed first. Where all items can be tested, each later probe splits the widest zone, and any item nearer its middle costs more.
-- A search that's resumed after a budget of probes makes the same probes as one that never stopped. They may differ if the list has untestable items, and also repeats an item with others in between.
+- Without a goal, the ends are probed first. Where all items can be tested, each later probe splits the widest zone, and any item nearer its middle costs more.
+- A search that's resumed after a budget of probes, with the same goal, makes the same probes as one that never stopped. They may differ if the list has untestable items, and also repeats an item with others in between.
 
 These are tested on chosen lists alone:
 - If three items in ten are untestable, at random, a search takes at most twice the probes on average.
@@ -102,3 +145,4 @@ These are tested on chosen lists alone:
 - If the cheap items are the untestable ones, as in the days above, a search averages at most three times the probes and twice the cost of one without costs.
 - Cheap items that work are still favored if some items are untestable, and lose that only by the rule above.
 - `cost` is called once for each position in the list.
+- How many probes a goal saves, and that cheap items are still favored with one.

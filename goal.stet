@@ -16,6 +16,7 @@ pub data Goal<Answer> {
   gap: Size = 0,
 }
 
+// The answers that a goal names, and those of them that have no run yet.
 pub type Wishlist<Answer: Key + Owned> { wanted: Set<Answer>, missing: Set<Answer> }
 
 pub fn Wishlist.new<Answer: Key + Copy + Owned>(
@@ -34,7 +35,8 @@ pub fn Wishlist.new<Answer: Key + Copy + Owned>(
   wishlist
 }
 
-// Takes note of a probe's outcome, and passes it on to the focus. Returns what that reopened.
+// Takes note of a probe's outcome, and passes it on to the focus. Returns the items that were
+// skipped and may now be needed. `before` and `after` are the list's outcomes around that probe.
 pub fn Wishlist.record<Answer: Key + Copy + Owned>(
   edit self,
   edit focus: Focus,

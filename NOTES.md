@@ -1,7 +1,7 @@
 # Notes
 
 ## Open questions about the spec
-None.
+- **Should a suspect be probed where rule 8 forbids it?** The ticket on suspects has a search probe each suspect and the item before it, "whatever the suspect gave", and passes over only what's known or too dear. But a run may cover one of the two, as it does the item before a suspect that gave the older answer, or its zone may meet the goal. The ticket doesn't name rule 8, so the rule is kept, and that item is passed over too. The price is that a hunch can't test the promise inside a run, or make a boundary exact that's already narrow enough.
 
 ## Rules that must always hold
 1. No item is probed twice in one search, and none that gave an outcome is probed again after resuming it.
@@ -16,6 +16,8 @@ None.
 10. Cheap untestable items that are scattered or recur through the list don't make the search probe them one by one. The exception is a `:cost` budget that can only afford untestable items, which is still spent on them.
 11. A zone that's given up never hides more consecutive working items than my gap.
 12. A goal never makes a report say more than is known. An item that it skips stays in a zone, and is never recorded as untestable.
+13. A hunch is never taken for a fact. If I keep my promise, a search with no budget and no goal ends with the same report whatever I suspect.
+14. Resumed with the same suspects and goal, a search makes the probes of an unbroken one, except that they may differ if a list has untestable items and also repeats an item with others in between.
 
 ## Other rules
 - A budget counts a number of probes or a total cost, as the caller chooses.
@@ -24,9 +26,12 @@ None.
 - An untestable item belongs to the run around it. If the items on both sides of it gave the same answer, it makes no uncertain zone.
 - A search doesn't go on after the promise is broken. It spends nothing more, and fails with the three items that show the break. The answers are kept.
 - A probe that fails is charged to that call's budget, but has no outcome, so a resumed search tries the item again. It's never marked untestable for the caller, so one that always fails blocks the search until the caller marks it.
-- A search that's resumed with the same goal makes the probes of an unbroken one, except that they may differ if a list has untestable items and also repeats an item with others in between.
 - The ends of the list are probed first, whatever they cost. If the budget can't afford one, the nearest item that it can afford stands in. An end in an unwanted zone isn't probed.
-- After the ends, wider stretches come before narrower ones, so a small budget narrows every zone and doesn't settle just the first.
+- After the ends or their stand-ins, the suspects are taken in the order that I gave: each suspect and then the item just before it, however dear they are. After the last, the search goes on as one without suspects would from the same known outcomes.
+- Each of those two items is passed over if, at its turn, it's known, the rest of the budget can't afford it, a run covers it, or its zone meets the goal. It gets no second turn in that call, even if its zone is searched again.
+- A suspect is named by its value, for one call. One that isn't in the list is ignored, and naming one again adds nothing.
+- A suspect that's listed twice counts at its first position, which is also where its run or zone is judged. At the start of the list, it has no item before it.
+- After the ends and the suspects, wider stretches come before narrower ones, so a small budget narrows every zone and doesn't settle just the first.
 - A stretch between two untestable items gets at most every other probe while there are other stretches to probe. Those of about the same width are taken in a shuffled order, and each is split off center. Both choices are the same in every search.
 - A search skips the items that it can't afford, and goes on while it can afford an unprobed item in an unfinished zone. Under a `:cost` budget, an item that costs 0 always is.
 - An untestable item is charged to the budget like any other.

@@ -2,6 +2,7 @@
 
 ## Open questions about the spec
 - **Should a suspect be probed where rule 8 forbids it?** The ticket on suspects has a search probe each suspect and the item before it, "whatever the suspect gave", and passes over only what's known or too dear. But a run may cover one of the two, as it does the item before a suspect that gave the older answer, or its zone may meet the goal. The ticket doesn't name rule 8, so the rule is kept, and that item is passed over too. The price is that a hunch can't test the promise inside a run, or make a boundary exact that's already narrow enough.
+- **Which end comes first?** If an item between them is known, a search starts with the end that has more unprobed items beside it. That would have the ticket's case 6 probe build 2,999 before 1,000, but the case lists 1,000 first, and suspects it. So the list's first item goes first if it's a suspect, and otherwise the ends keep their order.
 
 ## Rules that must always hold
 1. No item is probed twice in one search, and none that gave an outcome is probed again after resuming it.
@@ -30,7 +31,7 @@
 - After the ends or their stand-ins, the suspects are taken in the order that I gave: each suspect and then the item just before it, however dear they are. After the last, the search goes on as one without suspects would from the same known outcomes.
 - Each of those two items is passed over if, at its turn, it's known, the rest of the budget can't afford it, a run covers it, or its zone meets the goal. It gets no second turn in that call, even if its zone is searched again.
 - A suspect is named by its value, for one call. One that isn't in the list is ignored, and naming one again adds nothing.
-- A suspect that's listed twice counts at its first position, which is also where its run or zone is judged. At the start of the list, it has no item before it.
+- A suspect that's listed twice counts at its first position, which is also where its run or zone is judged. At the start of the list, it has no item before it, and is probed before the other end.
 - After the ends and the suspects, wider stretches come before narrower ones, so a small budget narrows every zone and doesn't settle just the first.
 - A stretch between two untestable items gets at most every other probe while there are other stretches to probe. Those of about the same width are taken in a shuffled order, and each is split off center. Both choices are the same in every search.
 - A search skips the items that it can't afford, and goes on while it can afford an unprobed item in an unfinished zone. Under a `:cost` budget, an item that costs 0 always is.

@@ -2,14 +2,15 @@
 //
 // The items that are still worth probing form spans. Each probe splits one span in two, and a span
 // is dropped once a run covers it, its zone meets the goal, or nothing in it is affordable.
+// The caller's hunches are probed after the ends of the list, and before any other span.
 import random
 import ./budget { Budget }
 import ./cost_groups { CostGroups }
 import ./coverage { Span, State }
 import ./focus { Focus }
 
-// The position to probe, and the span that it splits.
-pub type Pick { pub readonly at: Size, pub readonly span: Span }
+// The position to probe, and the span that it splits. A hunch has none, as its span stays queued.
+pub type Pick { pub readonly at: Size, pub readonly span: Span? }
 
 pub type Planner {
   pub readonly item_count: Size,
@@ -22,19 +23,33 @@ pub type Planner {
 
   // The total width of what has been queued again, which the heaps may now hold twice.
   pub readonly requeued: Size = 0,
+
+  // The positions that the suspects ask for and that haven't had their turn, with the next one
+  // last.
+  hunches: List<Size>,
+
+  // Whether a hunch has been probed since the spans were queued.
+  has_stale_spans: Bool = false,
 }
+  claim every at in @hunches { at < @item_count }
   claim every span in @enclosed.items() { span.last < @item_count }
   claim every span in @exposed.items() { span.last < @item_count }
   claim @requeued <= @item_count
 
-pub fn Planner.new(states: [State], probe_count: Size) -> Planner {
+pub fn Planner.new(states: [State], probe_count: Size, hunches: [Size]) -> Planner {
+  proved require every at in hunches { at < states.size }
   claim result.item_count == states.size and result.requeued == 0
   claim result.total_width() <= states.size
   claim every at, state in states {
     if state is :open { result.is_queued(at) }
   }
 
-  var planner = Planner { item_count: states.size, has_odd_probes: probe_count % 2 == 1 }
+  var planner = Planner {
+    item_count: states.size,
+    has_odd_probes: probe_count % 2 == 1,
+    hunches: hunches.reversed(),
+  }
+
   planner.add_open_spans(states, 0, states.size)
   planner
 }
@@ -55,8 +70,7 @@ pub fn Planner.next(
     if state is :open { focus.survey.marks[at] is :unprobed }
   }
 
-  claim if result is some(pick) { @total_width() + width(pick.span) <= @item_count + @requeued }
-  claim if result is some(pick) { pick.span.last < @item_count }
+  claim if result is some(pick) { @has_room_for(pick) }
   claim if result is some(pick) {
     pick.at < costs.size and budget.can_afford(costs[pick.at]) and states[pick.at] is :open
   }
@@ -70,8 +84,47 @@ pub fn Planner.next(
         and budget.can_afford(costs[at])
         and not focus.is_skipped(at)
         and (old self).is_queued(at) {
-      result is some(pick) and (@is_queued(at) or pick.span.first <= at <= pick.span.last)
+      result is some(pick) and (@is_queued(at) or pick.holds(at))
     }
+  }
+
+  // A hunch is passed over for the same reasons as any other item. A resumed search finds that they
+  // still hold, so it needs no record of which hunches have had their turn.
+  for _ in 0..@hunches.size {
+    at = @hunches.last() else break
+    if at > 0 {
+      end = @next_split(states, costs, untestable_costs, budget, edit focus, ends_only: true)
+      if end is some(pick) { return pick }
+    }
+
+    _ = @hunches.pop()
+    if states[at] is not :open or not budget.can_afford(costs[at]) { continue }
+    if focus.skips(Span { first: at, last: at }) { continue }
+    @has_stale_spans = true
+    return Pick { at, span: none }
+  }
+
+  // Cutting up the stale spans at their turns would change the order, from that of a new search.
+  if @has_stale_spans { @restart(states) }
+  @next_split(states, costs, untestable_costs, budget, edit focus, ends_only: false)
+}
+
+// Picks from the first span that has an item to probe. With `ends_only`, it stops at one that
+// doesn't reach an end of the list.
+fn Planner.next_split(
+  edit self,
+  states: [State],
+  costs: [Size],
+  untestable_costs: CostGroups,
+  budget: Budget,
+  edit focus: Focus,
+  ends_only: Bool,
+) -> Pick? {
+  proved require states.size == @item_count and costs.size == @item_count
+  proved require @total_width() <= @item_count + @requeued
+  proved require focus.survey.marks.size == @item_count
+  proved require every at, state in states {
+    if state is :open { focus.survey.marks[at] is :unprobed }
   }
 
   // Each turn drops at least one item from the spans, so the turns never run out early. With a
@@ -87,6 +140,7 @@ pub fn Planner.next(
       }
     }
 
+    if ends_only and not @is_end_next() { break }
     span = @pop_span() else break
     if states[span.first..span.last + 1].any(state => state is not :open) {
       @add_open_spans(states, span.first, span.last + 1)
@@ -104,16 +158,14 @@ pub fn Planner.next(
 
 // Call this once the states show the pick's outcome.
 pub fn Planner.record(edit self, states: [State], pick: Pick) {
-  proved require pick.span.last < states.size and states.size == @item_count
-  claim @total_width() <= (old self).total_width() + width(pick.span)
+  proved require @has_room_for(pick) and states.size == @item_count
+  claim @total_width() <= @item_count + @requeued
   claim every at, state in states {
-    if state is :open and ((old self).is_queued(at) or pick.span.first <= at <= pick.span.last) {
-      @is_queued(at)
-    }
+    if state is :open and ((old self).is_queued(at) or pick.holds(at)) { @is_queued(at) }
   }
 
   @has_odd_probes = not @has_odd_probes
-  @add_open_spans(states, pick.span.first, pick.span.last + 1)
+  if pick.span is some(span) { @add_open_spans(states, span.first, span.last + 1) }
 }
 
 // Queues this span's open items again, in case they were dropped. Starting afresh takes a pass over
@@ -133,8 +185,23 @@ pub fn Planner.requeue(edit self, states: [State], span: Span) {
     @requeued = requeued
     @add_open_spans(states, span.first, span.last + 1)
   } else {
-    self = Planner.new(states, if @has_odd_probes { 1 } else { 0 })
+    @restart(states)
   }
+}
+
+// Queues the spans afresh, as a new search would.
+fn Planner.restart(edit self, states: [State]) {
+  proved require states.size == @item_count
+  claim @item_count == old @item_count and @total_width() <= @item_count + @requeued
+  claim every at, state in states {
+    if state is :open { @is_queued(at) }
+  }
+
+  @enclosed = Heap()
+  @exposed = Heap()
+  @requeued = 0
+  @has_stale_spans = false
+  @add_open_spans(states, 0, states.size)
 }
 
 // Adds a span for each stretch of open items in start..end.
@@ -183,6 +250,12 @@ fn is_enclosed(span: Span, states: [State]) -> Bool {
   states.get(span.first - 1) == :untestable and states.get(span.last + 1) == :untestable
 }
 
+fn Planner.is_end_next(self) -> Bool {
+  @exposed.peek() is some(span) and not is_inside(span, @item_count)
+}
+
+fn is_inside(span: Span, count: Size) -> Bool { span.first > 0 and span.last < count - 1 }
+
 // Untestable items may be scattered, and then the widest span is the best one to split. Or they may
 // form a block, and then the probes in an enclosed span are wasted. There's no telling which, so
 // enclosed spans sit out every other turn. The turn depends only on how many items have been
@@ -220,8 +293,7 @@ fn is_sooner(a: Span, b: Span, are_enclosed: Bool, count: Size) -> Bool {
 // The ends of the list come first. After that the widest span does, so that a search which stops
 // early has narrowed all of its zones, and not just the first.
 fn exposed_rank(span: Span, count: Size) -> Rank {
-  is_inside = span.first > 0 and span.last < count - 1
-  (is_inside, -(span.last - span.first + 1), u64(span.first))
+  (is_inside(span, count), -(span.last - span.first + 1), u64(span.first))
 }
 
 // A zone can hold many enclosed spans, and taking those in the list's order would rule out just one
@@ -315,6 +387,19 @@ pub spec fn Planner.total_width(self) -> Int {
   }
 
   @enclosed.items().sum(width) + @exposed.items().sum(width)
+}
+
+// Whether the pick's span could be queued again, without outgrowing the bound on a search's turns.
+pub spec fn Planner.has_room_for(self, pick: Pick) -> Bool {
+  match pick.span {
+    some(span) =>
+      span.last < @item_count and @total_width() + width(span) <= @item_count + @requeued
+    none => @total_width() <= @item_count + @requeued
+  }
+}
+
+pub spec fn Pick.holds(self, at: Int) -> Bool {
+  @span is some(span) and span.first <= at <= span.last
 }
 
 pub spec fn width(span: Span) -> Int { span.last - span.first + 1 }

@@ -13,6 +13,7 @@ import ./planner { Planner }
 import ./repeats { Repeats }
 import ./report
 import ./survey
+import ./suspects { positions_to_try }
 
 pub type Budget = budgets.Budget
 pub type Goal<Answer> = goals.Goal<Answer>
@@ -38,6 +39,9 @@ pub type Known<Item: Key, Answer> = Map<Item, Outcome<Answer>>
 // `cost` says what probing an item would take, in any unit. It's called once for each position.
 //
 // `goal` says when the search has found enough. No probe is made in a zone that meets it.
+//
+// `suspects` are items that you think each start a new run. After the ends of the list, the search
+// probes each in turn and then the item before it, if they're affordable and still worth probing.
 pub fn find_runs<Item: Key + Copy + Owned, Answer: Key + Copy + Owned, E>(
   items: [Item],
   edit known: Known<Item, Answer>,
@@ -45,6 +49,7 @@ pub fn find_runs<Item: Key + Copy + Owned, Answer: Key + Copy + Owned, E>(
   budget: Budget = :unlimited,
   cost: fn(Item) -> Size = unit_cost,
   goal: Goal<Answer> = Goal {},
+  suspects: [Item] = [],
 ) -> Report<Answer> fails BrokenPromise | E {
   // No item is probed twice, and no outcome is lost, even if the call fails.
   claim before ask<Item>(item, _, _) { not (old known).has(item) and ask<Item>(item) never called }
@@ -112,7 +117,8 @@ pub fn find_runs<Item: Key + Copy + Owned, Answer: Key + Copy + Owned, E>(
   repeats = Repeats.new(items)
   at_first = outcomes_of(items, known)
   var coverage = Coverage<Answer>.new(at_first), left = budget
-  var planner = Planner.new(coverage.states, count_probed(items, known))
+  hunches = positions_to_try(items, suspects)
+  var planner = Planner.new(coverage.states, count_probed(items, known), hunches)
   var untestable_costs = costs_of_untestable(items, known, costs)
   var wishlist = Wishlist<Answer>.new(goal.wanted, at_first)
   var focus = Focus.new(survey_of(at_first, goal))

@@ -5,6 +5,7 @@ type Check {
   truth: List<Outcome<Int>>,
   costs: List<Size>,
   goal: Goal<Int> = Goal {},
+  suspects: List<Int> = [],
   known: Known<Int, Int> = Map(),
   asked: List<Int> = [],
 }
@@ -38,6 +39,7 @@ fn Check.search_in(edit self, items: [Int], budget: Budget = :unlimited) -> Repo
     budget,
     item => @costs[item],
     @goal,
+    @suspects,
   )
 }
 
@@ -631,4 +633,102 @@ test "cached builds are still favored with a goal" {
   for build in 0..2000 { check.costs[build] = cost_with_cache(build) }
   expect check.search().zones == [Zone { first: 1201, last: 1249, doubt: :narrow_enough }]
   expect check.asked.filter(build => check.costs[build] > 1) == [1999]
+}
+
+// The answer changes at build 1,234 of 2,000.
+fn suspecting(suspects: [Int]) -> Check { Check { ..Check(2000, [1234]), suspects } }
+
+test "a right suspect is confirmed by two probes after the ends" {
+  var check = suspecting([1234])
+  found = check.search()
+  expect check.asked == [0, 1999, 1234, 1233] and found.is_finished()
+  expect found.boundaries
+    == [Boundary { from: 0, to: 1, before: 1233, after: 1234, is_exact: true }]
+}
+
+test "a wrong suspect costs probes, and doesn't change the report" {
+  var check = suspecting([1500]), right = suspecting([1234])
+  expect check.search() == right.search()
+  expect check.asked[..5] == [0, 1999, 1500, 1499, 749] and check.asked.size == 15
+}
+
+test "suspects are taken in the order given, even one probe at a time" {
+  var plain = Check(2000, [600, 1400])
+  var check = Check { ..plain, suspects: [1400, 5000, 600, 1400] }
+  var resumed = copy check
+  found = check.search()
+  expect check.asked == [0, 1999, 1400, 1399, 600, 599]
+  expect found.boundaries.map(boundary => boundary.is_exact) == [true, true]
+  expect plain.search() == found and plain.asked.size == 23
+
+  while not resumed.search(:probes(1)).is_finished() {}
+  expect resumed.asked == check.asked
+}
+
+test "the item before an untestable suspect is still probed" {
+  var check = suspecting([1234])
+  check.make_untestable(1234, 1235)
+  found = check.search()
+  expect check.asked[..5] == [0, 1999, 1234, 1233, 1616] and check.asked.size == 13
+  expect found.zones == [Zone { first: 1234, last: 1234, doubt: :untestable }]
+  expect found.boundaries.map(boundary => boundary.is_exact) == [false]
+}
+
+test "a suspect's items are probed however dear they are, if the budget can afford them" {
+  var check = suspecting([1234])
+  for build in 0..2000 { check.costs[build] = cost_with_cache(build) }
+  var limited = copy check
+  _ = check.search()
+  expect check.asked == [0, 1999, 1234, 1233] and check.spent() == 61
+
+  expect limited.search(:cost(45)).zones == [Zone { first: 1151, last: 1233, doubt: :unfinished }]
+  expect limited.asked == [0, 1999, 1234, 600, 900, 1050, 1150]
+}
+
+test "suspects are named by value, and what's known or not in the list is passed over" {
+  var check = Check { ..Check(3000, [1234]), suspects: [500, 1000, 1234] }
+  check.known[1233] = :answer(0)
+  found = check.search_in(numbers(1000, 3000))
+  expect check.asked == [1000, 2999, 1234] and found.is_finished()
+  expect found.boundaries == [Boundary { from: 0, to: 1, before: 233, after: 234, is_exact: true }]
+}
+
+test "the ends keep their order, unless the first item is a suspect" {
+  (suspects, ends) = each((List<Int>(), [1999, 0]), ([1, 1234], [1999, 0]), ([1234, 0], [0, 1999]))
+  var check = suspecting(suspects)
+  check.known[200] = :answer(0)
+  _ = check.search(:probes(2))
+  expect check.asked == ends
+}
+
+test "a right suspect for the wanted answer is all that a search needs" {
+  var check = Check { ..six_runs([5]), suspects: [1800] }
+  found = check.search()
+  expect check.asked == [0, 1999, 1800, 1799] and found.is_finished()
+  expect found.zones == [Zone { first: 1, last: 1798, doubt: :unwanted }]
+}
+
+test "no probe is spent on a suspect's item that a run covers" {
+  // Build 1,000 gives the older answer, so the run covers builds 999, 500 and 499.
+  var check = suspecting([1000, 500, 1234])
+  _ = check.search()
+  expect check.asked == [0, 1999, 1000, 1234, 1233]
+}
+
+test "nor on one in a zone that meets the goal" {
+  var check = Check { ..six_runs([5]), suspects: [1800, 700] }
+  _ = check.search()
+  expect check.asked == [0, 1999, 1800, 1799]
+
+  check = Check { ..suspecting([1230, 1234]), goal: Goal { width: 5 } }
+  expect check.search().zones == [Zone { first: 1231, last: 1233, doubt: :narrow_enough }]
+  expect check.asked == [0, 1999, 1230, 1234]
+}
+
+test "nor once a suspect has shown that the promise is broken" {
+  var check = suspecting([600, 300])
+  check.truth[599] = :answer(1)
+  check.truth[600] = :answer(2)
+  expect check.search() fails BrokenPromise { earlier: 599, between: 600, later: 1999 }
+  expect check.asked == [0, 1999, 600, 599]
 }

@@ -732,3 +732,37 @@ test "nor once a suspect has shown that the promise is broken" {
   expect check.search() fails BrokenPromise { earlier: 599, between: 600, later: 1999 }
   expect check.asked == [0, 1999, 600, 599]
 }
+
+test "a suspect that's listed twice counts at its first position" {
+  var items = numbers(0, 2000), check = suspecting([1234])
+  items.insert(1300, 1234)
+  expect check.search_in(items).is_finished() and check.asked == [0, 1999, 1234, 1233]
+}
+
+test "a suspect comes after the items that stand in for the ends" {
+  var check = suspecting([1234])
+  for build in [0, 1999] { check.costs[build] = 50 }
+  _ = check.search(:cost(10))
+  expect check.asked == [1, 1998, 1234, 1233]
+}
+
+test "a suspect whose probe failed is tried again first" {
+  var check = suspecting([1234])
+  expect find_runs(
+    numbers(0, 2000),
+    edit check.known,
+    item => {
+      if item == 1233 { fail Offline {} }
+      check.truth[item]
+    },
+    suspects: [1234],
+  ) fails Offline {}
+
+  expect check.search().is_finished() and check.asked == [1233]
+}
+
+test "suspects in an empty list, or a list of one, add no probes" {
+  count = each(0..2)
+  var check = Check { ..Check(count, []), suspects: [1, 0, 0] }
+  expect check.search().is_finished() and check.asked == numbers(0, count)
+}

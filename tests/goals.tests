@@ -2,7 +2,7 @@
 import random
 import runfinder { BrokenPromise, Budget, Doubt, Goal, Known, Outcome, Report, Zone, find_runs }
 
-type Seen = Outcome<Int>?
+pub type Seen = Outcome<Int>?
 
 fn answer_at(seen: [Seen], at: Int) -> Int? {
   if seen.get(at) is some(some(:answer(answer))) { answer } else { none }
@@ -35,12 +35,12 @@ fn model_doubt(seen: [Seen], first: Int, last: Int, goal: Goal<Int>) -> Doubt {
   if is_capped and untestable >= 8 and longest <= goal.gap { :given_up } else { :unfinished }
 }
 
-fn seen_along(items: [Int], known: Known<Int, Int>) -> List<Seen> {
+pub fn seen_along(items: [Int], known: Known<Int, Int>) -> List<Seen> {
   items.map(item => known.get(item))
 }
 
 // The zones are the stretches without an answer, unless the same one is on both sides.
-fn model_zones(seen: [Seen], goal: Goal<Int>) -> List<Zone> {
+pub fn model_zones(seen: [Seen], goal: Goal<Int>) -> List<Zone> {
   var zones = List<Zone>(), first = 0
   for end in 0..=seen.size {
     after = answer_at(seen, end)
@@ -62,22 +62,23 @@ fn worth_probing(items: [Int], known: Known<Int, Int>, goal: Goal<Int>) -> List<
     .flat_map(zone => items[zone.first..zone.last + 1].filter(item => not known.has(item)))
 }
 
-fn has_answer_returned(seen: [Seen]) -> Bool {
+pub fn has_answer_returned(seen: [Seen]) -> Bool {
   var answers = List.filled_by(seen.size, at => at).filter_map(at => answer_at(seen, at))
   answers.dedup()
   Set.of(answers).size < answers.size
 }
 
 // `truth` and `costs` have an entry for each item, however often it's listed.
-type Scene {
+pub data Scene {
   items: List<Int> = [],
   truth: List<Outcome<Int>> = [],
   costs: List<Size> = [],
   known: Known<Int, Int> = Map(),
+  suspects: List<Int> = [],
   asked: List<Int> = [],
 }
 
-fn Scene.search(edit self, goal: Goal<Int>, budget: Budget) -> Report<Int> {
+pub fn Scene.search(edit self, goal: Goal<Int>, budget: Budget) -> Report<Int> {
   find_runs(
     @items,
     edit @known,
@@ -88,11 +89,12 @@ fn Scene.search(edit self, goal: Goal<Int>, budget: Budget) -> Report<Int> {
     budget,
     item => @costs[item],
     goal,
+    @suspects,
   )
 }
 
 // Makes one call, and then replays its probes against the model.
-fn Scene.expect_goal_followed(edit self, goal: Goal<Int>, budget: Budget) {
+pub fn Scene.expect_goal_followed(edit self, goal: Goal<Int>, budget: Budget) {
   var replayed = copy @known, report: Report<Int>? = none
   @asked.clear()
   { report = @search(goal, budget) } catch BrokenPromise(_) {}
@@ -119,7 +121,7 @@ fn Scene.expect_goal_followed(edit self, goal: Goal<Int>, budget: Budget) {
 
 // Up to eight stretches, each with its own share of untestable items and of known ones. The answer
 // mostly goes up between them, and now and then inside one.
-fn random_scene(edit rng: random.Rng) -> Scene {
+pub fn random_scene(edit rng: random.Rng) -> Scene {
   var scene = Scene {}, answer = 0
   for _ in 0..=rng.below(8) {
     untestable_tenths = [0, 0, 5, 9, 10, 10][rng.below(6)]
@@ -140,7 +142,7 @@ fn random_scene(edit rng: random.Rng) -> Scene {
   scene
 }
 
-fn random_goal(edit rng: random.Rng) -> Goal<Int> {
+pub fn random_goal(edit rng: random.Rng) -> Goal<Int> {
   Goal {
     wanted: List.filled_by(rng.below(3), _ => rng.below(6)),
     width: rng.below(2) * rng.below(20),
@@ -149,7 +151,7 @@ fn random_goal(edit rng: random.Rng) -> Goal<Int> {
 }
 
 // Lists some items again, up to this many places later.
-fn Scene.repeat_items(edit self, edit rng: random.Rng, reach: Size) {
+pub fn Scene.repeat_items(edit self, edit rng: random.Rng, reach: Size) {
   for _ in 0..rng.below(12) {
     at = rng.below(@items.size)
     @items.insert(min(at + rng.below(reach + 1), @items.size), @items[at])
@@ -203,7 +205,7 @@ test "a finished search misses only what its goal allows" (seed: u64) {
 
 // A zone that may be given up lies before a run, and lists some of the items that come after it.
 // Those are in narrower stretches, so their turn comes once the zone has been passed over.
-fn scene_with_shared_items(edit rng: random.Rng) -> Scene {
+pub fn scene_with_shared_items(edit rng: random.Rng) -> Scene {
   var scene = Scene {}
   for item in 0..48 {
     is_untestable = if item < 40 { item % 3 == 0 or rng.below(4) == 0 } else { item % 2 == 1 }

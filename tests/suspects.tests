@@ -1,0 +1,157 @@
+// Checks searches with suspects against a slow model of the rules, on generated lists.
+import random
+import runfinder { BrokenPromise, Budget, Goal }
+import ./goals {
+  Scene, has_answer_returned, model_zones, random_goal, random_scene, scene_with_shared_items,
+  seen_along,
+}
+
+// Makes one call, and returns its probes even if it finds the promise broken.
+fn probes_of(take scene: Scene, goal: Goal<Int>, budget: Budget) -> List<Int> {
+  _ = scene.search(goal, budget) catch BrokenPromise(_) {}
+  scene.asked
+}
+
+// Follows the rules by hand, with the help of searches that have no suspects.
+type Model { scene: Scene, goal: Goal<Int>, left: Budget, asked: List<Int> = [] }
+
+fn Model.can_probe(self, at: Int) -> Bool {
+  item = @scene.items.get(at) else return false
+  seen = seen_along(@scene.items, @scene.known)
+  is_affordable = match @left {
+    :unlimited => true
+    :probes(count) => count > 0
+    :cost(total) => total >= @scene.costs[item]
+  }
+
+  is_affordable
+    and seen[at] is none
+    and not has_answer_returned(seen)
+    and model_zones(seen, @goal)
+      .any(zone => zone.doubt is :unfinished and zone.first <= at <= zone.last)
+}
+
+fn Model.probe(edit self, item: Int) {
+  @asked.push(item)
+  @scene.known[item] = @scene.truth[item]
+  @left = match @left {
+    :unlimited => :unlimited
+    :probes(count) => :probes(count - 1)
+    :cost(total) => :cost(total - @scene.costs[item])
+  }
+}
+
+// Whether an end can be probed, or one of the unprobed items that lead up to it.
+fn Model.has_end_left(self) -> Bool {
+  count = @scene.items.size
+  from_start = List.filled_by(count, at => at)
+  [from_start, from_start.reversed()].any(way => {
+    unprobed = way.find_where(at => @scene.known.has(@scene.items[at])) else count
+    way[..unprobed].any(at => @can_probe(at))
+  })
+}
+
+fn model_probes(scene: Scene, goal: Goal<Int>, budget: Budget) -> List<Int> {
+  plain = Scene { ..scene, suspects: [] }
+  var model = Model { scene: plain, goal, left: budget }, named = Set<Int>(), hunches = 0
+  if scene.suspects.has(scene.items[0]) and model.can_probe(0) {
+    model.probe(scene.items[0])
+    hunches += 1
+  }
+
+  while model.has_end_left() { model.probe(probes_of(model.scene, goal, model.left)[0]) }
+
+  for suspect in scene.suspects {
+    first = scene.items.find(suspect) else continue
+    if not named.add(suspect) { continue }
+    for at in [first, first - 1] {
+      if not model.can_probe(at) { continue }
+      model.probe(scene.items[at])
+      hunches += 1
+    }
+  }
+
+  // Suspects that are all passed over change nothing.
+  if hunches == 0 { return probes_of(plain, goal, budget) }
+  model.asked + probes_of(model.scene, goal, model.left)
+}
+
+// Some are right, some are named twice, and some aren't in the list.
+fn random_suspects(edit rng: random.Rng, scene: Scene) -> List<Int> {
+  count = scene.truth.size
+  changes = List
+    .filled_by(count, item => item)
+    .filter(item => item == 0 or scene.truth[item] != scene.truth[item - 1])
+
+  List.filled_by(rng.below([4, 12, 60][rng.below(3)]), _ => {
+    if rng.below(3) == 0 { changes[rng.below(changes.size)] } else { rng.below(count + 4) - 2 }
+  })
+}
+
+fn random_budget(edit rng: random.Rng) -> Budget {
+  [Budget.unlimited, :probes(rng.below(15)), :cost(rng.below(20))][rng.below(3)]
+}
+
+// Each seed gives this many lists.
+const rounds = 10
+
+test "a search takes the ends, then the suspects, and then goes on as one without any" (seed: u64) {
+  var rng = random.new(seed)
+  for _ in 0..rounds {
+    var scene = if rng.below(4) == 0 {
+      scene_with_shared_items(edit rng)
+    } else {
+      random_scene(edit rng)
+    }
+
+    if rng.below(3) == 0 { scene.repeat_items(edit rng, rng.below(40)) }
+    scene.suspects = random_suspects(edit rng, scene)
+    goal = if rng.below(3) == 0 { Goal<Int> {} } else { random_goal(edit rng) }
+    budget = random_budget(edit rng)
+    expect probes_of(scene, goal, budget) == model_probes(scene, goal, budget)
+    scene.expect_goal_followed(goal, budget)
+  }
+}
+
+test "with no budget and no goal, the report is the same whatever is suspected" (seed: u64) {
+  var rng = random.new(seed)
+  for _ in 0..rounds {
+    var plain = random_scene(edit rng)
+    if rng.below(2) == 0 { plain.repeat_items(edit rng, 0) }
+    var scene = Scene { ..plain, suspects: random_suspects(edit rng, plain) }
+    expect scene.search(Goal {}, :unlimited) == plain.search(Goal {}, :unlimited)
+  }
+}
+
+// Between installments, `known` also gains items that aren't in the list.
+fn expect_same_when_resumed(take scene: Scene, edit rng: random.Rng) {
+  scene.suspects = random_suspects(edit rng, scene)
+  goal = if rng.below(2) == 0 { Goal<Int> {} } else { random_goal(edit rng) }
+  at_once = probes_of(scene, goal, :unlimited)
+  while not scene.search(goal, :probes(1 + rng.below(3))).is_finished() {
+    scene.known[-1 - scene.known.size] = :untestable
+  }
+
+  expect scene.asked == at_once
+}
+
+test "with the same suspects, a search in installments makes the same probes" (seed: u64) {
+  var rng = random.new(seed)
+  for _ in 0..rounds {
+    var scene = random_scene(edit rng)
+    if rng.below(2) == 0 { scene.repeat_items(edit rng, 0) }
+    expect_same_when_resumed(scene, edit rng)
+  }
+}
+
+test "so does one whose items are all testable, and are repeated later in their runs" (seed: u64) {
+  var rng = random.new(seed)
+  for _ in 0..rounds {
+    var scene = Scene { ..random_scene(edit rng), known: Map() }
+    length = 1 + rng.below(30)
+    scene.truth = scene.items.map(item => :answer(item / length))
+    scene.repeat_items(edit rng, 40)
+    scene.items.sort_by(item => item / length)
+    expect_same_when_resumed(scene, edit rng)
+  }
+}

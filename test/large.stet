@@ -14,10 +14,11 @@ fn search(
   probe: fn(Int) -> Outcome<Int>,
   cost: fn(Int) -> Size,
   goal: Goal<Int> = Goal {},
+  suspects: [Int] = [],
 ) {
   var known = Known<Int, Int>()
   started = Clock.monotonic()
-  report = find_runs(items, edit known, probe, :unlimited, cost, goal)
+  report = find_runs(items, edit known, probe, :unlimited, cost, goal, suspects)
   Console.print("{shape}: {known.size} probes in {Clock.monotonic() - started}")
   if not report.is_finished() or report.runs.size != runs or known.size > most_probes {
     fail Miscount { shape, runs: report.runs.size, probes: known.size }
@@ -102,11 +103,25 @@ fn reopen_many_zones() {
   }
 }
 
+fn confirm_nine_suspects(items: [Int]) {
+  var known = Known<Int, Int>()
+  suspects = List.filled_by(9, i => 900_000 - 100_000 * i)
+  started = Clock.monotonic()
+  report = find_runs(items, edit known, item => :answer(item / 100_000), suspects: suspects)
+  Console.print("nine suspects: {known.size} probes in {Clock.monotonic() - started}")
+  if known.size != 20
+      or not report.is_finished()
+      or report.boundaries.map(boundary => boundary.is_exact) != List.filled(9, true) {
+    fail Miscount { shape: "nine suspects", runs: report.runs.size, probes: known.size }
+  }
+}
+
 fn main() {
   items = List.filled_by(count, at => at)
   give_up_on_half(items)
   search_with_goals(items)
   reopen_many_zones()
+  confirm_nine_suspects(items)
   search("ten runs", items, 10, 200, item => :answer(item / 100_000), unit_cost)
   search("rising costs", items, 10, 400, item => :answer(item / 100_000), item => item * item)
   search("all different", items, count, count, item => :answer(item), unit_cost)

@@ -4,12 +4,19 @@
 // until an outcome could change it.
 import ./coverage { Span }
 import ./survey { Mark, Survey, are_unprobed, is_obstacle, is_zone }
+import ./zone_table { ZoneTable }
 
 // What was last decided about the zone that an item is in. In a zone that's needed, the watched
 // items are those that keep it from being given up.
 type Verdict = undecided | skipped | needed | watched
 
-pub type Focus { pub readonly survey: Survey, verdicts: List<Verdict> }
+pub type Focus {
+  pub readonly survey: Survey,
+  verdicts: List<Verdict>,
+
+  // This is only made once a hunch needs it.
+  zones: ZoneTable? = none,
+}
   claim @verdicts.size == @survey.marks.size
   claim are_current(@verdicts, @survey)
 
@@ -37,6 +44,16 @@ pub fn Focus.skips(edit self, span: Span) -> Bool {
   if @survey.has_no_goal() { return false }
   if @verdicts[span.first] is :undecided { @decide(zone_around(@survey.marks, span.first)) }
   @verdicts[span.first] is :skipped
+}
+
+// Whether this unprobed item is in a zone that meets the goal. Asking `skips` would do, but it
+// reads the whole zone after each answer, which only suits probes that split their zones about
+// evenly.
+pub fn Focus.skips_hunch(edit self, at: Size) -> Bool {
+  if @survey.has_no_goal() { return false }
+  if @zones is none { @zones = ZoneTable.new(@survey.marks) }
+  if edit @zones is some(zones) and zones.shows_unfinished(@survey, at) { return false }
+  @skips(Span { first: at, last: at })
 }
 
 fn Focus.decide(edit self, zone: Span) {
@@ -119,6 +136,7 @@ fn Focus.mark(edit self, at: Size, mark: Mark) -> Span? {
   }
 
   @survey.marks[at] = mark
+  if edit @zones is some(zones) { zones.record(@survey.marks, at) }
   prove every first in 0..@verdicts.size {
     every last in first..@verdicts.size {
       if is_zone(@survey.marks, first, last) { is_current(@verdicts, @survey, first, last) }

@@ -99,7 +99,7 @@ pub fn Planner.next(
 
     _ = @hunches.pop()
     if states[at] is not :open or not budget.can_afford(costs[at]) { continue }
-    if focus.skips(Span { first: at, last: at }) { continue }
+    if focus.skips_hunch(at) { continue }
     @has_stale_spans = true
     return Pick { at, span: none }
   }

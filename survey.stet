@@ -13,7 +13,7 @@ pub fn Mark.is_answer(self) -> Bool { self is :wanted_answer | :other_answer }
 pub data Survey { marks: List<Mark>, has_all_wanted: Bool, width: Size, gap: Size }
 
 // With fewer, some scattered untestable items could pass for a block.
-const least_untestable = 8
+pub const least_untestable = 8
 
 // Whether no zone can meet the goal for now.
 pub fn Survey.has_no_goal(self) -> Bool { not @has_all_wanted and @width == 0 and @gap == 0 }
@@ -29,13 +29,13 @@ pub fn Survey.doubt(self, first: Size, last: Size) -> Doubt {
   if @obstacle(first, last) is none { :given_up } else { :unfinished }
 }
 
-fn Survey.is_unwanted(self, first: Size, last: Size) -> Bool {
+pub fn Survey.is_unwanted(self, first: Size, last: Size) -> Bool {
   @has_all_wanted
     and @marks.get(first - 1) != :wanted_answer
     and @marks.get(last + 1) != :wanted_answer
 }
 
-fn Survey.is_narrow_enough(self, first: Size, last: Size) -> Bool {
+pub fn Survey.is_narrow_enough(self, first: Size, last: Size) -> Bool {
   first > 0 and last < @marks.size - 1 and last - first + 1 <= @width
 }
 

@@ -116,12 +116,67 @@ fn confirm_nine_suspects(items: [Int]) {
   }
 }
 
+// Each suspect cuts a few items off a zone that holds the rest of the list.
+fn suspect_many(items: [Int]) {
+  tenths = List.filled_by(count / 10, i => 10 * i)
+  for goal in [Goal<Int> {}, Goal<Int> { wanted: [count / 10 - 1], width: 5, gap: 5 }] {
+    search(
+      "every tenth suspected, {goal}",
+      items,
+      count / 10,
+      count / 5,
+      item => :answer(item / 10),
+      unit_cost,
+      goal,
+      tenths,
+    )
+  }
+
+  search(
+    "all suspected",
+    items,
+    count,
+    count,
+    item => :answer(item),
+    unit_cost,
+    Goal { gap: 1 },
+    items,
+  )
+
+  // These zones begin and end with untestable items, so they have to be kept from being given up.
+  // Each ten items take two probes for their suspect, and four to bisect the other eight.
+  for gap in [Size(5), count] {
+    search(
+      "each after an untestable item, with a gap of {gap}",
+      items,
+      count / 10,
+      6 * count / 10 + 1,
+      item => if item == 0 or item % 10 == 9 { :untestable } else { :answer(item / 10) },
+      unit_cost,
+      Goal { gap },
+      tenths.reversed(),
+    )
+  }
+
+  search(
+    "all untestable, with a suspect",
+    items,
+    0,
+    count,
+    _ => :untestable,
+    unit_cost,
+    Goal { width: 1 },
+    [5],
+  )
+}
+
 fn main() {
   items = List.filled_by(count, at => at)
   give_up_on_half(items)
   search_with_goals(items)
   reopen_many_zones()
   confirm_nine_suspects(items)
+  suspect_many(items)
   search("ten runs", items, 10, 200, item => :answer(item / 100_000), unit_cost)
   search("rising costs", items, 10, 400, item => :answer(item / 100_000), item => item * item)
   search("all different", items, count, count, item => :answer(item), unit_cost)

@@ -19,6 +19,7 @@ pub type Focus {
 }
   claim @verdicts.size == @survey.marks.size
   claim are_current(@verdicts, @survey)
+  claim if @zones is some(zones) { zones.matches(@survey.marks) }
 
 pub fn Focus.new(take survey: Survey) -> Focus {
   claim result.survey == old survey
@@ -50,6 +51,12 @@ pub fn Focus.skips(edit self, span: Span) -> Bool {
 // reads the whole zone after each answer, which only suits probes that split their zones about
 // evenly.
 pub fn Focus.skips_hunch(edit self, at: Size) -> Bool {
+  proved require at < @survey.marks.size and @survey.marks[at] is :unprobed
+  claim @survey == old @survey and @reopens_only(old self, none)
+  claim if result { @is_skipped(at) } else { @survey.needs(at) }
+
+  spec zone = zone_around(@survey.marks, at)
+  prove is_zone(@survey.marks, zone.first, zone.last)
   if @survey.has_no_goal() { return false }
   if @zones is none { @zones = ZoneTable.new(@survey.marks) }
   if edit @zones is some(zones) and zones.shows_unfinished(@survey, at) { return false }
@@ -136,7 +143,10 @@ fn Focus.mark(edit self, at: Size, mark: Mark) -> Span? {
   }
 
   @survey.marks[at] = mark
-  if edit @zones is some(zones) { zones.record(@survey.marks, at) }
+  if edit @zones is some(zones) {
+    zones.record(@survey.marks, at, proof_only(before.survey.marks))
+  }
+
   prove every first in 0..@verdicts.size {
     every last in first..@verdicts.size {
       if is_zone(@survey.marks, first, last) { is_current(@verdicts, @survey, first, last) }

@@ -79,18 +79,16 @@ pub fn Planner.next(
   claim focus.survey == old focus.survey and focus.reopens_only(old focus, none)
 
   // An open item is only dropped if it can't be afforded, or the goal allows it.
-  claim every at, state in states {
-    if state is :open
-        and budget.can_afford(costs[at])
-        and not focus.is_skipped(at)
-        and (old self).is_queued(at) {
-      result is some(pick) and (@is_queued(at) or pick.holds(at))
-    }
-  }
+  claim @keeps_queued(old self, result, states, costs, budget, focus)
+  claim if result is none { @total_width() == 0 }
 
   // A hunch is passed over for the same reasons as any other item. A resumed search finds that they
   // still hold, so it needs no record of which hunches have had their turn.
   for _ in 0..@hunches.size {
+    invariant @item_count == old @item_count and @total_width() <= @item_count + @requeued
+    invariant focus.survey == old focus.survey and focus.reopens_only(old focus, none)
+    invariant @keeps_queued(old self, none, states, costs, budget, focus)
+
     at = @hunches.last() else break
     if at > 0 {
       end = @next_split(states, costs, untestable_costs, budget, edit focus, ends_only: true)
@@ -127,18 +125,27 @@ fn Planner.next_split(
     if state is :open { focus.survey.marks[at] is :unprobed }
   }
 
+  claim @item_count == old @item_count
+  claim if result is some(pick) {
+    @has_room_for(pick)
+  } else {
+    @total_width() <= @item_count + @requeued
+  }
+
+  claim if result is some(pick) {
+    pick.at < costs.size and budget.can_afford(costs[pick.at]) and states[pick.at] is :open
+  }
+
+  claim if result is some(pick) { focus.survey.needs(pick.at) }
+  claim focus.survey == old focus.survey and focus.reopens_only(old focus, none)
+  claim @keeps_queued(old self, result, states, costs, budget, focus)
+  claim if result is none and not ends_only { @total_width() == 0 }
+
   // Each turn drops at least one item from the spans, so the turns never run out early. With a
   // `while`, `stet add` would warn that the loop may not end.
   for turn in 0..@item_count + @requeued {
     invariant @total_width() <= @item_count + @requeued - turn
-    invariant every at, state in states {
-      if state is :open
-          and budget.can_afford(costs[at])
-          and not focus.is_skipped(at)
-          and (old self).is_queued(at) {
-        @is_queued(at)
-      }
-    }
+    invariant @keeps_queued(old self, none, states, costs, budget, focus)
 
     if ends_only and not @is_end_next() { break }
     span = @pop_span() else break
@@ -395,6 +402,27 @@ pub spec fn Planner.has_room_for(self, pick: Pick) -> Bool {
     some(span) =>
       span.last < @item_count and @total_width() + width(span) <= @item_count + @requeued
     none => @total_width() <= @item_count + @requeued
+  }
+}
+
+// Whether each item that was queued before, and can still be probed, is queued now or is in the
+// pick.
+pub spec fn Planner.keeps_queued(
+  self,
+  before: Planner,
+  pick: Pick?,
+  states: [State],
+  costs: [Size],
+  budget: Budget,
+  focus: Focus,
+) -> Bool {
+  costs.size == states.size and every at, state in states {
+    if state is :open
+        and budget.can_afford(costs[at])
+        and not focus.is_skipped(at)
+        and before.is_queued(at) {
+      @is_queued(at) or (pick is some(picked) and picked.holds(at))
+    }
   }
 }
 

@@ -16,6 +16,7 @@ pub fn search_builds(
   edit known: Known<Build, Text>,
   budget: Budget,
   goal: Goal<Text>,
+  suspects: [Build],
 ) -> Report<Text> {
   // A search always ends, if each probe does.
   claim terminates
@@ -122,6 +123,7 @@ pub fn search_builds(
     budget,
     build => build.minutes,
     goal,
+    suspects,
   )
   proof unfinished_leaves_work(found, builds.map(build => known.get(build)), goal)
   found

@@ -157,7 +157,7 @@ pub spec fn is_obstacle(
       or (from == first and to == last and untestable_count(marks, first, last) < 8))
 }
 
-spec fn untestable_count(marks: [Mark], first: Int, last: Int) -> Int {
+pub spec fn untestable_count(marks: [Mark], first: Int, last: Int) -> Int {
   if 0 <= first <= last < marks.size {
     marks[first..last + 1].count(mark => mark is :untestable)
   } else {

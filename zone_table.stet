@@ -2,7 +2,7 @@
 //
 // A hunch may cut just one item off a wide zone, and so may the next. Reading what's left each time
 // would take a pass over the list for each suspect. Here, only the smaller side of a cut is read.
-import ./survey { Mark, Survey, are_unprobed, is_zone, least_untestable }
+import ./survey { Mark, Survey, are_unprobed, is_zone, least_untestable, untestable_count }
 
 // The zone at positions start..end.
 type Entry {
@@ -19,8 +19,15 @@ type Entry {
 pub type ZoneTable { labels: List<Size>, entries: List<Entry> = [] }
 
 pub fn ZoneTable.new(marks: [Mark]) -> ZoneTable {
+  claim result.matches(marks)
+
   var table = ZoneTable { labels: List.filled(marks.size, Size(0)) }, start = 0
   for at, mark in marks {
+    invariant 0 <= start <= at and (start == 0 or marks[start - 1].is_answer())
+    invariant every other in start..at { not marks[other].is_answer() }
+    invariant table.labels.size == marks.size
+    invariant every other in 0..start { table.is_right_at(marks, other) }
+
     if not mark.is_answer() { continue }
     _ = table.add(marks, start, at)
     start = at + 1
@@ -31,9 +38,16 @@ pub fn ZoneTable.new(marks: [Mark]) -> ZoneTable {
 }
 
 // Call this once `marks` shows an outcome at this position, which was unprobed.
-pub fn ZoneTable.record(edit self, marks: [Mark], at: Size) {
+pub fn ZoneTable.record(edit self, marks: [Mark], at: Size, before: ProofOnly<List<Mark>>) {
+  proved require @matches(before) and at < before.size and before[at] is :unprobed
+  proved require marks.size == before.size and marks[at] is not :unprobed
+  proved require every other, mark in marks { other == at or mark == before[other] }
+  claim @matches(marks)
+
   label = @labels[at]
   var entry = @entries[label]
+  prove entry.untestable
+    == untestable_in(marks, entry.start, at) + untestable_in(marks, at + 1, entry.end)
   if entry.stretch_start <= at < entry.stretch_end { entry.stretch_start = at + 1 }
   if not marks[at].is_answer() {
     entry.untestable += 1
@@ -53,6 +67,19 @@ pub fn ZoneTable.record(edit self, marks: [Mark], at: Size) {
 // Gives the zone at start..end an entry of its own, and returns how many of its items are
 // untestable.
 fn ZoneTable.add(edit self, marks: [Mark], start: Size, end: Size) -> Size {
+  proved require start <= end <= marks.size and @labels.size == marks.size
+  proved require start == end or is_zone(marks, start, end - 1)
+  claim result == untestable_in(marks, start, end)
+  claim @labels.size == marks.size and @entries.size >= old @entries.size
+  claim every label, entry in old @entries { @entries[label] == entry }
+  claim every at, label in @labels {
+    if start <= at < end {
+      label >= old @entries.size and @is_right_at(marks, at)
+    } else {
+      label == (old @labels)[at]
+    }
+  }
+
   if start == end { return 0 }
   untestable = marks[start..end].count(mark => mark is :untestable)
   for at in start..end { @labels[at] = @entries.size }
@@ -62,6 +89,10 @@ fn ZoneTable.add(edit self, marks: [Mark], start: Size, end: Size) -> Size {
 
 // Returns true only if this unprobed item's zone is unfinished.
 pub fn ZoneTable.shows_unfinished(edit self, survey: Survey, at: Size) -> Bool {
+  proved require @matches(survey.marks) and at < survey.marks.size and survey.marks[at] is :unprobed
+  claim @matches(survey.marks)
+  claim if result { survey.needs(at) }
+
   edit entry = @entries[@labels[at]]
   (first, last) = (entry.start, entry.end - 1)
   if survey.is_unwanted(first, last) or survey.is_narrow_enough(first, last) { return false }
@@ -73,6 +104,10 @@ pub fn ZoneTable.shows_unfinished(edit self, survey: Survey, at: Size) -> Bool {
 
 // A stretch only ever gets narrower, so those that were passed needn't be read again.
 fn Entry.find_wide_stretch(edit self, marks: [Mark], gap: Size) -> Bool {
+  proved require @describes(marks)
+  claim @describes(marks) and @start == old @start and @end == old @end
+  claim result == (@stretch_end - @stretch_start > gap)
+
   for at in @stretch_end..@end {
     if @stretch_end - @stretch_start > gap { break }
     @stretch_end = at + 1
@@ -80,4 +115,32 @@ fn Entry.find_wide_stretch(edit self, marks: [Mark], gap: Size) -> Bool {
   }
 
   @stretch_end - @stretch_start > gap
+}
+
+pub spec fn ZoneTable.matches(self, marks: [Mark]) -> Bool {
+  opaque
+  @labels.size == marks.size and every at in 0..marks.size { @is_right_at(marks, at) }
+}
+
+// Unless this position has an answer, its whole zone has one label, whose entry describes it.
+spec fn ZoneTable.is_right_at(self, marks: [Mark], at: Int) -> Bool {
+  0 <= at < marks.size
+    and @labels.size == marks.size
+    and if not marks[at].is_answer() {
+      @entries.get(@labels[at]) is some(entry)
+        and entry.describes(marks)
+        and entry.start <= at < entry.end
+        and every other in entry.start..entry.end { @labels[other] == @labels[at] }
+    }
+}
+
+spec fn Entry.describes(self, marks: [Mark]) -> Bool {
+  is_zone(marks, @start, @end - 1)
+    and @untestable == untestable_in(marks, @start, @end)
+    and @start <= @stretch_start <= @stretch_end <= @end
+    and are_unprobed(marks, @stretch_start, @stretch_end - 1)
+}
+
+spec fn untestable_in(marks: [Mark], start: Int, end: Int) -> Int {
+  untestable_count(marks, start, end - 1)
 }

@@ -37,7 +37,8 @@ test "the table shows just the zones that are unfinished, as outcomes arrive in 
     }
 
     at = order[done]
+    before = copy survey.marks
     survey.marks[at] = outcomes[at]
-    table.record(survey.marks, at)
+    table.record(survey.marks, at, proof_only(before))
   }
 }

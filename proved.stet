@@ -1,7 +1,10 @@
 // A generic function is proved only for the types and closures that it's given. This file gives
 // find_runs a probe that may answer anything or fail, and a cost that may differ for each item.
 import ./goal { is_needed }
-import ./report { is_uncertain, unfinished_leaves_work }
+import ./report {
+  is_uncertain, keeps_promise, only_one_report, settled_fits_truth, unfinished_leaves_work,
+  untestable_leaves_nothing,
+}
 import ./runfinder { BrokenPromise, Budget, Goal, Known, Outcome, Report, find_runs }
 
 pub data Build { id: Int, minutes: Size }
@@ -127,6 +130,76 @@ pub fn search_builds(
   )
   proof unfinished_leaves_work(found, builds.map(build => known.get(build)), goal)
   found
+}
+
+// A hunch is never taken for a fact. If the caller keeps the promise, two searches with no budget
+// and no goal end with the same report, whatever each suspects and whatever each knew at first.
+pub fn search_twice(
+  builds: [Build],
+  edit known: Known<Build, Text>,
+  suspects: [Build],
+  edit other_known: Known<Build, Text>,
+  other_suspects: [Build],
+) -> (Report<Text>, Report<Text>) {
+  claim every truth: List<Outcome<Text>?> {
+    if succeeds
+        and could_be_outcomes(truth, builds, known)
+        and could_be_outcomes(truth, builds, other_known) {
+      result.0 == result.1
+    }
+  }
+
+  found = search_fully(builds, edit known, suspects)
+  other = search_fully(builds, edit other_known, other_suspects)
+  prove every truth: List<Outcome<Text>?> {
+    if could_be_outcomes(truth, builds, known) and could_be_outcomes(truth, builds, other_known) {
+      found == other
+    }
+  } by {
+    if could_be_outcomes(truth, builds, known) and could_be_outcomes(truth, builds, other_known) {
+      settled_fits_truth(found, builds.map(build => known.get(build)), truth)
+      settled_fits_truth(other, builds.map(build => other_known.get(build)), truth)
+      only_one_report(found, other, truth)
+    }
+  }
+
+  (found, other)
+}
+
+fn search_fully(
+  builds: [Build],
+  edit known: Known<Build, Text>,
+  suspects: [Build],
+) -> Report<Text> {
+  claim if succeeds {
+    outcomes = builds.map(build => known.get(build))
+    report.is_faithful(result, outcomes)
+      and every at in 0..builds.size { not is_uncertain(outcomes, at) }
+  }
+
+  found = find_runs(
+    builds,
+    edit known,
+    build => Tester.try_build(build),
+    cost: build => build.minutes,
+    suspects: suspects,
+  )
+  spec seen = builds.map(build => known.get(build))
+  proof unfinished_leaves_work(found, seen, Goal {})
+  prove every zone in found.zones { zone.doubt is :untestable }
+  proof untestable_leaves_nothing(found, seen)
+  found
+}
+
+// Whether probing every build could give these outcomes, and keep the promise.
+spec fn could_be_outcomes(
+  truth: [Outcome<Text>?],
+  builds: [Build],
+  known: Known<Build, Text>,
+) -> Bool {
+  truth.size == builds.size and keeps_promise(truth) and every at, build in builds {
+    truth[at] is not none and (known.get(build) is none or known.get(build) == truth[at])
+  }
 }
 
 // Whether these answers, one for each build, keep the promise and agree with what's known.

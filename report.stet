@@ -289,3 +289,81 @@ pub proof fn unfinished_leaves_work<Answer: Equal>(
   marks = marks_of(outcomes, goal.wanted)
   prove every zone in report.zones { is_zone(marks, zone.first, zone.last) }
 }
+
+// No item is uncertain once every zone is untestable.
+pub proof fn untestable_leaves_nothing<Answer: Equal>(
+  report: Report<Answer>,
+  outcomes: [Outcome<Answer>?],
+) {
+  require is_faithful(report, outcomes) and every zone in report.zones { zone.doubt is :untestable }
+  claim every at in 0..outcomes.size { not is_uncertain(outcomes, at) }
+}
+
+// Once no item is uncertain, probing the rest would change nothing, if the promise is kept.
+pub proof fn settled_fits_truth<Answer: Equal>(
+  report: Report<Answer>,
+  outcomes: [Outcome<Answer>?],
+  truth: [Outcome<Answer>?],
+) {
+  require is_faithful(report, outcomes) and keeps_promise(truth) and truth.size == outcomes.size
+  require every at, outcome in outcomes { outcome is none or outcome == truth[at] }
+  require every at in 0..outcomes.size { not is_uncertain(outcomes, at) }
+  claim is_faithful(report, truth)
+}
+
+// When every item has an outcome, just one report is faithful to them.
+pub proof fn only_one_report<Answer: Equal>(
+  a: Report<Answer>,
+  b: Report<Answer>,
+  truth: [Outcome<Answer>?],
+) {
+  require is_faithful(a, truth)
+    and is_faithful(b, truth)
+    and every outcome in truth { outcome is not none }
+  claim a == b
+
+  prove every run in a.runs { b.runs.has(run) }
+  prove every run in b.runs { a.runs.has(run) }
+
+  same_in_order(a.runs, b.runs, run => run.first)
+  prove every zone in a.zones { b.zones.has(zone) } by { shares_zone(a, b, truth, zone) }
+  prove every zone in b.zones { a.zones.has(zone) } by { shares_zone(b, a, truth, zone) }
+  same_in_order(a.zones, b.zones, zone => zone.first)
+}
+
+proof fn shares_zone<Answer: Equal>(
+  a: Report<Answer>,
+  b: Report<Answer>,
+  truth: [Outcome<Answer>?],
+  zone: Zone,
+) {
+  require is_faithful(a, truth) and is_faithful(b, truth) and a.runs == b.runs and a.zones.has(zone)
+  require every outcome in truth { outcome is not none }
+  claim b.zones.has(zone)
+
+  prove times_covered(zone.first, a.runs, a.zones) == 1
+    and times_covered(zone.first, b.runs, b.zones) == 1
+  prove any other in b.zones { other.first <= zone.first <= other.last }
+  prove every other in b.zones {
+    if other.first <= zone.first <= other.last { other == zone }
+  }
+}
+
+// Two lists with the same members are equal if the keys of both rise.
+proof fn same_in_order<T: Equal>(a: [T], b: [T], key: fn(T) -> Int) {
+  require (every x in a { b.has(x) }) and every x in b { a.has(x) }
+  require every j in 0..a.size {
+    every i in 0..j { key(a[i]) < key(a[j]) }
+  }
+
+  require every j in 0..b.size {
+    every i in 0..j { key(b[i]) < key(b[j]) }
+  }
+
+  claim a == b
+
+  if a.size > 0 and b.size > 0 {
+    prove a[a.size - 1] == b[b.size - 1]
+    same_in_order(a[..a.size - 1], b[..b.size - 1], key)
+  }
+}

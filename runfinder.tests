@@ -685,6 +685,12 @@ test "a suspect's items are probed however dear they are, if the budget can affo
   expect limited.asked == [0, 1999, 1234, 600, 900, 1050, 1150]
 }
 
+test "a wrong suspect is paid for in full" {
+  var check = suspecting([1510])
+  for build in 0..2000 { check.costs[build] = cost_with_cache(build) }
+  expect check.search().is_finished() and check.spent() == 186
+}
+
 test "suspects are named by value, and what's known or not in the list is passed over" {
   var check = Check { ..Check(3000, [1234]), suspects: [500, 1000, 1234] }
   check.known[1233] = :answer(0)

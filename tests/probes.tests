@@ -69,6 +69,21 @@ fn outcomes_changing_at(change: Twentieths, count: Size) -> List<Outcome<Int>> {
   List.filled_by(count, at => :answer(if at < count * change / 20 { 0 } else { 1 }))
 }
 
+type Suspects = List<Size> where it.size <= 5
+
+test "with one change, each suspect adds at most two probes to those of bisection" (
+  before: RunLength,
+  after: RunLength,
+  named: Suspects,
+) {
+  truth = outcomes_of([before, after])
+  suspects = named.map(n => Int(n % truth.size))
+  var known = Known<Int, Int>()
+  expect find_runs(positions(truth.size), edit known, at => truth[at], suspects: suspects)
+    .is_finished()
+  expect known.size <= most_probes(truth.size, 1) + 2 * suspects.size
+}
+
 type Gap = Int where 1 <= it <= 12
 type GapCount = Int where 1 <= it <= 300
 type Spacing = even | widening | narrowing

@@ -35,7 +35,7 @@ fn main() {
 demo/main.stet also gives the builds costs, and saves its answers as JSON to resume from.
 
 ## The call
-`find_runs(items, edit known, probe, budget, cost, goal)` returns a Report. Items and answers can be of any type that a Map's keys can.
+`find_runs(items, edit known, probe, budget, cost, goal, suspects)` returns a Report. Items and answers can be of any type that a Map's keys can.
 
 | Argument | What it is |
 |-|-|
@@ -45,6 +45,7 @@ demo/main.stet also gives the builds costs, and saves its answers as JSON to res
 | `budget` | `:probes(n)`, `:cost(total)` or, by default, `:unlimited`. It's for this call alone. |
 | `cost` | What probing an item would take, as a whole number from 0, in any unit. By default it's 1. It's called once for each position in `items`, so it should be quick. |
 | `goal` | When the search has found enough, as described below. By default it settles everything. It's for this call alone. |
+| `suspects` | Items that you think each start a new run, as described below. By default there are none. They're for this call alone. |
 
 A report gives positions in `items`, and its ranges include both ends.
 
@@ -55,7 +56,7 @@ A report gives positions in `items`, and its ranges include both ends.
 | `boundaries` | The answer changes `from` one `to` another between the positions `before` and `after`. It `is_exact` if those are neighbors. |
 | `is_finished()` | No zone is `:unfinished`. |
 
-**To resume,** call it again with the same `known`, after the budget ran out or a probe failed. The list may have grown or been trimmed since, and the goal may be the same, another or none. A probe that failed has no outcome, so its item is tried again: return `:untestable` for one that would always fail. To retry an untestable item, remove it from `known`. A budget of `:probes(0)` just reports what's known, and `:probes(1)` in a loop lets you save after each probe. A `:cost` budget never finishes while a needed item costs more than all of it.
+**To resume,** call it again with the same `known`, after the budget ran out or a probe failed. The list may have grown or been trimmed since, and the goal and the suspects may be the same, others or none. A probe that failed has no outcome, so its item is tried again: return `:untestable` for one that would always fail. To retry an untestable item, remove it from `known`. A budget of `:probes(0)` just reports what's known, and `:probes(1)` in a loop lets you save after each probe. A `:cost` budget never finishes while a needed item costs more than all of it.
 
 **If an answer is seen to return,** the call fails with `BrokenPromise { earlier, between, later }`, which are three positions that show it. Only probed items can show that: if two of them agree, nothing between them is probed.
 
@@ -98,6 +99,42 @@ Naming no answers wants them all, and a width or a gap of 0 is the same as none.
 
 **Untestable items that recur can make a wide zone be given up.** If the weekends are known beforehand to be untestable, no more than five days in a row are ever unprobed. So with a gap of 5 or more, any zone that starts and ends on a weekend and holds four of them is given up, though all its weekdays work. In ten years of days, that left one change in a zone of 135. If the list itself starts and ends on a weekend, all of it is given up without a probe. Keep the gap shorter than the stretches between such items, or leave them out of the list.
 
+## Naming the items that you suspect
+A suspect is an item that you think is the first of a new run, such as the build that upgraded the compiler. This search takes 4 probes. Without its suspect it takes 13.
+
+```stet
+import local/runfinder { Known, Outcome, find_runs }
+
+fn check(build: Int) -> Outcome<Text> { :answer(if build < 1234 { "old" } else { "new" }) }
+
+fn main() {
+  builds = List.filled_by(2000, at => at)
+  var known = Known<Int, Text>()
+  report = find_runs(builds, edit known, check, suspects: [1234])
+
+  Console.print("Probed {known.keys()}")
+  for run in report.runs {
+    Console.print("{builds[run.first]} to {builds[run.last]}: {run.answer}")
+  }
+}
+```
+```
+Probed [0, 1999, 1234, 1233]
+0 to 1233: old
+1234 to 1999: new
+```
+
+The ends of the list still come first. Then the search takes the suspects in your order, and probes each one and then the item just before it, however dear they are. After the last, it goes on as a search without suspects would from the same known outcomes.
+
+- These probes are charged like any other. If one of the two items is already known, or the rest of the budget can't afford it, just that one is passed over.
+- So is one that a run already covers, or whose zone meets the goal. If a suspect gives the same answer as an earlier item, the item before it isn't probed.
+- A suspect is named by its value. One that isn't in the list is ignored, and naming one again adds nothing.
+- A suspect that's listed twice counts at its first position. At the start of the list, it has no item before it.
+
+**A wrong suspect costs up to two probes, at their full price.** They still narrow the search, but maybe by very little. Suspecting 1,500 above takes 15 probes in place of 13. If every 50th build costs 1 and the others cost 20, suspecting 1,510 spends 186 in place of 147. A small budget can go entirely on wrong suspects, so name the likeliest first.
+
+A hunch is never taken for a fact. If you keep the promise, a search with no budget and no goal ends with the same report whatever you suspect. With a budget or a goal, the report is just as true, but its zones may differ.
+
 ## When a low cost stops counting
 The items that can't be tested are often the cheap ones. So costs are grouped by powers of two: 0, 1, 2 to 3, 4 to 7, 8 to 15 and so on. **In a stretch between two untestable items, an item counts as the stretch's dearest if any item of the list in its group has proved untestable.** Everywhere else, a cheap item is favored. This only changes which item is chosen: each probe is charged its true cost, and no item is taken to be untestable without one.
 
@@ -110,6 +147,7 @@ Take ten years of days, whose weekends are untestable and cost 10, and whose oth
 The groups are worked out again when a search resumes, so `cost` should still give an item's old cost after it has been probed.
 
 ## What's proved
+All of this holds whatever you suspect.
 - No item is probed twice in a call, and none that's already in `known` is probed at all.
 - No item is probed that a run already covers, and none once `known` shows an answer returning. An item that's listed twice is probed only if one of its positions is uncertain.
 - No probe is spent in a zone that already meets the goal. For an item that's listed twice, one of its positions is in an unfinished zone.
@@ -121,23 +159,26 @@ The groups are worked out again when a search resumes, so `cost` should still gi
 - A boundary is called exact only if its two items are neighbors, and `known` has their different answers.
 - A call never returns a report while `known` shows an answer returning, and the three positions in a BrokenPromise do show one.
 - If you keep the promise, every item in a run has that run's answer.
+- If you keep the promise, two searches of a list with no budget and no goal return the same report, whatever each suspects.
 - Every item is in exactly one run or zone. Runs, boundaries and zones are each in order of position.
 - A zone holds no known answer, and reaches to a run or an end of the list on both sides. It's called untestable exactly when all of its items are.
 - A zone's doubt is the one that the rules above give, from the list, `known` and this call's goal.
 - A zone that's given up never hides more consecutive working items than the gap. One that's narrow enough is no wider than the width, and isn't at an end of the list. If you keep the promise, an unwanted one hides no answer that you named.
 - A search ends if each probe does, and the package's own code never panics.
 
-**Where the proofs stop.** They're checked for items that are records and answers that are text, with any probe, and any cost that depends only on the item (proved.stet). Other types run the same code, but aren't proved separately, so some of its indexes are still checked at run time. The proofs don't cover running out of memory, or a panic in your `probe` or `cost`. They say that each probe is of an uncertain item, but not that it's the best one.
+**Where the proofs stop.** They're checked for items that are records and answers that are text, with any probe, and any cost that depends only on the item (proved.stet). Other types run the same code, but aren't proved separately, so some of its indexes are still checked at run time. The proofs don't cover running out of memory, or a panic in your `probe` or `cost`. They say that each probe is of an uncertain item, but not that it's the best one, or that the suspects are probed.
 
 ## What's only tested
-These are tested on generated lists (tests/), and some on lists of a million items (test/large.stet).
+These are tested on generated lists (tests/), and some on lists of a million items (test/large.stet). The numbers and the order of probes are for searches without suspects, unless a line names them.
 - If all items cost the same and can be tested, a search takes no more probes than bisection: the two ends, and about log₂ of the list's size for each change.
 - One block of untestable items at most doubles that, counting its edges as changes and leaving out the items that end up in a zone.
 - Untestable items that recur, as weekends do, don't force a scan. With equal costs, one change takes at most ten times the probes of bisection if they fill up to half of a period of at most 12. The same goes for single ones that are already in `known`, with even, widening or narrowing gaps.
 - Nor do cheap ones. In 4,000 items of which up to half are untestable, whether they recur or are scattered, one change takes at most ten times the probes of bisection. That's tested with costs from 0 to 2,000, and with answers known beforehand.
 - Items that all cost the same get the probes of a search without costs.
 - Without a goal, the ends are probed first. Where all items can be tested, each later probe splits the widest zone, and any item nearer its middle costs more.
-- A search that's resumed after a budget of probes, with the same goal, makes the same probes as one that never stopped. They may differ if the list has untestable items, and also repeats an item with others in between.
+- A search that's resumed after a budget of probes, with the same goal and suspects, makes the same probes as one that never stopped. They may differ if the list has untestable items, and also repeats an item with others in between.
+- The ends are probed first, then the suspects by the rules above, and then what a search without suspects would probe.
+- With one change, among items that cost the same and can be tested, each suspect adds at most two probes to the most that bisection takes.
 
 These are tested on chosen lists alone:
 - If three items in ten are untestable, at random, a search takes at most twice the probes on average.
@@ -146,3 +187,4 @@ These are tested on chosen lists alone:
 - Cheap items that work are still favored if some items are untestable, and lose that only by the rule above.
 - `cost` is called once for each position in the list.
 - How many probes a goal saves, and that cheap items are still favored with one.
+- A million items are still planned quickly, even with a goal and every item a suspect.

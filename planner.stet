@@ -85,8 +85,6 @@ pub fn Planner.next(
   // A hunch is passed over for the same reasons as any other item. A resumed search finds that they
   // still hold, so it needs no record of which hunches have had their turn.
   for _ in 0..@hunches.size {
-    invariant @item_count == old @item_count and @total_width() <= @item_count + @requeued
-    invariant focus.survey == old focus.survey and focus.reopens_only(old focus, none)
     invariant @keeps_queued(old self, none, states, costs, budget, focus)
 
     at = @hunches.last() else break
@@ -145,6 +143,8 @@ fn Planner.next_split(
   // `while`, `stet add` would warn that the loop may not end.
   for turn in 0..@item_count + @requeued {
     invariant @total_width() <= @item_count + @requeued - turn
+
+    // A span is only dropped if nothing in it can still be probed.
     invariant @keeps_queued(old self, none, states, costs, budget, focus)
 
     if ends_only and not @is_end_next() { break }

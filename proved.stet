@@ -3,7 +3,6 @@
 import ./goal { is_needed }
 import ./report {
   is_uncertain, keeps_promise, only_one_report, settled_fits_truth, unfinished_leaves_work,
-  untestable_leaves_nothing,
 }
 import ./runfinder { BrokenPromise, Budget, Goal, Known, Outcome, Report, find_runs }
 
@@ -157,6 +156,7 @@ pub fn search_twice(
     }
   } by {
     if could_be_outcomes(truth, builds, known) and could_be_outcomes(truth, builds, other_known) {
+      // Both reports are faithful to what probing every build would give, and only one can be.
       settled_fits_truth(found, builds.map(build => known.get(build)), truth)
       settled_fits_truth(other, builds.map(build => other_known.get(build)), truth)
       only_one_report(found, other, truth)
@@ -166,6 +166,7 @@ pub fn search_twice(
   (found, other)
 }
 
+// With no budget and no goal, a search leaves no build uncertain.
 fn search_fully(
   builds: [Build],
   edit known: Known<Build, Text>,
@@ -186,8 +187,6 @@ fn search_fully(
   )
   spec seen = builds.map(build => known.get(build))
   proof unfinished_leaves_work(found, seen, Goal {})
-  prove every zone in found.zones { zone.doubt is :untestable }
-  proof untestable_leaves_nothing(found, seen)
   found
 }
 

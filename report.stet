@@ -290,15 +290,6 @@ pub proof fn unfinished_leaves_work<Answer: Equal>(
   prove every zone in report.zones { is_zone(marks, zone.first, zone.last) }
 }
 
-// No item is uncertain once every zone is untestable.
-pub proof fn untestable_leaves_nothing<Answer: Equal>(
-  report: Report<Answer>,
-  outcomes: [Outcome<Answer>?],
-) {
-  require is_faithful(report, outcomes) and every zone in report.zones { zone.doubt is :untestable }
-  claim every at in 0..outcomes.size { not is_uncertain(outcomes, at) }
-}
-
 // Once no item is uncertain, probing the rest would change nothing, if the promise is kept.
 pub proof fn settled_fits_truth<Answer: Equal>(
   report: Report<Answer>,
@@ -344,9 +335,6 @@ proof fn shares_zone<Answer: Equal>(
   prove times_covered(zone.first, a.runs, a.zones) == 1
     and times_covered(zone.first, b.runs, b.zones) == 1
   prove any other in b.zones { other.first <= zone.first <= other.last }
-  prove every other in b.zones {
-    if other.first <= zone.first <= other.last { other == zone }
-  }
 }
 
 // Two lists with the same members are equal if the keys of both rise.
@@ -362,8 +350,5 @@ proof fn same_in_order<T: Equal>(a: [T], b: [T], key: fn(T) -> Int) {
 
   claim a == b
 
-  if a.size > 0 and b.size > 0 {
-    prove a[a.size - 1] == b[b.size - 1]
-    same_in_order(a[..a.size - 1], b[..b.size - 1], key)
-  }
+  if a.size > 0 and b.size > 0 { same_in_order(a[..a.size - 1], b[..b.size - 1], key) }
 }

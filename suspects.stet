@@ -7,11 +7,7 @@ pub fn positions_to_try<Item: Key + Copy + Owned>(items: [Item], suspects: [Item
 
   if suspects.is_empty() { return [] }
   var firsts = Map<Item, Size?>()
-  for suspect in suspects {
-    invariant every _, first in firsts { first is none }
-
-    firsts[suspect] = none
-  }
+  for suspect in suspects { firsts[suspect] = none }
 
   for at, item in items {
     invariant every _, first in firsts {
@@ -23,8 +19,6 @@ pub fn positions_to_try<Item: Key + Copy + Owned>(items: [Item], suspects: [Item
 
   var positions = List<Size>()
   for _, first in firsts {
-    invariant every at in positions { at < items.size }
-
     at = first else continue
     if at == 0 { positions.insert(0, at) } else { positions.extend([at, at - 1]) }
   }

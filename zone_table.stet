@@ -24,8 +24,6 @@ pub fn ZoneTable.new(marks: [Mark]) -> ZoneTable {
   var table = ZoneTable { labels: List.filled(marks.size, Size(0)) }, start = 0
   for at, mark in marks {
     invariant 0 <= start <= at and (start == 0 or marks[start - 1].is_answer())
-    invariant every other in start..at { not marks[other].is_answer() }
-    invariant table.labels.size == marks.size
     invariant every other in 0..start { table.is_right_at(marks, other) }
 
     if not mark.is_answer() { continue }

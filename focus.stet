@@ -14,7 +14,7 @@ pub type Focus {
   pub readonly survey: Survey,
   verdicts: List<Verdict>,
 
-  // This is only made once a hunch needs it.
+  // This is only kept while hunches need it.
   zones: ZoneTable? = none,
 }
   claim @verdicts.size == @survey.marks.size
@@ -172,6 +172,14 @@ pub fn Focus.drop_unwanted(edit self) {
   if @survey.has_all_wanted { return }
   @survey.has_all_wanted = true
   @verdicts = @verdicts.map(verdict => if verdict is :skipped { verdict } else { :undecided })
+}
+
+// Drops all that has been worked out about the zones, as if the search were new.
+pub fn Focus.forget_zones(edit self) {
+  claim @survey == old @survey
+
+  @verdicts = List.filled(@verdicts.size, Verdict.undecided)
+  @zones = none
 }
 
 fn fill(edit verdicts: List<Verdict>, span: Span, verdict: Verdict) {

@@ -27,9 +27,7 @@ pub type Planner {
   // The positions that the suspects ask for and that haven't had their turn, with the next one
   // last.
   hunches: List<Size>,
-
-  // Whether a hunch has been probed since the spans were queued.
-  has_stale_spans: Bool = false,
+  is_trying_hunches: Bool,
 }
   claim every at in @hunches { at < @item_count }
   claim every span in @enclosed.items() { span.last < @item_count }
@@ -48,6 +46,7 @@ pub fn Planner.new(states: [State], probe_count: Size, hunches: [Size]) -> Plann
     item_count: states.size,
     has_odd_probes: probe_count % 2 == 1,
     hunches: hunches.reversed(),
+    is_trying_hunches: not hunches.is_empty(),
   }
 
   planner.add_open_spans(states, 0, states.size)
@@ -76,32 +75,37 @@ pub fn Planner.next(
   }
 
   claim if result is some(pick) { focus.survey.needs(pick.at) }
-  claim focus.survey == old focus.survey and focus.reopens_only(old focus, none)
+  claim focus.survey == old focus.survey
 
   // An open item is only dropped if it can't be afforded, or the goal allows it.
-  claim @keeps_queued(old self, result, states, costs, budget, focus)
+  claim @keeps_queued(old self, result, states, costs, budget, focus, old focus)
   claim if result is none { @total_width() == 0 }
 
   // A hunch is passed over for the same reasons as any other item. A resumed search finds that they
   // still hold, so it needs no record of which hunches have had their turn.
-  for _ in 0..@hunches.size {
-    invariant @keeps_queued(old self, none, states, costs, budget, focus)
+  for _ in 0..@hunches.size + 1 {
+    invariant focus.survey == old focus.survey
+    invariant @keeps_queued(old self, none, states, costs, budget, focus, old focus)
 
-    at = @hunches.last() else break
-    if at > 0 {
+    if not @is_trying_hunches { break }
+    if @hunches.last() != 0 {
       end = @next_split(states, costs, untestable_costs, budget, edit focus, ends_only: true)
       if end is some(pick) { return pick }
     }
 
-    _ = @hunches.pop()
-    if states[at] is not :open or not budget.can_afford(costs[at]) { continue }
-    if focus.skips_hunch(at) { continue }
-    @has_stale_spans = true
-    return Pick { at, span: none }
+    at = @hunches.pop() else {
+      // The spans and verdicts that the hunches left could change the order, from a new search's.
+      @is_trying_hunches = false
+      @restart(states)
+      focus.forget_zones()
+      break
+    }
+
+    if states[at] is :open and budget.can_afford(costs[at]) and not focus.skips_hunch(at) {
+      return Pick { at, span: none }
+    }
   }
 
-  // Cutting up the stale spans at their turns would change the order, from that of a new search.
-  if @has_stale_spans { @restart(states) }
   @next_split(states, costs, untestable_costs, budget, edit focus, ends_only: false)
 }
 
@@ -135,8 +139,8 @@ fn Planner.next_split(
   }
 
   claim if result is some(pick) { focus.survey.needs(pick.at) }
-  claim focus.survey == old focus.survey and focus.reopens_only(old focus, none)
-  claim @keeps_queued(old self, result, states, costs, budget, focus)
+  claim focus.survey == old focus.survey
+  claim @keeps_queued(old self, result, states, costs, budget, focus, old focus)
   claim if result is none and not ends_only { @total_width() == 0 }
 
   // Each turn drops at least one item from the spans, so the turns never run out early. With a
@@ -145,7 +149,7 @@ fn Planner.next_split(
     invariant @total_width() <= @item_count + @requeued - turn
 
     // A span is only dropped if nothing in it can still be probed.
-    invariant @keeps_queued(old self, none, states, costs, budget, focus)
+    invariant @keeps_queued(old self, none, states, costs, budget, focus, old focus)
 
     if ends_only and not @is_end_next() { break }
     span = @pop_span() else break
@@ -207,7 +211,6 @@ fn Planner.restart(edit self, states: [State]) {
   @enclosed = Heap()
   @exposed = Heap()
   @requeued = 0
-  @has_stale_spans = false
   @add_open_spans(states, 0, states.size)
 }
 
@@ -405,8 +408,8 @@ pub spec fn Planner.has_room_for(self, pick: Pick) -> Bool {
   }
 }
 
-// Whether each item that was queued before, and can still be probed, is queued now or is in the
-// pick.
+// Whether each item that was queued or skipped before, and can still be probed, is queued now or is
+// in the pick.
 pub spec fn Planner.keeps_queued(
   self,
   before: Planner,
@@ -415,12 +418,13 @@ pub spec fn Planner.keeps_queued(
   costs: [Size],
   budget: Budget,
   focus: Focus,
+  focus_before: Focus,
 ) -> Bool {
   costs.size == states.size and every at, state in states {
     if state is :open
         and budget.can_afford(costs[at])
         and not focus.is_skipped(at)
-        and before.is_queued(at) {
+        and (before.is_queued(at) or focus_before.is_skipped(at)) {
       @is_queued(at) or (pick is some(picked) and picked.holds(at))
     }
   }

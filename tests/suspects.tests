@@ -53,11 +53,12 @@ fn Model.has_end_left(self) -> Bool {
 
 fn model_probes(scene: Scene, goal: Goal<Int>, budget: Budget) -> List<Int> {
   plain = Scene { ..scene, suspects: [] }
-  var model = Model { scene: plain, goal, left: budget }, named = Set<Int>(), hunches = 0
-  if scene.suspects.has(scene.items[0]) and model.can_probe(0) {
-    model.probe(scene.items[0])
-    hunches += 1
+  if not scene.suspects.any(suspect => scene.items.has(suspect)) {
+    return probes_of(plain, goal, budget)
   }
+
+  var model = Model { scene: plain, goal, left: budget }, named = Set<Int>()
+  if scene.suspects.has(scene.items[0]) and model.can_probe(0) { model.probe(scene.items[0]) }
 
   while model.has_end_left() { model.probe(probes_of(model.scene, goal, model.left)[0]) }
 
@@ -65,14 +66,10 @@ fn model_probes(scene: Scene, goal: Goal<Int>, budget: Budget) -> List<Int> {
     first = scene.items.find(suspect) else continue
     if not named.add(suspect) { continue }
     for at in [first, first - 1] {
-      if not model.can_probe(at) { continue }
-      model.probe(scene.items[at])
-      hunches += 1
+      if model.can_probe(at) { model.probe(scene.items[at]) }
     }
   }
 
-  // Suspects that are all passed over change nothing.
-  if hunches == 0 { return probes_of(plain, goal, budget) }
   model.asked + probes_of(model.scene, goal, model.left)
 }
 
@@ -111,6 +108,34 @@ test "a search takes the ends, then the suspects, and then goes on as one withou
     expect probes_of(scene, goal, budget) == model_probes(scene, goal, budget)
     scene.expect_goal_followed(goal, budget)
   }
+}
+
+// Suspect 20 is in a zone that's given up, until the answer of item 38 lands in it.
+test "a suspect that was passed over leaves no trace in the order of later probes" {
+  var scene = Scene { suspects: [20, 30, 46, 20, 6, 36, 32, 13, 16] }
+  scene.costs = [
+    2, 0, 2, 2, 2, 1, 0, 3, 3, 3, 1, 0, 0, 2, 2, 3, 3, 0, 1, 1, 3, 2, 3, 0, 2, 3, 1, 0, 0, 0, 0, 0,
+    3, 2, 1, 0, 3, 0, 3, 2, 1, 3, 1, 0, 0, 1, 2, 3,
+  ]
+  for item in 0..48 {
+    is_untestable = if item < 40 {
+      item % 3 == 0 or [1, 7, 13, 14, 19, 26, 31].has(item)
+    } else {
+      item % 2 == 1
+    }
+
+    scene.items.push(item)
+    scene.truth.push(if is_untestable { :untestable } else { :answer((item + 13) / 30) })
+    if is_untestable or item == 40 { scene.known[item] = scene.truth[item] }
+  }
+
+  scene.items.extend([26, 42, 37, 38, 41])
+  for (at, item) in [(34, 12), (30, 17), (22, 3), (17, 5), (13, 42), (13, 47)] {
+    scene.items.insert(at, item)
+  }
+
+  goal = Goal<Int> { wanted: [2, 0], width: 5, gap: 4 }
+  expect probes_of(scene, goal, :unlimited) == model_probes(scene, goal, :unlimited)
 }
 
 test "with no budget and no goal, the report is the same whatever is suspected" (seed: u64) {

@@ -84,7 +84,6 @@ pub fn Planner.next(
   // A hunch is passed over for the same reasons as any other item. A resumed search finds that they
   // still hold, so it needs no record of which hunches have had their turn.
   for _ in 0..@hunches.size + 1 {
-    invariant focus.survey == old focus.survey
     invariant @keeps_queued(old self, none, states, costs, budget, focus, old focus)
 
     if not @is_trying_hunches { break }

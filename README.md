@@ -148,25 +148,38 @@ The groups are worked out again when a search resumes, so `cost` should still gi
 
 ## What's proved
 All of this holds whatever you suspect.
+
+**Probes**
 - No item is probed twice in a call, and none that's already in `known` is probed at all.
-- No item is probed that a run already covers, and none once `known` shows an answer returning. An item that's listed twice is probed only if one of its positions is uncertain.
-- No probe is spent in a zone that already meets the goal. For an item that's listed twice, one of its positions is in an unfinished zone.
+- No item is probed if a run already covers it, or its zone already meets the goal. An item that's listed twice may be probed if either of its positions needs it.
+- Nothing is probed once an answer is seen to return.
 - A call never makes more probes, or spends more, than its budget. That counts a probe that fails.
-- A report leaves an item uncertain only if it's untestable, its zone meets the goal, or the rest of the budget can't afford it. So with no limit, every report `is_finished()`.
-- `is_finished()` is true exactly when every item is in a run, was probed and is untestable, or is in a zone that meets the goal.
-- `known` keeps all that it had, and gains each probe's outcome and nothing else, even if the call fails.
 - A probe that fails is the call's last, and its failure is passed on.
-- A boundary is called exact only if its two items are neighbors, and `known` has their different answers.
-- A call never returns a report while `known` shows an answer returning, and the three positions in a BrokenPromise do show one.
-- If you keep the promise, every item in a run has that run's answer.
-- If you keep the promise, two searches of a list with no budget and no goal return the same report, whatever each suspects.
-- Every item is in exactly one run or zone. Runs, boundaries and zones are each in order of position.
-- A zone holds no known answer, and reaches to a run or an end of the list on both sides. It's called untestable exactly when all of its items are.
-- A zone's doubt is the one that the rules above give, from the list, `known` and this call's goal.
-- A zone that's given up never hides more consecutive working items than the gap. One that's narrow enough is no wider than the width, and isn't at an end of the list. If you keep the promise, an unwanted one hides no answer that you named.
+- `known` keeps all that it had, and gains each probe's outcome and nothing else, even if the call fails.
 - A search ends if each probe does, and the package's own code never panics.
 
-**Where the proofs stop.** They're checked for items that are records and answers that are text, with any probe, and any cost that depends only on the item (proved.stet). Other types run the same code, but aren't proved separately, so some of its indexes are still checked at run time. The proofs don't cover running out of memory, or a panic in your `probe` or `cost`. They say that each probe is of an uncertain item, but not that it's the best one, or that the suspects are probed.
+**Reports**
+- Every item is in exactly one run or zone. Runs, boundaries and zones are each in order of position.
+- If you keep the promise, every item in a run has that run's answer, unless it's untestable. A run can hold untestable items, and the report doesn't point them out.
+- A boundary is called exact only if its two items are neighbors, and `known` has their different answers.
+- A call never returns a report if the known answers along the list show one returning. When it fails for that reason, the three positions in its BrokenPromise do show it.
+- If you keep the promise, and an item always gives the same outcome, two searches of a list with no budget and no goal return the same report.
+
+**Zones**
+- An item is left uncertain only if it's untestable, its zone meets the goal, or the rest of the budget can't afford it. So with no budget, every report `is_finished()`.
+- `is_finished()` is true exactly when every item is in a run, is known to be untestable, or is in a zone that meets the goal.
+- A zone holds no known answer, and reaches to a run or an end of the list on both sides.
+- A zone is called untestable exactly when all of its items are known to be. Any other gets its doubt from the table of goals above.
+- A zone that's given up never hides more consecutive working items than the gap.
+- A zone that's narrow enough is no wider than the width, and isn't at an end of the list.
+- If you keep the promise, an unwanted zone hides no answer that you named.
+
+**Where the proofs stop**
+- They trust what's in `known`, including what you put there. Entries for items that aren't in the list don't count, so trimming a list can hide a broken promise.
+- They don't say that the best item is probed, or that your suspects are, or how many probes a search takes without a budget. That's only tested.
+- They're checked for one record type of item, with text answers and any cost that depends only on the item (proved.stet). Other types run the same code but aren't proved separately, so a few indexes are still checked at run time.
+- They allow any probe, except one that itself fails with BrokenPromise, as a search inside a probe can. That failure is passed on, and its positions are those of the inner list.
+- They don't cover running out of memory, or a panic in your `probe` or `cost`.
 
 ## What's only tested
 These are tested on generated lists (tests/), and some on lists of a million items (test/large.stet). The numbers and the order of probes are for searches without suspects, unless a line names them.

@@ -14,7 +14,7 @@ Items are numbered from 0 below. Unless a case says otherwise there are 2,000, w
 | Each item answers `item / 20`, wanting 9 and suspecting 357 | 30 | 164 |
 
 - **The right answer** is at most 18 and 32. README.md says in bold, with no exception, "A wrong suspect costs up to two probes, at their full price", and illustrates that by comparing totals. The ticket asks it to say what a wrong one can cost, and a user would size a budget by it.
-- **It isn't rare.** With weekends, 773 of the 2,000 possible suspects add more than two probes. The average is 18.5 probes in all, so the two rows are the worst that I found and aren't typical.
+- **It isn't rare.** With weekends, 773 of the 2,000 possible suspects add more than two probes. On average they add 2.5. I found the two rows by looking for bad cases.
 - The ticket fixes the order of probes, so it may be the sentence that has to change. I left it as it is.
 
 ### Two smaller statements that aren't true

@@ -772,3 +772,68 @@ test "suspects in an empty list, or a list of one, add no probes" {
   var check = Check { ..Check(count, []), suspects: [1, 0, 0] }
   expect check.search().is_finished() and check.asked == numbers(0, count)
 }
+
+// The days have equal costs, and those in start..end are untestable too.
+fn days_with_block(start: Size, end: Size, changes: [Int]) -> Check {
+  var check = Check(3650, changes)
+  for day in numbers(0, 3650).filter(day => day % 7 >= 5) { check.truth[day] = :untestable }
+  check.make_untestable(start, end)
+  check
+}
+
+test "old untestable days don't hold up a later change, even one probe at a time" {
+  var check = days_with_block(0, 1000, [1581])
+  var resumed = copy check
+  found = check.search(:probes(100))
+  expect found.runs.map(run => run.last) == [1579, 3649] and found.runs[1].first == 1582
+  expect found.zones.map(zone => (zone.first, zone.doubt))
+    == [(0, :unfinished), (1580, :untestable)]
+  expect not found.is_finished()
+
+  for _ in 0..100 { _ = resumed.search(:probes(1)) }
+  expect resumed.asked == check.asked
+
+  finished = resumed.search()
+  expect ranges_of(finished) == [(1001, 1579), (1582, 3649)]
+  expect finished.zones == [
+    Zone { first: 0, last: 1000, doubt: :untestable },
+    Zone { first: 1580, last: 1581, doubt: :untestable },
+  ]
+}
+
+// A change is settled once the nearest testable item on each side has been probed, and all those
+// between them. That has to happen within 100 probes, and this returns how many it took.
+fn probes_to_settle(take check: Check, change: Size) -> Int {
+  _ = check.search(:probes(100))
+  before = check.truth[..change].find_last_where(outcome => outcome is :answer(_))
+  after = check.truth[change..].find_where(outcome => outcome is :answer(_))
+  needed = numbers(before else 0, change + (after else 0) + 1)
+  expect needed.all(item => check.asked.has(item))
+  1 + (check.asked.find_last_where(item => needed.has(item)) else 0)
+}
+
+test "a change after a block at the start is settled in 45 probes on average" {
+  changes = numbers(22, 73).map(n => 50 * n)
+  expect changes.sum(at => probes_to_settle(days_with_block(0, 1000, [at]), at))
+    <= 45 * changes.size
+}
+
+test "so is one after a block that hides another change" {
+  changes = numbers(32, 73).map(n => 50 * n)
+  expect changes.sum(at => probes_to_settle(days_with_block(500, 1500, [500, at]), at))
+    <= 45 * changes.size
+}
+
+test "so is one among scattered untestable builds, before a block at the end" {
+  changes = numbers(2, 55).map(n => 25 * n)
+  probes = changes.sum(at => {
+    var check = Check(2000, [at])
+    for build in 0..2000 {
+      if build % 10 is 1 | 4 | 8 or build >= 1400 { check.truth[build] = :untestable }
+    }
+
+    probes_to_settle(check, at)
+  })
+
+  expect probes <= 45 * changes.size
+}

@@ -3,11 +3,11 @@
 // The items that are still worth probing form spans. Each probe splits one span in two, and a span
 // is dropped once a run covers it, its zone meets the goal, or nothing in it is affordable.
 // The caller's hunches are probed after the ends of the list, and before any other span.
-import random
 import ./budget { Budget }
 import ./cost_groups { CostGroups }
 import ./coverage { Span, State }
 import ./focus { Focus }
+import ./ranks { enclosed_rank, exposed_rank, is_inside, scramble }
 
 // The position to probe, and the span that it splits. A hunch has none, as its span stays queued.
 pub type Pick { pub readonly at: Size, pub readonly span: Span? }
@@ -263,8 +263,6 @@ fn Planner.is_end_next(self) -> Bool {
   @exposed.peek() is some(span) and not is_inside(span, @item_count)
 }
 
-fn is_inside(span: Span, count: Size) -> Bool { span.first > 0 and span.last < count - 1 }
-
 // Untestable items may be scattered, and then the widest span is the best one to split. Or they may
 // form a block, and then the probes in an enclosed span are wasted. There's no telling which, so
 // enclosed spans sit out every other turn. The turn depends only on how many items have been
@@ -290,31 +288,9 @@ fn Planner.pop_span(edit self) -> Span? {
   spans.pop((a, b) => is_sooner(a, b, takes_enclosed, count))
 }
 
-// Whether a span is away from the list's ends, its negated width, and what breaks a tie. The span
-// with the lowest rank goes first.
-type Rank = (Bool, Int, u64)
-
 fn is_sooner(a: Span, b: Span, are_enclosed: Bool, count: Size) -> Bool {
   if are_enclosed { return enclosed_rank(a) < enclosed_rank(b) }
   exposed_rank(a, count) < exposed_rank(b, count)
-}
-
-// The ends of the list come first. After that the widest span does, so that a search which stops
-// early has narrowed all of its zones, and not just the first.
-fn exposed_rank(span: Span, count: Size) -> Rank {
-  (is_inside(span, count), -(span.last - span.first + 1), u64(span.first))
-}
-
-// A zone can hold many enclosed spans, and taking those in the list's order would rule out just one
-// with each probe. So their widths are rounded down to a power of two, and ties are shuffled.
-fn enclosed_rank(span: Span) -> Rank {
-  (true, -(1 << ((span.last - span.first + 1).bit_width() - 1)), scramble(span))
-}
-
-// A number that looks random, but is the same in a resumed search.
-fn scramble(span: Span) -> u64 {
-  var rng = random.stream(span.first, span.last)
-  rng.next()
 }
 
 // Returns the best item in the span that the budget can afford, if there is one. At an end of the

@@ -19,6 +19,7 @@
 12. A goal never makes a report say more than is known. An item that it skips stays in a zone, and is never recorded as untestable.
 13. A hunch is never taken for a fact. If I keep my promise, a search with no budget and no goal ends with the same report whatever I suspect.
 14. Resumed with the same suspects and goal, a search makes the probes of an unbroken one, except that they may differ if a list has untestable items and also repeats an item with others in between.
+15. While I can afford its items, an unfinished zone doesn't wait for another zone's untestable items to be probed one by one.
 
 ## Other rules
 - A budget counts a number of probes or a total cost, as the caller chooses.
@@ -32,8 +33,10 @@
 - Each of those two items is passed over if, at its turn, it's known, the rest of the budget can't afford it, a run covers it, or its zone meets the goal. It gets no second turn in that call, even if its zone is searched again.
 - A suspect is named by its value, for one call. One that isn't in the list is ignored, and naming one again adds nothing.
 - A suspect that's listed twice counts at its first position, which is also where its run or zone is judged. At the start of the list, it has no item before it, and is probed before the other end.
-- After the ends and the suspects, wider stretches come before narrower ones, so a small budget narrows every zone and doesn't settle just the first.
-- A stretch between two untestable items gets at most every other probe while there are other stretches to probe. Those of about the same width are taken in a shuffled order, and each is split off center. Both choices are the same in every search.
+- After the ends and the suspects, the unfinished zones with an affordable item share the probes. A zone is patchy if it holds an item that's known to be untestable, and otherwise it's clear.
+- Among clear zones, wider ones come before narrower ones, so a small budget narrows every one and doesn't settle just the first. While there are both kinds, the clear ones get every other probe.
+- Patchy zones take the other probes in turn, one each in the order of the list, whatever their widths. The turn follows from how many of the list's items are known and how many zones are waiting, so it can jump when a zone splits or finishes.
+- In a patchy zone, wider stretches come first, but those between two untestable items get at most every other turn while the zone has others to probe. Those of about the same width are taken in a shuffled order, and each is split off center. Both choices are the same in every search.
 - A search skips the items that it can't afford, and goes on while it can afford an unprobed item in an unfinished zone. Under a `:cost` budget, an item that costs 0 always is.
 - An untestable item is charged to the budget like any other.
 - A zone is only called untestable once each of its items has been probed, since any of them could hold a run of its own.

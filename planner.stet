@@ -7,7 +7,8 @@ import ./budget { Budget }
 import ./cost_groups { CostGroups }
 import ./coverage { Span, State }
 import ./focus { Focus }
-import ./ranks { enclosed_rank, exposed_rank, is_inside, scramble }
+import ./ranks { scramble }
+import ./turns { Queue, Turns, any_holds, is_enclosed, width }
 
 // The position to probe, and the span that it splits. A hunch has none, as its span stays queued.
 pub type Pick { pub readonly at: Size, pub readonly span: Span? }
@@ -15,13 +16,13 @@ pub type Pick { pub readonly at: Size, pub readonly span: Span? }
 pub type Planner {
   pub readonly item_count: Size,
 
-  // A span is enclosed if the items on both sides of it are untestable. Either heap may hold spans
-  // whose items are no longer all open, which are cut up when their turn comes.
-  enclosed: Heap<Span> = Heap(),
-  exposed: Heap<Span> = Heap(),
-  has_odd_probes: Bool,
+  // This may hold spans whose items are no longer all open, which are cut up when they come next.
+  turns: Turns,
 
-  // The total width of what has been queued again, which the heaps may now hold twice.
+  // Whether every wanted answer had a run when the zones were last reviewed.
+  had_all_wanted: Bool = false,
+
+  // The total width of what has been queued again, which the queues may now hold twice.
   pub readonly requeued: Size = 0,
 
   // The positions that the suspects ask for and that haven't had their turn, with the next one
@@ -30,11 +31,10 @@ pub type Planner {
   is_trying_hunches: Bool,
 }
   claim every at in @hunches { at < @item_count }
-  claim every span in @enclosed.items() { span.last < @item_count }
-  claim every span in @exposed.items() { span.last < @item_count }
+  claim @turns.item_count == @item_count
   claim @requeued <= @item_count
 
-pub fn Planner.new(states: [State], probe_count: Size, hunches: [Size]) -> Planner {
+pub fn Planner.new(states: [State], hunches: [Size]) -> Planner {
   proved require every at in hunches { at < states.size }
   claim result.item_count == states.size and result.requeued == 0
   claim result.total_width() <= states.size
@@ -44,7 +44,7 @@ pub fn Planner.new(states: [State], probe_count: Size, hunches: [Size]) -> Plann
 
   var planner = Planner {
     item_count: states.size,
-    has_odd_probes: probe_count % 2 == 1,
+    turns: Turns(states.size),
     hunches: hunches.reversed(),
     is_trying_hunches: not hunches.is_empty(),
   }
@@ -59,6 +59,7 @@ pub fn Planner.next(
   states: [State],
   costs: [Size],
   untestable_costs: CostGroups,
+  probe_count: Size,
   budget: Budget,
   edit focus: Focus,
 ) -> Pick? {
@@ -88,7 +89,15 @@ pub fn Planner.next(
 
     if not @is_trying_hunches { break }
     if @hunches.last() != 0 {
-      end = @next_split(states, costs, untestable_costs, budget, edit focus, ends_only: true)
+      end = @next_split(
+        states,
+        costs,
+        untestable_costs,
+        probe_count,
+        budget,
+        edit focus,
+        ends_only: true,
+      )
       if end is some(pick) { return pick }
     }
 
@@ -105,7 +114,7 @@ pub fn Planner.next(
     }
   }
 
-  @next_split(states, costs, untestable_costs, budget, edit focus, ends_only: false)
+  @next_split(states, costs, untestable_costs, probe_count, budget, edit focus, ends_only: false)
 }
 
 // Picks from the first span that has an item to probe. With `ends_only`, it stops at one that
@@ -115,6 +124,7 @@ fn Planner.next_split(
   states: [State],
   costs: [Size],
   untestable_costs: CostGroups,
+  probe_count: Size,
   budget: Budget,
   edit focus: Focus,
   ends_only: Bool,
@@ -150,9 +160,13 @@ fn Planner.next_split(
     // A span is only dropped if nothing in it can still be probed.
     invariant @keeps_queued(old self, none, states, costs, budget, focus, old focus)
 
-    if ends_only and not @is_end_next() { break }
-    span = @pop_span() else break
-    if states[span.first..span.last + 1].any(state => state is not :open) {
+    if not @turns.is_end_next() {
+      if ends_only { break }
+      @review_zones(states, costs, budget, edit focus)
+    }
+
+    span = @turns.pop(@turns.next_queue(probe_count)) else break
+    if not is_open(span, states) {
       @add_open_spans(states, span.first, span.last + 1)
       continue
     }
@@ -166,20 +180,152 @@ fn Planner.next_split(
   none
 }
 
-// Call this once the states show the pick's outcome.
-pub fn Planner.record(edit self, states: [State], pick: Pick) {
+// Drops the zones that have nothing left to probe, since the turns depend on how many there are.
+fn Planner.review_zones(
+  edit self,
+  states: [State],
+  costs: [Size],
+  budget: Budget,
+  edit focus: Focus,
+) {
+  proved require states.size == @item_count and costs.size == @item_count
+  proved require focus.survey.marks.size == @item_count
+  proved require every at, state in states {
+    if state is :open { focus.survey.marks[at] is :unprobed }
+  }
+
+  claim @item_count == old @item_count and @total_width() <= (old self).total_width()
+  claim focus.survey == old focus.survey
+  claim @keeps_queued(old self, none, states, costs, budget, focus, old focus)
+
+  if focus.survey.has_all_wanted and not @had_all_wanted {
+    @had_all_wanted = true
+    @turns.ask_to_review_all()
+  }
+
+  // Only cutting up a span can call for another pass, and that drops at least one item.
+  for _ in 0..@item_count + @requeued {
+    invariant @total_width() <= (old self).total_width()
+    invariant @keeps_queued(old self, none, states, costs, budget, focus, old focus)
+
+    if not @turns.has_patchy_zones() { break }
+    _ = @review_queue(:clear, states, costs, budget, edit focus)
+    firsts = @turns.take_reviews(budget)
+    if firsts.is_empty() { break }
+
+    for queue in firsts.flat_map(first => [Queue.exposed(first), :enclosed(first)]) {
+      invariant @total_width() <= (old self).total_width()
+      invariant @keeps_queued(old self, none, states, costs, budget, focus, old focus)
+
+      least = @review_queue(queue, states, costs, budget, edit focus) else continue
+      if budget is :cost(_) and queue is :exposed(first) | :enclosed(first) {
+        @turns.review_once_unaffordable(first, least)
+      }
+    }
+  }
+}
+
+// Drops spans until the queue's next one has an item to probe, and returns the least cost in that.
+fn Planner.review_queue(
+  edit self,
+  queue: Queue,
+  states: [State],
+  costs: [Size],
+  budget: Budget,
+  edit focus: Focus,
+) -> Size? {
+  proved require states.size == @item_count and costs.size == @item_count
+  proved require focus.survey.marks.size == @item_count
+  proved require every at, state in states {
+    if state is :open { focus.survey.marks[at] is :unprobed }
+  }
+
+  claim @item_count == old @item_count and @requeued == old @requeued
+  claim @total_width() <= (old self).total_width()
+  claim focus.survey == old focus.survey
+  claim @keeps_queued(old self, none, states, costs, budget, focus, old focus)
+
+  // As in `next_split`, each turn drops at least one item from the spans.
+  for _ in 0..@item_count + @requeued {
+    invariant @total_width() <= (old self).total_width()
+    invariant @keeps_queued(old self, none, states, costs, budget, focus, old focus)
+
+    span = try @turns.peek(queue)
+    if not is_open(span, states) {
+      _ = @turns.pop(queue)
+      @add_open_spans(states, span.first, span.last + 1)
+      continue
+    }
+
+    if not focus.skips(span) {
+      least = costs[span.first..span.last + 1].min()
+      if least is some(cost) and budget.can_afford(cost) { return least }
+    }
+
+    _ = @turns.pop(queue)
+  }
+
+  none
+}
+
+// Call this once the states show the pick's outcome. `repeats` are the positions of its item.
+pub fn Planner.record(edit self, states: [State], pick: Pick, repeats: [Size]) {
   proved require @has_room_for(pick) and states.size == @item_count
-  claim @total_width() <= @item_count + @requeued
+  proved require pick.at < states.size and every at in repeats { at < states.size }
+  claim @item_count == old @item_count and @total_width() <= @item_count + @requeued
   claim every at, state in states {
     if state is :open and ((old self).is_queued(at) or pick.holds(at)) { @is_queued(at) }
   }
 
-  @has_odd_probes = not @has_odd_probes
-  if pick.span is some(span) { @add_open_spans(states, span.first, span.last + 1) }
+  // All the spans are queued afresh after the last hunch.
+  span = pick.span else return
+  @update_zone(states, pick.at)
+  @add_open_spans(states, span.first, span.last + 1)
+
+  for at in repeats {
+    invariant @item_count == old @item_count and @total_width() <= @item_count + @requeued
+    invariant every other, state in states {
+      if state is :open and ((old self).is_queued(other) or pick.holds(other)) { @is_queued(other) }
+    }
+
+    if span.first <= at <= span.last { continue }
+    @update_zone(states, at)
+
+    // Cutting up this position's span can't wait, as its parts may give a zone a turn.
+    if states[at] is :untestable { @requeue(states, open_around(at, states)) }
+  }
+}
+
+// Call this when a position gets an outcome. An answer splits its zone, and an untestable item may
+// finish it.
+fn Planner.update_zone(edit self, states: [State], at: Size) {
+  proved require at < states.size and states.size == @item_count
+  claim @total_width() <= (old self).total_width()
+  claim every other, state in states {
+    if state is :open and (old self).is_queued(other) { @is_queued(other) }
+  }
+
+  zone = @turns.patchy_zone_at(at) else return
+  if states[at] is :untestable {
+    @turns.ask_for_review(zone.first)
+    return
+  }
+
+  spans = @turns.pop_all(:exposed(zone.first)) + @turns.pop_all(:enclosed(zone.first))
+  for done, span in spans {
+    invariant @total_width() + spans[done..].sum(width) <= (old self).total_width()
+    invariant every other, state in states {
+      if state is :open and (old self).is_queued(other) {
+        @is_queued(other) or any_holds(spans[done..], other)
+      }
+    }
+
+    @add_open_spans(states, span.first, span.last + 1)
+  }
 }
 
 // Queues this span's open items again, in case they were dropped. Starting afresh takes a pass over
-// the whole list, so that waits until the heaps could hold a whole list's worth of duplicates.
+// the whole list, so that waits until the queues could hold a whole list's worth of duplicates.
 pub fn Planner.requeue(edit self, states: [State], span: Span) {
   proved require span.last < states.size and states.size == @item_count
   proved require @total_width() <= @item_count + @requeued
@@ -207,8 +353,7 @@ fn Planner.restart(edit self, states: [State]) {
     if state is :open { @is_queued(at) }
   }
 
-  @enclosed = Heap()
-  @exposed = Heap()
+  @turns = Turns(@item_count)
   @requeued = 0
   @add_open_spans(states, 0, states.size)
 }
@@ -241,56 +386,30 @@ fn Planner.add_open_spans(edit self, states: [State], start: Size, end: Size) {
 }
 
 fn Planner.add_span(edit self, states: [State], start: Size, end: Size) {
-  require end <= @item_count
+  require end <= states.size and states.size == @item_count
   claim every at: Int {
     @is_queued(at) == ((old self).is_queued(at) or start <= at < end)
   }
 
   claim @total_width() == (old self).total_width() + max(end - start, 0)
 
-  if start >= end { return }
-  span = Span { first: start, last: end - 1 }
-  goes_in_enclosed = is_enclosed(span, states)
-  edit spans = if goes_in_enclosed { @enclosed } else { @exposed }
-  spans.push(span, (a, b) => is_sooner(a, b, goes_in_enclosed, states.size))
+  if start < end { @turns.push(Span { first: start, last: end - 1 }, states) }
 }
 
-fn is_enclosed(span: Span, states: [State]) -> Bool {
-  states.get(span.first - 1) == :untestable and states.get(span.last + 1) == :untestable
+fn is_open(span: Span, states: [State]) -> Bool {
+  require span.last < states.size
+
+  states[span.first..span.last + 1].all(state => state is :open)
 }
 
-fn Planner.is_end_next(self) -> Bool {
-  @exposed.peek() is some(span) and not is_inside(span, @item_count)
-}
+// Returns this position with the open items that lead up to it on each side.
+fn open_around(at: Size, states: [State]) -> Span {
+  require at < states.size
+  claim result.last < states.size
 
-// Untestable items may be scattered, and then the widest span is the best one to split. Or they may
-// form a block, and then the probes in an enclosed span are wasted. There's no telling which, so
-// enclosed spans sit out every other turn. The turn depends only on how many items have been
-// probed, so that a resumed search carries on where the last one stopped.
-fn Planner.pop_span(edit self) -> Span? {
-  claim if result is some(span) { span.last < @item_count }
-  claim if result is some(span) { @total_width() == (old self).total_width() - width(span) }
-  claim every at: Int {
-    (old self).is_queued(at)
-      == (result is some(span) and (@is_queued(at) or span.first <= at <= span.last))
-  }
-
-  count: Size = @item_count
-  takes_enclosed = match (@enclosed.peek(), @exposed.peek()) {
-    (some(enclosed), some(exposed)) => {
-      @has_odd_probes and enclosed_rank(enclosed) < exposed_rank(exposed, count)
-    }
-    (_, none) => true
-    (none, _) => false
-  }
-
-  edit spans = if takes_enclosed { @enclosed } else { @exposed }
-  spans.pop((a, b) => is_sooner(a, b, takes_enclosed, count))
-}
-
-fn is_sooner(a: Span, b: Span, are_enclosed: Bool, count: Size) -> Bool {
-  if are_enclosed { return enclosed_rank(a) < enclosed_rank(b) }
-  exposed_rank(a, count) < exposed_rank(b, count)
+  before = states[..at].find_last_where(state => state is not :open) else -1
+  after = states[at + 1..].find_where(state => state is not :open) else (states.size - at - 1)
+  Span { first: before + 1, last: at + after }
 }
 
 // Returns the best item in the span that the budget can afford, if there is one. At an end of the
@@ -359,20 +478,9 @@ fn price_of_split(cost: Size, below: Int, above: Int) -> (F64, Int) {
   (F64(cost) / (F64(below) * F64(above)), (below - above).abs())
 }
 
-// Whether one of the spans that are waiting their turn holds this position.
-pub spec fn Planner.is_queued(self, at: Int) -> Bool {
-  @enclosed.items().any(span => span.first <= at <= span.last)
-    or @exposed.items().any(span => span.first <= at <= span.last)
-}
+pub spec fn Planner.is_queued(self, at: Int) -> Bool { @turns.holds(at) }
 
-pub spec fn Planner.total_width(self) -> Int {
-  claim result >= 0
-  claim if result == 0 {
-    every at: Int { not @is_queued(at) }
-  }
-
-  @enclosed.items().sum(width) + @exposed.items().sum(width)
-}
+pub spec fn Planner.total_width(self) -> Int { @turns.total_width() }
 
 // Whether the pick's span could be queued again, without outgrowing the bound on a search's turns.
 pub spec fn Planner.has_room_for(self, pick: Pick) -> Bool {
@@ -408,7 +516,5 @@ pub spec fn Planner.keeps_queued(
 pub spec fn Pick.holds(self, at: Int) -> Bool {
   @span is some(span) and span.first <= at <= span.last
 }
-
-pub spec fn width(span: Span) -> Int { span.last - span.first + 1 }
 
 spec fn open_count(states: [State]) -> Int { states.count(state => state is :open) }

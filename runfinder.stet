@@ -118,7 +118,8 @@ pub fn find_runs<Item: Key + Copy + Owned, Answer: Key + Copy + Owned, E>(
   at_first = outcomes_of(items, known)
   var coverage = Coverage<Answer>.new(at_first), left = budget
   hunches = positions_to_try(items, suspects)
-  var planner = Planner.new(coverage.states, count_probed(items, known), hunches)
+  probed_before = count_probed(items, known)
+  var planner = Planner.new(coverage.states, hunches)
   var untestable_costs = costs_of_untestable(items, known, costs)
   var wishlist = Wishlist<Answer>.new(goal.wanted, at_first)
   var focus = Focus.new(survey_of(at_first, goal))
@@ -152,7 +153,14 @@ pub fn find_runs<Item: Key + Copy + Owned, Answer: Key + Copy + Owned, E>(
     if coverage.is_promise_broken { break }
     proof states_are_right(coverage)
     proof survey_is_right(wishlist, focus.survey, coverage.outcomes, goal)
-    pick = planner.next(coverage.states, costs, untestable_costs, left, edit focus) else break
+    pick = planner.next(
+      coverage.states,
+      costs,
+      untestable_costs,
+      probed_before + turn,
+      left,
+      edit focus,
+    ) else break
 
     item = items[pick.at]
     left.spend(costs[pick.at])
@@ -163,7 +171,7 @@ pub fn find_runs<Item: Key + Copy + Owned, Answer: Key + Copy + Owned, E>(
     positions = repeats.positions_of(pick.at)
     before = coverage.outcomes
     coverage.mark_item(pick.at, positions, outcome)
-    planner.record(coverage.states, pick)
+    planner.record(coverage.states, pick, positions)
 
     reopened = wishlist.record(
       edit focus,

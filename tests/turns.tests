@@ -1,7 +1,9 @@
 // Checks how zones share the probes, on generated lists.
 import random
-import runfinder { Goal }
-import ./goals { Scene, model_zones, seen_along }
+import runfinder { BrokenPromise, Goal, Zone }
+import ./goals {
+  Scene, model_zones, random_goal, random_scene, scene_with_shared_items, seen_along,
+}
 
 // Up to four parts, each with an answer of its own. A part has 1,000 items or a few, and its own
 // share of untestable ones, some or all of which may be known already.
@@ -57,6 +59,98 @@ test "no unfinished zone waits while another's untestable items are probed one b
         wait.probes_elsewhere += 1
         expect wait.probes_elsewhere <= longest_wait
       }
+    }
+  }
+}
+
+// A stretch of unprobed items, and how many of the two items beside it are untestable.
+data Stretch { first: Int, last: Int, untestable_sides: Int }
+
+fn Stretch.width(self) -> Int { @last - @first + 1 }
+
+// The zone's stretches that have an item to afford.
+fn stretches_in(zone: Zone, scene: Scene, left: Int) -> List<Stretch> {
+  seen = seen_along(scene.items, scene.known)
+  var stretches = List<Stretch>(), first = zone.first
+  for end in zone.first..=zone.last + 1 {
+    if end <= zone.last and seen[end] is none { continue }
+    if scene.items[first..end].any(item => scene.costs[item] <= left) {
+      untestable_sides = [first - 1, end].count(at => seen.get(at) is some(some(:untestable)))
+      stretches.push(Stretch { first, last: end - 1, untestable_sides })
+    }
+
+    first = end + 1
+  }
+
+  stretches
+}
+
+fn widest_of(stretches: [Stretch]) -> Stretch? {
+  stretches.max_by(stretch => (stretch.width(), -stretch.first))
+}
+
+// The stretches that the rules allow the next probe to be in, when this much of the budget is left.
+fn model_choices(scene: Scene, goal: Goal<Int>, left: Int) -> List<Stretch> {
+  zones = model_zones(seen_along(scene.items, scene.known), goal)
+    .filter(zone => zone.doubt is :unfinished)
+    .map(zone => stretches_in(zone, scene, left))
+    .filter(zone => not zone.is_empty())
+
+  ends =
+    zones.flat_map(zone => zone).filter(end => end.first == 0 or end.last == scene.items.size - 1)
+  if widest_of(ends) is some(end) { return [end] }
+
+  patchy = zones.filter(zone => zone[0].untestable_sides > 0)
+  clear = zones.map(zone => zone[0]).filter(stretch => stretch.untestable_sides == 0)
+  var turn = Set.of(scene.items).count(item => scene.known.has(item))
+  if widest_of(clear) is some(widest) {
+    if patchy.is_empty() or turn % 2 == 0 { return [widest] }
+    turn /= 2
+  }
+
+  zone = patchy[turn % patchy.size]
+  enclosed = zone.filter(stretch => stretch.untestable_sides == 2)
+  bits = enclosed.map(stretch => stretch.width().bit_width()).max() else 0
+  if widest_of(zone.filter(stretch => stretch.untestable_sides == 1)) is some(exposed) {
+    is_odd_round = turn / patchy.size % 2 == 1
+    if not is_odd_round or (1 << bits) / 2 <= exposed.width() { return [exposed] }
+  }
+
+  enclosed.filter(stretch => stretch.width().bit_width() == bits)
+}
+
+// Some repeat their items with others in between, and so may break the promise.
+fn any_scene(edit rng: random.Rng) -> Scene {
+  var scene = if rng.below(5) == 0 {
+    scene_with_shared_items(edit rng)
+  } else {
+    random_scene(edit rng)
+  }
+
+  if rng.below(2) == 0 { scene.repeat_items(edit rng, rng.below(2) * rng.below(200)) }
+  if rng.below(2) == 0 {
+    scene.costs = scene.costs.map(cost => [Size(0), 1, 5, 40][cost])
+  }
+
+  scene
+}
+
+// Each seed gives this many lists.
+const rounds = 10
+
+test "each probe goes to the zone whose turn it is, with any goal and budget" (seed: u64) {
+  var rng = random.new(seed)
+  for _ in 0..rounds {
+    var scene = any_scene(edit rng), left = [10, 100, 100_000][rng.below(3)]
+    var replayed = copy scene
+    goal = if rng.below(2) == 0 { Goal<Int> {} } else { random_goal(edit rng) }
+    _ = scene.search(goal, :cost(left)) catch BrokenPromise(_) {}
+    for item in scene.asked {
+      expect model_choices(replayed, goal, left)
+        .any(stretch => scene.items[stretch.first..stretch.last + 1].has(item))
+
+      replayed.known[item] = scene.truth[item]
+      left -= scene.costs[item]
     }
   }
 }

@@ -685,6 +685,20 @@ test "a suspect's items are probed however dear they are, if the budget can affo
   expect limited.asked == [0, 1999, 1234, 600, 900, 1050, 1150]
 }
 
+test "resuming makes the probes of an unbroken search after a budget of probes, but not of cost" {
+  var by_cost = suspecting([1234])
+  for build in 0..2000 { by_cost.costs[build] = cost_with_cache(build) }
+  var by_probes = copy by_cost
+
+  _ = by_cost.search(:cost(45))
+  expect by_cost.search().is_finished()
+  expect by_cost.asked == [0, 1999, 1234, 600, 900, 1050, 1150, 1233]
+
+  _ = by_probes.search(:probes(3))
+  expect by_probes.asked == [0, 1999, 1234]
+  expect by_probes.search().is_finished() and by_probes.asked == [0, 1999, 1234, 1233]
+}
+
 test "a wrong suspect is paid for in full" {
   var check = suspecting([1510])
   for build in 0..2000 { check.costs[build] = cost_with_cache(build) }

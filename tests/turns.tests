@@ -120,7 +120,7 @@ fn model_choices(scene: Scene, goal: Goal<Int>, left: Int) -> List<Stretch> {
 }
 
 // Some repeat their items with others in between, and so may break the promise.
-fn any_scene(edit rng: random.Rng) -> Scene {
+pub fn any_scene(edit rng: random.Rng) -> Scene {
   var scene = if rng.below(5) == 0 {
     scene_with_shared_items(edit rng)
   } else {

@@ -18,7 +18,7 @@
 11. A zone that's given up never hides more consecutive working items than my gap.
 12. A goal never makes a report say more than is known. An item that it skips stays in a zone, and is never recorded as untestable.
 13. A hunch is never taken for a fact. If I keep my promise, a search with no budget and no goal ends with the same report whatever I suspect.
-14. Resumed with the same suspects and goal, a search makes the probes of an unbroken one, except that they may differ if a list has untestable items and also repeats an item with others in between.
+14. Resumed with the same suspects and goal after a budget of probes or a failed probe, a search makes the probes of an unbroken one. That isn't promised once a `:cost` budget has skipped an item that it couldn't afford. The one exception is a suspect that was passed over in a zone that was given up: if a repeated item's answer then lands there, only the resumed search gives it another turn.
 15. While I can afford its items, an unfinished zone doesn't wait for another zone's untestable items to be probed one by one.
 
 ## Other rules

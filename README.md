@@ -189,7 +189,7 @@ These are tested on generated lists (tests/), and some on lists of a million ite
 - Nor do cheap ones. In 4,000 items of which up to half are untestable, whether they recur or are scattered, one change takes at most ten times the probes of bisection. That's tested with costs from 0 to 2,000, and with answers known beforehand.
 - Items that all cost the same get the probes of a search without costs.
 - Without a goal, the ends are probed first. Where all items can be tested, each later probe splits the widest zone, and any item nearer its middle costs more.
-- A search that's resumed after a budget of probes, with the same goal and suspects, makes the same probes as one that never stopped. They may differ if the list has untestable items, and also repeats an item with others in between.
+- A search that's resumed after a budget of probes or a failed probe, with the same goal and suspects, makes the same probes as one that never stopped. They may differ if it has both suspects and a gap, and the list repeats an item with others in between. They may also differ once a `:cost` budget has skipped an item that it couldn't afford.
 - The ends are probed first, then the suspects by the rules above, and then what a search without suspects would probe.
 - With one change, among items that cost the same and can be tested, each suspect adds at most two probes to the most that bisection takes.
 

@@ -1,8 +1,7 @@
 # Notes
 
 ## Open questions about the spec
-- **Should a suspect be probed where rule 8 forbids it?** The ticket on suspects has a search probe each suspect and the item before it, "whatever the suspect gave", and passes over only what's known or too dear. But a run may cover one of the two, as it does the item before a suspect that gave the older answer, or its zone may meet the goal. The ticket doesn't name rule 8, so the rule is kept, and that item is passed over too. The price is that a hunch can't test the promise inside a run, or make a boundary exact that's already narrow enough.
-- **Which end comes first?** If an item between them is known, a search starts with the end that has more unprobed items beside it. That would have the ticket's case 6 probe build 2,999 before 1,000, but the case lists 1,000 first, and suspects it. So the list's first item goes first if it's a suspect, and otherwise the ends keep their order.
+None.
 
 ## Rules that must always hold
 1. No item is probed twice in one search, and none that gave an outcome is probed again after resuming it.
@@ -29,10 +28,11 @@
 - A search doesn't go on after the promise is broken. It spends nothing more, and fails with the three items that show the break. The answers are kept.
 - A probe that fails is charged to that call's budget, but has no outcome, so a resumed search tries the item again. It's never marked untestable for the caller, so one that always fails blocks the search until the caller marks it.
 - The ends of the list are probed first, whatever they cost. If the budget can't afford one, the nearest item that it can afford stands in. An end in an unwanted zone isn't probed.
+- The list's first item goes first if it's a suspect. Otherwise the search starts with the end that has more unprobed items beside it, or with the first if they have as many.
 - After the ends or their stand-ins, the suspects are taken in the order that I gave: each suspect and then the item just before it, however dear they are. After the last, the search goes on as one without suspects would from the same known outcomes.
-- Each of those two items is passed over if, at its turn, it's known, the rest of the budget can't afford it, a run covers it, or its zone meets the goal. It gets no second turn in that call, even if its zone is searched again.
+- Each of those two items is passed over if, at its turn, it's known, the rest of the budget can't afford it, a run covers it, or its zone meets the goal. It gets no second turn in that call, even if its zone is searched again. So a hunch can't test the promise inside a run, or make a boundary exact that's already narrow enough.
 - A suspect is named by its value, for one call. One that isn't in the list is ignored, and naming one again adds nothing.
-- A suspect that's listed twice counts at its first position, which is also where its run or zone is judged. At the start of the list, it has no item before it, and is probed before the other end.
+- A suspect that's listed twice counts at its first position, which is also where its run or zone is judged. At the start of the list, it has no item before it.
 - After the ends and the suspects, the unfinished zones with an affordable item share the probes. A zone is patchy if it holds an item that's known to be untestable, and otherwise it's clear.
 - Among clear zones, wider ones come before narrower ones, so a small budget narrows every one and doesn't settle just the first. While there are both kinds, the clear ones get every other probe.
 - Patchy zones take the other probes in turn, one each in the order of the list, whatever their widths. The turn follows from how many of the list's items are known and how many zones are waiting, so it can jump when a zone splits or finishes.

@@ -40,6 +40,7 @@ None.
 - A search skips the items that it can't afford, and goes on while it can afford an unprobed item in an unfinished zone. Under a `:cost` budget, an item that costs 0 always is.
 - An untestable item is charged to the budget like any other.
 - A zone is only called untestable once each of its items has been probed, since any of them could hold a run of its own.
+- An answer's size is paid for each item that gave it and for its run, in memory and in time, and never for each position of a repeated item.
 - If an item is listed twice, its outcome counts at both positions as soon as it's probed.
 - Entries in `known` for items that aren't in the list are kept, and have no effect on the report or on which items are probed.
 - A goal has up to three parts: the answers that I want, a width and a gap. Naming no answers wants them all, and a width or a gap of 0 is the same as none.

@@ -149,7 +149,7 @@ pub spec fn marks_of<Answer: Equal>(outcomes: [Outcome<Answer>?], wanted: [Answe
   })
 }
 
-spec fn has_all<Answer: Equal>(outcomes: [Outcome<Answer>?], wanted: [Answer]) -> Bool {
+pub spec fn has_all<Answer: Equal>(outcomes: [Outcome<Answer>?], wanted: [Answer]) -> Bool {
   wanted.size > 0 and every answer in wanted { is_found(outcomes, answer) }
 }
 

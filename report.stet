@@ -98,7 +98,9 @@ fn runs_in<Answer: Key + Copy + Owned>(outcomes: [Outcome<Answer>?]) -> List<Run
   runs
 }
 
-fn boundaries_between<Answer: Equal + Copy + Owned>(runs: [Run<Answer>]) -> List<Boundary<Answer>> {
+pub fn boundaries_between<Answer: Equal + Copy + Owned>(
+  runs: [Run<Answer>],
+) -> List<Boundary<Answer>> {
   claim are_boundaries_of(result, runs)
 
   var boundaries = List<Boundary<Answer>>()

@@ -9,6 +9,7 @@ import ./cost_groups { CostGroups }
 import ./coverage { Coverage, states_are_right, unprobed }
 import ./focus { Focus, skipped_is_not_needed }
 import ./goal as goals { Wishlist, are_in_step, doubt_of, is_needed, survey_is_right, survey_of }
+import ./numbering { Numbering, numbers_say_the_same }
 import ./planner { Planner }
 import ./repeats { Repeats }
 import ./report
@@ -115,14 +116,16 @@ pub fn find_runs<Item: Key + Copy + Owned, Answer: Key + Copy + Owned, E>(
 
   costs = items.map(cost)
   repeats = Repeats.new(items)
-  at_first = outcomes_of(items, known)
-  var coverage = Coverage<Answer>.new(at_first), left = budget
+  var numbering = Numbering<Answer>()
+  numbered_goal = numbering.number_goal(goal)
+  at_first = numbering.number_known(items, repeats.firsts, known)
+  var coverage = Coverage<Size>.new(at_first), left = budget
   hunches = positions_to_try(items, suspects)
   probed_before = count_probed(items, known)
   var planner = Planner.new(coverage.states, hunches)
   var untestable_costs = costs_of_untestable(items, known, costs)
-  var wishlist = Wishlist<Answer>.new(goal.wanted, at_first)
-  var focus = Focus.new(survey_of(at_first, goal))
+  var wishlist = Wishlist<Size>.new(numbered_goal.wanted, at_first)
+  var focus = Focus.new(survey_of(at_first, numbered_goal))
 
   // Each turn probes a new item, so the turns never run out early. With a `while`, `stet add` would
   // warn that the loop may not end.
@@ -130,7 +133,8 @@ pub fn find_runs<Item: Key + Copy + Owned, Answer: Key + Copy + Owned, E>(
     invariant unprobed(coverage.outcomes) <= items.size - turn
     invariant coverage.states.size == items.size and planner.item_count == items.size
     invariant planner.total_width() <= items.size + planner.requeued
-    invariant coverage.outcomes == items.map(item => known.get(item))
+    invariant numbering.are_outcomes(coverage.outcomes, outcomes_of(items, known))
+    invariant numbering.is_goal(numbered_goal, goal)
     invariant every item, outcome in old known { known.get(item) == outcome }
     invariant every item: Item { known.has(item) or ask<Item>(item) never called }
     invariant ask never failed
@@ -141,7 +145,7 @@ pub fn find_runs<Item: Key + Copy + Owned, Answer: Key + Copy + Owned, E>(
     }
 
     // The focus judges each zone as a report would now.
-    invariant are_in_step(wishlist, focus.survey, coverage.outcomes, goal)
+    invariant are_in_step(wishlist, focus.survey, coverage.outcomes, numbered_goal)
 
     invariant match budget {
       :unlimited => left is :unlimited
@@ -152,7 +156,14 @@ pub fn find_runs<Item: Key + Copy + Owned, Answer: Key + Copy + Owned, E>(
 
     if coverage.is_promise_broken { break }
     proof states_are_right(coverage)
-    proof survey_is_right(wishlist, focus.survey, coverage.outcomes, goal)
+    proof survey_is_right(wishlist, focus.survey, coverage.outcomes, numbered_goal)
+    proof numbers_say_the_same(
+      numbering,
+      coverage.outcomes,
+      numbered_goal,
+      outcomes_of(items, known),
+      goal,
+    )
     pick = planner.next(
       coverage.states,
       costs,
@@ -165,20 +176,21 @@ pub fn find_runs<Item: Key + Copy + Owned, Answer: Key + Copy + Owned, E>(
     item = items[pick.at]
     left.spend(costs[pick.at])
     outcome = ask(item, probe, proof_only(known))
+    numbered = numbering.number_outcome(outcome)
     known[item] = outcome
 
-    if outcome is :untestable { untestable_costs.add(costs[pick.at]) }
+    if numbered is :untestable { untestable_costs.add(costs[pick.at]) }
     positions = repeats.positions_of(pick.at)
     before = coverage.outcomes
-    coverage.mark_item(pick.at, positions, outcome)
+    coverage.mark_item(pick.at, positions, numbered)
     planner.record(coverage.states, pick, positions)
 
     reopened = wishlist.record(
       edit focus,
       pick.at,
       positions,
-      outcome,
-      proof_only(goal),
+      numbered,
+      proof_only(numbered_goal),
       before,
       coverage.outcomes,
     )
@@ -186,11 +198,18 @@ pub fn find_runs<Item: Key + Copy + Owned, Answer: Key + Copy + Owned, E>(
   }
 
   proof states_are_right(coverage)
-  proof survey_is_right(wishlist, focus.survey, coverage.outcomes, goal)
+  proof survey_is_right(wishlist, focus.survey, coverage.outcomes, numbered_goal)
   proof skipped_is_not_needed(focus)
-  prove outcomes_of(items, known) == coverage.outcomes
+  proof numbers_say_the_same(
+    numbering,
+    coverage.outcomes,
+    numbered_goal,
+    outcomes_of(items, known),
+    goal,
+  )
   prove every ask<Item>(_, _, _) failed { false }
-  report.summarize(outcomes_of(items, known), goal)
+  at_last = numbering.number_known(items, repeats.firsts, known)
+  numbering.report(at_last, numbered_goal, proof_only(outcomes_of(items, known)), proof_only(goal))
 }
 
 // The default cost, which favors no item over another.
@@ -204,13 +223,6 @@ fn ask<Item: Key, Answer, E>(
   _known: ProofOnly<Known<Item, Answer>>,
 ) -> Outcome<Answer> fails E {
   probe(item)
-}
-
-fn outcomes_of<Item: Key, Answer: Copy + Owned>(
-  items: [Item],
-  known: Known<Item, Answer>,
-) -> List<Outcome<Answer>?> {
-  items.map(item => known.get(item))
 }
 
 // An item that's listed twice took one probe, so it counts once.
@@ -235,6 +247,13 @@ fn costs_of_untestable<Item: Key, Answer>(
   }
 
   groups
+}
+
+spec fn outcomes_of<Item: Key, Answer: Copy + Owned>(
+  items: [Item],
+  known: Known<Item, Answer>,
+) -> [Outcome<Answer>?] {
+  items.map(item => known.get(item))
 }
 
 spec fn total_cost<Item: Key + Copy, Answer: Copy>(

@@ -55,7 +55,7 @@ pub fn Numbering.number_known<Answer: Key + Copy + Owned, Item: Key>(
   firsts: [Size],
   known: Map<Item, Outcome<Answer>>,
 ) -> List<Outcome<Size>?> {
-  proved require firsts.size == items.size
+  require firsts.size == items.size
   proved require every at, first in firsts { first <= at and items[first] == items[at] }
   claim @extends(old self) and @are_outcomes(result, items.map(item => known.get(item)))
 
@@ -98,14 +98,24 @@ pub fn Numbering.report<Answer: Key + Copy + Owned>(
   }
 
   proof numbers_say_the_same(self, numbered, numbered_goal, outcomes, goal)
+  prove every number in 0..@answers.size { @answers.position(@answers.key_at(number)) == number }
+
   found = summarize(numbered, numbered_goal)
   runs = found.runs.map(run => Run<Answer> {
     first: run.first,
     last: run.last,
-    answer: @answers.key_at(run.answer),
+    answer: @answers.key_at(number_of(run, @answers.size)),
   })
 
   Report { boundaries: boundaries_between(runs), zones: found.zones, runs }
+}
+
+// The number is tested here, since claims can't rule out a panic in generic code.
+fn number_of(run: Run<Size>, count: Size) -> Size {
+  proved require run.answer < count
+  claim result < count
+
+  if run.answer < count { run.answer } else { never }
 }
 
 // The claims are written in terms of these definitions, which are never compiled.
@@ -122,6 +132,7 @@ spec fn Numbering.is_number_of(self, number: Int, answer: Answer) -> Bool {
 }
 
 pub spec fn Numbering.is_goal(self, numbered: Goal<Size>, goal: Goal<Answer>) -> Bool {
+  opaque
   numbered.width == goal.width
     and numbered.gap == goal.gap
     and numbered.wanted.size == goal.wanted.size
@@ -145,6 +156,7 @@ pub spec fn Numbering.are_outcomes(
   numbered: [Outcome<Size>?],
   outcomes: [Outcome<Answer>?],
 ) -> Bool {
+  opaque
   numbered.size == outcomes.size
     and every at, outcome in outcomes { @is_outcome(numbered[at], outcome) }
 }
@@ -158,6 +170,7 @@ pub proof fn numbers_say_the_same<Answer: Key + Owned>(
   goal: Goal<Answer>,
 ) {
   require numbering.are_outcomes(numbered, outcomes) and numbering.is_goal(numbered_goal, goal)
+  claim numbered.size == outcomes.size
   claim keeps_promise(numbered) == keeps_promise(outcomes)
   claim every at: Int { is_uncertain(numbered, at) == is_uncertain(outcomes, at) }
   claim marks_of(numbered, numbered_goal.wanted) == marks_of(outcomes, goal.wanted)
@@ -165,4 +178,24 @@ pub proof fn numbers_say_the_same<Answer: Key + Owned>(
   claim every at: Int {
     is_needed(numbered, numbered_goal, at) == is_needed(outcomes, goal, at)
   }
+}
+
+// The numbers still stand for the outcomes once both have gained an item's.
+pub proof fn numbers_keep_up<Answer: Key + Owned>(
+  before: Numbering<Answer>,
+  numbered_before: [Outcome<Size>?],
+  outcomes_before: [Outcome<Answer>?],
+  after: Numbering<Answer>,
+  numbered_after: [Outcome<Size>?],
+  outcomes_after: [Outcome<Answer>?],
+) {
+  require before.are_outcomes(numbered_before, outcomes_before) and after.extends(before)
+  require numbered_after.size == numbered_before.size
+    and outcomes_after.size == outcomes_before.size
+  require every at, outcome in outcomes_after {
+    (outcome == outcomes_before[at] and numbered_after[at] == numbered_before[at])
+      or after.is_outcome(numbered_after[at], outcome)
+  }
+
+  claim after.are_outcomes(numbered_after, outcomes_after)
 }

@@ -8,7 +8,7 @@ import ./cost_groups { CostGroups }
 import ./coverage { Span, State }
 import ./focus { Focus }
 import ./ranks { scramble }
-import ./turns { Queue, Turns, any_holds, is_enclosed, width }
+import ./turns { ProbeCount, Queue, Turns, any_holds, is_enclosed, width }
 
 // The position to probe, and the span that it splits. A hunch has none, as its span stays queued.
 pub type Pick { pub readonly at: Size, pub readonly span: Span? }
@@ -59,7 +59,7 @@ pub fn Planner.next(
   states: [State],
   costs: [Size],
   untestable_costs: CostGroups,
-  probe_count: Size,
+  probe_count: ProbeCount,
   budget: Budget,
   edit focus: Focus,
 ) -> Pick? {
@@ -124,7 +124,7 @@ fn Planner.next_split(
   states: [State],
   costs: [Size],
   untestable_costs: CostGroups,
-  probe_count: Size,
+  probe_count: ProbeCount,
   budget: Budget,
   edit focus: Focus,
   ends_only: Bool,

@@ -9,7 +9,7 @@ import ./cost_groups { CostGroups }
 import ./coverage { Coverage, states_are_right, unprobed }
 import ./focus { Focus, skipped_is_not_needed }
 import ./goal as goals { Wishlist, are_in_step, doubt_of, is_needed, survey_is_right, survey_of }
-import ./numbering { Numbering, numbers_say_the_same }
+import ./numbering { Numbering, numbers_keep_up, numbers_say_the_same }
 import ./planner { Planner }
 import ./repeats { Repeats }
 import ./report
@@ -144,6 +144,10 @@ pub fn find_runs<Item: Key + Copy + Owned, Answer: Key + Copy + Owned, E>(
       }
     }
 
+    // This follows from the numbering, but the proofs in proved.stet need it spelled out.
+    invariant coverage.outcomes.size == items.size
+      and every at, item in items { known.has(item) == (coverage.outcomes[at] is not none) }
+
     // The focus judges each zone as a report would now.
     invariant are_in_step(wishlist, focus.survey, coverage.outcomes, numbered_goal)
 
@@ -174,8 +178,11 @@ pub fn find_runs<Item: Key + Copy + Owned, Answer: Key + Copy + Owned, E>(
     ) else break
 
     item = items[pick.at]
+    prove not known.has(item)
     left.spend(costs[pick.at])
     outcome = ask(item, probe, proof_only(known))
+    spec numbering_before = numbering
+    spec outcomes_before = outcomes_of(items, known)
     numbered = numbering.number_outcome(outcome)
     known[item] = outcome
 
@@ -183,6 +190,14 @@ pub fn find_runs<Item: Key + Copy + Owned, Answer: Key + Copy + Owned, E>(
     positions = repeats.positions_of(pick.at)
     before = coverage.outcomes
     coverage.mark_item(pick.at, positions, numbered)
+    proof numbers_keep_up(
+      numbering_before,
+      before,
+      outcomes_before,
+      numbering,
+      coverage.outcomes,
+      outcomes_of(items, known),
+    )
     planner.record(coverage.states, pick, positions)
 
     reopened = wishlist.record(

@@ -15,6 +15,9 @@ import ./ranks { enclosed_rank, exposed_rank, is_inside }
 // on both sides of it are untestable. The clear zones share a queue with the ends of the list.
 pub type Queue = clear | exposed(Size) | enclosed(Size)
 
+// How many of the list's items are known, counting a repeated one once.
+pub type ProbeCount = Int where it >= 0
+
 // The zone that starts at `first` has an item to probe while the budget can afford this cost.
 type Need { cost: Size, first: Size }
 
@@ -69,7 +72,7 @@ pub fn Turns.push(edit self, span: Span, states: [State]) {
 
 // Returns the queue that the next probe comes from. After the ends, the clear zones get every other
 // probe, and the patchy ones share the rest in the order of the list.
-pub fn Turns.next_queue(self, probe_count: Size) -> Queue {
+pub fn Turns.next_queue(self, probe_count: ProbeCount) -> Queue {
   claim @peek(result) is not none or @total_width() == 0
 
   has_clear = @queues.has(:clear)
@@ -85,7 +88,7 @@ pub fn Turns.next_queue(self, probe_count: Size) -> Queue {
 // Untestable items may be scattered, and then the widest span is the best one to split. Or they may
 // form a block, and then the probes in an enclosed span are wasted. There's no telling which, so a
 // zone's enclosed spans sit out every other round.
-fn Turns.queue_in_zone(self, first: Size, round: Size) -> Queue {
+fn Turns.queue_in_zone(self, first: Size, round: Int) -> Queue {
   takes_enclosed = match (@peek(:enclosed(first)), @peek(:exposed(first))) {
     (some(enclosed), some(exposed)) => {
       round % 2 == 1 and enclosed_rank(enclosed) < exposed_rank(exposed, @item_count)
@@ -196,6 +199,7 @@ fn is_dearer(a: Need, b: Need) -> Bool { a.cost > b.cost }
 
 // Whether one of the spans that are waiting their turn holds this position.
 pub spec fn Turns.holds(self, at: Int) -> Bool {
+  opaque
   any _, spans in @queues { any_holds(spans.items(), at) }
 }
 

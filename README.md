@@ -185,8 +185,8 @@ All of this holds whatever you suspect.
 These are tested on generated lists (tests/), and some on lists of a million items (test/large.stet). The numbers and the order of probes are for searches without suspects, unless a line names them.
 - If all items cost the same and can be tested, a search takes no more probes than bisection: the two ends, and about log₂ of the list's size for each change.
 - One block of untestable items at most doubles that, counting its edges as changes and leaving out the items that end up in a zone.
-- Untestable items that recur, as weekends do, don't force a scan. With equal costs, one change takes at most ten times the probes of bisection if they fill up to half of a period of at most 12. The same goes for single ones that are already in `known`, with even, widening or narrowing gaps.
-- Nor do cheap ones. In 4,000 items of which up to half are untestable, whether they recur or are scattered, one change takes at most ten times the probes of bisection. That's tested with costs from 0 to 2,000, and with answers known beforehand.
+- Untestable items that recur, as weekends do, don't force a scan. In the tested lists, which have equal costs and up to half of a period of at most 12 untestable, one change takes at most ten times the probes of bisection. The same goes for those with single ones that are already in `known`, with even, widening or narrowing gaps. Another list may take more.
+- Nor do cheap ones. In 4,000 items of which up to half are untestable, whether they recur or are scattered, one change takes at most ten times the probes of bisection on average, which is 140. One list can take more: an unlucky one takes 168, and the test allows each 280. That's tested with costs from 0 to 2,000, and with answers known beforehand.
 - Items that all cost the same get the probes of a search without costs.
 - Without a goal, the ends are probed first. Where all items can be tested, each later probe splits the widest zone, and any item nearer its middle costs more.
 - A search that's resumed after a budget of probes or a failed probe, with the same goal and suspects, makes the same probes as one that never stopped. They may differ if it has both suspects and a gap, and the list repeats an item with others in between. They may also differ once a `:cost` budget has skipped an item that it couldn't afford.

@@ -146,35 +146,57 @@ type Cost = Int where 0 <= it <= 1000
 // Up to half of the items are untestable, and draw their costs from one range. The others draw from
 // a second, apart from a few that cost as the untestable ones do. The answers at the start of the
 // list may be known already, so what worked there mustn't excuse a scan of the rest.
-test "no costs make a search probe untestable items one by one" (
+type Shape {
   layout: Layout,
   period: Period,
   more_untestable: Size,
   untestable_costs: CostRange,
   other_costs: CostRange,
   known_share: Tenths,
-  change: Twentieths,
-  seed: u16,
-) {
-  count = 4000
-  var truth = outcomes_changing_at(change, count), rng = random.new(seed)
+}
+
+const shape_size = 4000
+
+fn Shape.count_probes(self, change: Twentieths, seed: Size) -> Int {
+  var truth = outcomes_changing_at(change, shape_size), rng = random.new(seed)
   var costs = List<Size>(), known = Known<Int, Int>()
-  for at in 0..count {
-    place = if layout is :recurring { (at + seed) % period } else { rng.below(period) }
-    is_untestable = place <= more_untestable % (period / 2)
-    range = if is_untestable or rng.below(50) == 0 { untestable_costs } else { other_costs }
+  for at in 0..shape_size {
+    place = if @layout is :recurring { (at + seed) % @period } else { rng.below(@period) }
+    is_untestable = place <= @more_untestable % (@period / 2)
+    range = if is_untestable or rng.below(50) == 0 { @untestable_costs } else { @other_costs }
     costs.push(range.least + rng.below(range.spread + 1))
     if is_untestable {
       truth[at] = :untestable
-    } else if at < count * known_share / 10 {
+    } else if at < shape_size * @known_share / 10 {
       known[at] = truth[at]
     }
   }
 
   already = known.size
-  expect find_runs(positions(count), edit known, at => truth[at], cost: at => costs[at])
+  expect find_runs(positions(shape_size), edit known, at => truth[at], cost: at => costs[at])
     .is_finished()
-  expect known.size - already <= 10 * most_probes(count, 1)
+  known.size - already
+}
+
+// One list can be unlucky, so its limit is twice the average's. A scan takes up to 2,000 probes.
+test "no costs make a search probe untestable items one by one" (shape: Shape, seed: u16) {
+  bisection = most_probes(shape_size, 1)
+  counts = List.filled_by(21, change => shape.count_probes(change, Int(seed) + change))
+  expect counts.all(count => count <= 20 * bisection)
+  expect counts.sum() <= 10 * bisection * counts.size
+}
+
+test "an unlucky list takes more than ten times the probes of bisection" {
+  shape = Shape {
+    layout: :scattered,
+    period: 2,
+    more_untestable: 0,
+    untestable_costs: CostRange { least: 10, spread: 0 },
+    other_costs: CostRange { least: 20, spread: 0 },
+    known_share: 0,
+  }
+
+  expect shape.count_probes(12, 4745) == 168
 }
 
 fn probes_of(truth: [Outcome<Int>], cost: fn(Int) -> Size) -> List<Int> {

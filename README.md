@@ -131,7 +131,16 @@ The ends of the list still come first. Then the search takes the suspects in you
 - A suspect is named by its value. One that isn't in the list is ignored, and naming one again adds nothing.
 - A suspect that's listed twice counts at its first position. At the start of the list, it has no item before it.
 
-**A wrong suspect costs up to two probes, at their full price.** They still narrow the search, but maybe by very little. Suspecting 1,500 above takes 15 probes in place of 13. If every 50th build costs 1 and the others cost 20, suspecting 1,510 spends 186 in place of 147. A small budget can go entirely on wrong suspects, so name the likeliest first.
+**A suspect takes up to two probes of its own, at their full price, but a wrong one can add many more to the whole search.** The rest of the search starts from other stretches, so it makes other probes, and may have worse luck. A small budget can also go entirely on wrong suspects, so name the likeliest first.
+
+You can rely on a total in one case. With one change and no goal, among items that cost the same and can all be tested, a search takes at most two probes for each suspect beyond the most that bisection takes. Otherwise the whole search can grow by more: if there are several changes, untestable items, unequal costs or a goal. Then only a budget limits it, and you can resume if that runs out.
+
+| Among 2,000 items | Suspect | Without it | With it |
+|-|-|-|-|
+| A change at 1,234, as above | 1,500 | 13 probes | 15 |
+| The same, where every 50th build costs 1 and the others cost 20 | 1,510 | a cost of 147 | 186 |
+| A change at 1,234, with untestable weekends (`build % 7 >= 5`) | 923 | 16 probes | 43 |
+| Each answers `build / 20`, and the goal wants 9 | 357 | 30 probes | 164 |
 
 A hunch is never taken for a fact. If you keep the promise, a search with no budget and no goal ends with the same report whatever you suspect. With a budget or a goal, the report is just as true, but its zones may differ.
 
@@ -191,7 +200,7 @@ These are tested on generated lists (tests/), and some on lists of a million ite
 - Without a goal, the ends are probed first. Where all items can be tested, each later probe splits the widest zone, and any item nearer its middle costs more.
 - A search that's resumed after a budget of probes or a failed probe, with the same goal and suspects, makes the same probes as one that never stopped. They may differ if it has both suspects and a gap, and the list repeats an item with others in between. They may also differ once a `:cost` budget has skipped an item that it couldn't afford.
 - The ends are probed first, then the suspects by the rules above, and then what a search without suspects would probe.
-- With one change, among items that cost the same and can be tested, each suspect adds at most two probes to the most that bisection takes.
+- With one change and no goal, among items that cost the same and can be tested, each suspect adds at most two probes to the most that bisection takes.
 
 These are tested on chosen lists alone:
 - If three items in ten are untestable, at random, a search takes at most twice the probes on average.

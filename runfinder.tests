@@ -699,6 +699,26 @@ test "resuming makes the probes of an unbroken search after a budget of probes, 
   expect by_probes.search().is_finished() and by_probes.asked == [0, 1999, 1234, 1233]
 }
 
+test "with a wanted answer, a wrong suspect can send the rest of the search a longer way" {
+  var plain = Check { ..Check(2000, numbers(1, 100).map(n => 20 * n)), goal: Goal { wanted: [9] } }
+  var check = Check { ..plain, suspects: [357] }
+  wanted = Run<Int> { first: 180, last: 199, answer: 9 }
+  expect plain.search().runs.has(wanted) and plain.asked.size == 30
+  expect check.search().runs.has(wanted) and check.asked.size == 164
+  expect check.asked[..4] == [0, 1999, 357, 356]
+}
+
+test "so it can with untestable weekends" {
+  var plain = suspecting([])
+  for day in numbers(0, 2000).filter(day => day % 7 >= 5) { plain.truth[day] = :untestable }
+  var check = Check { ..plain, suspects: [923] }
+  found = check.search()
+  expect check.asked[..4] == [0, 1999, 923, 922] and found.zones.is_empty()
+  expect found.boundaries
+    == [Boundary { from: 0, to: 1, before: 1233, after: 1234, is_exact: true }]
+  expect plain.search() == found and plain.asked.size == 16 and check.asked.size == 43
+}
+
 test "a wrong suspect is paid for in full" {
   var check = suspecting([1510])
   for build in 0..2000 { check.costs[build] = cost_with_cache(build) }

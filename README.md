@@ -35,7 +35,7 @@ fn main() {
 demo/main.stet also gives the builds costs, and saves its answers as JSON to resume from.
 
 ## The call
-`find_runs(items, edit known, probe, budget, cost, goal, suspects)` returns a Report. Items and answers can be of any type that a Map's keys can.
+`find_runs(items, edit known, probe, budget, cost, goal, suspects)` returns a Report. Items and answers can be of any type that a Map's keys can, if it owns its data, as a Text does and a Str doesn't. A large answer takes no more memory or time if its item is listed many times.
 
 | Argument | What it is |
 |-|-|
@@ -59,6 +59,13 @@ A report gives positions in `items`, and its ranges include both ends.
 **To resume,** call it again with the same `known`, after the budget ran out or a probe failed. The list may have grown or been trimmed since, and the goal and the suspects may be the same, others or none. A probe that failed has no outcome, so its item is tried again: return `:untestable` for one that would always fail. To retry an untestable item, remove it from `known`. A budget of `:probes(0)` just reports what's known, and `:probes(1)` in a loop lets you save after each probe. A `:cost` budget never finishes while a needed item costs more than all of it.
 
 **If an answer is seen to return,** the call fails with `BrokenPromise { earlier, between, later }`, which are three positions that show it. Only probed items can show that: if two of them agree, nothing between them is probed.
+
+## How zones share the probes
+A zone is *patchy* if one of its items is known to be untestable, and otherwise it's *clear*. After the ends and the suspects, **the patchy zones take turns, one probe each, in the order of the list.** While there are clear zones too, those get every other probe, widest first. A zone that meets the goal, or has no item that the budget can afford, gets no turn.
+
+So while the same z patchy zones are waiting, each gets one probe in every z, or in every 2z if there are clear ones too. It doesn't matter how many untestable items the others hold. In ten years of days with untestable weekends, a change is settled after about 31 probes if the first 1,000 days are untestable too, though finishing that block takes a probe for each of its days.
+
+That's also the rule's limit. A block gets its full share, so each one slows the other zones down until it's finished or given up. A wide patchy zone gets no more turns than a narrow one, and the order jumps when a zone splits or finishes, so among many changes a small budget can leave some much wider than others.
 
 ## Saying when it has found enough
 A goal has up to three parts, and works with any budget and costs. This search wants to know where "broken" began, and takes 35 probes. Without its goal it takes 322.
@@ -197,6 +204,7 @@ These are tested on generated lists (tests/), and some on lists of a million ite
 - Untestable items that recur, as weekends do, don't force a scan. In the tested lists, which have equal costs and up to half of a period of at most 12 untestable, one change takes at most ten times the probes of bisection. The same goes for those with single ones that are already in `known`, with even, widening or narrowing gaps. Another list may take more.
 - Nor do cheap ones. In 4,000 items of which up to half are untestable, whether they recur or are scattered, one change takes at most ten times the probes of bisection on average, which is 140. One list can take more: an unlucky one takes 168, and the test allows each 280. That's tested with costs from 0 to 2,000, and with answers known beforehand.
 - Items that all cost the same get the probes of a search without costs.
+- Zones take turns by the rule above, with any goal and budget, so none waits while another's untestable items are probed one by one.
 - Without a goal, the ends are probed first. Where all items can be tested, each later probe splits the widest zone, and any item nearer its middle costs more.
 - A search that's resumed after a budget of probes or a failed probe, with the same goal and suspects, makes the same probes as one that never stopped. They may differ if it has both suspects and a gap, and the list repeats an item with others in between. They may also differ once a `:cost` budget has skipped an item that it couldn't afford.
 - The ends are probed first, then the suspects by the rules above, and then what a search without suspects would probe.
@@ -207,6 +215,8 @@ These are tested on chosen lists alone:
 - A cheap item is preferred to a dear one, unless the saving is small and the split is lopsided.
 - If the cheap items are the untestable ones, as in the days above, a search averages at most three times the probes and twice the cost of one without costs.
 - Cheap items that work are still favored if some items are untestable, and lose that only by the rule above.
+- With a block of untestable items elsewhere in the list, a change among weekends or scattered untestable items is settled after at most 45 probes on average, and never after more than 100.
 - `cost` is called once for each position in the list.
+- Answers of 1 MB on items that are each listed up to thousands of times take under 100 MB (test/large_answers.stet).
 - How many probes a goal saves, and that cheap items are still favored with one.
 - A million items are still planned quickly, even with a goal and every item a suspect.

@@ -170,6 +170,37 @@ fn suspect_many(items: [Int]) {
   )
 }
 
+// Each of these has a great many zones that are waiting for their turns.
+fn share_among_many_zones(items: [Int]) {
+  search(
+    "a change in every weekend",
+    items[..count - 1],
+    count / 7,
+    count,
+    item => if item % 7 >= 5 { :untestable } else { :answer(item / 7) },
+    unit_cost,
+  )
+
+  // The items at 1 and 3 in each five are untestable, and have a run of one between them.
+  var known = Known<Int, Int>()
+  for at in items {
+    if at % 5 != 2 {
+      known[at] = if at % 5 is 1 | 3 { :untestable } else { :answer((at + 1) / 5) }
+    }
+  }
+
+  started = Clock.monotonic()
+  report = find_runs(items, edit known, item => :answer(-item), :cost(count), item => 1 + item % 19)
+  Console.print("many zones on a cost budget: {Clock.monotonic() - started}")
+  if report.is_finished() or report.runs.size < count / 4 {
+    fail Miscount {
+      shape: "many zones on a cost budget",
+      runs: report.runs.size,
+      probes: known.size,
+    }
+  }
+}
+
 fn main() {
   items = List.filled_by(count, at => at)
   give_up_on_half(items)
@@ -177,6 +208,7 @@ fn main() {
   reopen_many_zones()
   confirm_nine_suspects(items)
   suspect_many(items)
+  share_among_many_zones(items)
   search("ten runs", items, 10, 200, item => :answer(item / 100_000), unit_cost)
   search("rising costs", items, 10, 400, item => :answer(item / 100_000), item => item * item)
   search("all different", items, count, count, item => :answer(item), unit_cost)

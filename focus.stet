@@ -63,6 +63,9 @@ pub fn Focus.skips_hunch(edit self, at: Size) -> Bool {
   @skips(Span { first: at, last: at })
 }
 
+// Whether this position's zone has already been found to meet the goal.
+pub fn Focus.has_skipped(self, at: Size) -> Bool { @verdicts.get(at) == :skipped }
+
 fn Focus.decide(edit self, zone: Span) {
   proved require is_zone(@survey.marks, zone.first, zone.last)
   claim @survey == old @survey

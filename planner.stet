@@ -269,7 +269,7 @@ fn Planner.review_queue(
 }
 
 // Call this once the states show the pick's outcome. `repeats` are the positions of its item.
-pub fn Planner.record(edit self, states: [State], pick: Pick, repeats: [Size]) {
+pub fn Planner.record(edit self, states: [State], pick: Pick, repeats: [Size], focus: Focus) {
   proved require @has_room_for(pick) and states.size == @item_count
   proved require pick.at < states.size and every at in repeats { at < states.size }
   claim @item_count == old @item_count and @total_width() <= @item_count + @requeued
@@ -291,8 +291,11 @@ pub fn Planner.record(edit self, states: [State], pick: Pick, repeats: [Size]) {
     if span.first <= at <= span.last { continue }
     @update_zone(states, at)
 
-    // Cutting up this position's span can't wait, as its parts may give a zone a turn.
-    if states[at] is :untestable { @requeue(states, open_around(at, states)) }
+    // Cutting up this position's span can't wait, as its parts may give a zone a turn. In a zone
+    // that's skipped they can't, and finding that out again would mean reading all of it.
+    if states[at] is :untestable and not focus.has_skipped(at) {
+      @requeue(states, open_around(at, states))
+    }
   }
 }
 

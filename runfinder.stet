@@ -198,7 +198,7 @@ pub fn find_runs<Item: Key + Copy + Owned, Answer: Key + Copy + Owned, E>(
       coverage.outcomes,
       outcomes_of(items, known),
     )
-    planner.record(coverage.states, pick, positions)
+    planner.record(coverage.states, pick, positions, focus)
 
     reopened = wishlist.record(
       edit focus,

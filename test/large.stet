@@ -201,12 +201,35 @@ fn share_among_many_zones(items: [Int]) {
   }
 }
 
+// The same untestable items are listed in an unwanted zone, and in one that has to be finished.
+fn repeat_into_unwanted_zone(items: [Int]) {
+  half = count / 2
+  var known = Map.of([half - 2, half - 1], at => (at, Outcome<Int>.answer(at)))
+  started = Clock.monotonic()
+  report = find_runs(
+    items[..count - 2].map(at => at % half),
+    edit known,
+    _ => :untestable,
+    goal: Goal { wanted: [half - 1] },
+  )
+
+  Console.print("repeated into an unwanted zone: {Clock.monotonic() - started}")
+  if not report.is_finished() or known.size != half {
+    fail Miscount {
+      shape: "repeated into an unwanted zone",
+      runs: report.runs.size,
+      probes: known.size,
+    }
+  }
+}
+
 fn main() {
   items = List.filled_by(count, at => at)
   give_up_on_half(items)
   search_with_goals(items)
   reopen_many_zones()
   confirm_nine_suspects(items)
+  repeat_into_unwanted_zone(items)
   suspect_many(items)
   share_among_many_zones(items)
   search("ten runs", items, 10, 200, item => :answer(item / 100_000), unit_cost)

@@ -190,7 +190,13 @@ fn share_among_many_zones(items: [Int]) {
   }
 
   started = Clock.monotonic()
-  report = find_runs(items, edit known, item => :answer(-item), :cost(count), item => 1 + item % 19)
+  report = find_runs(
+    items,
+    edit known,
+    item => :answer(item / 5 - count),
+    :cost(count),
+    item => 1 + item.floor_mod(19),
+  )
   Console.print("many zones on a cost budget: {Clock.monotonic() - started}")
   if report.is_finished() or report.runs.size < count / 4 {
     fail Miscount {

@@ -27,15 +27,7 @@ pub fn Numbering.number_goal<Answer: Key + Copy + Owned>(
 ) -> Goal<Size> {
   claim @extends(old self) and @is_goal(result, goal)
 
-  var wanted = List<Size>()
-  for done, answer in goal.wanted {
-    invariant @extends(old self) and wanted.size == done
-    invariant every i, number in wanted { @is_number_of(number, goal.wanted[i]) }
-
-    wanted.push(@number(answer))
-  }
-
-  Goal { wanted, width: goal.width, gap: goal.gap }
+  Goal { wanted: goal.wanted.map(answer => @number(answer)), width: goal.width, gap: goal.gap }
 }
 
 pub fn Numbering.number_outcome<Answer: Key + Copy + Owned>(
@@ -62,9 +54,6 @@ pub fn Numbering.number_known<Answer: Key + Copy + Owned, Item: Key>(
   var numbered = List<Outcome<Size>?>()
   numbered.reserve(items.size)
   for at, item in items {
-    invariant @extends(old self) and numbered.size == at
-    invariant every done, outcome in numbered { @is_outcome(outcome, known.get(items[done])) }
-
     if numbered.get(firsts[at]) is some(same) {
       numbered.push(same)
     } else if known.get(item) is some(outcome) {

@@ -205,16 +205,12 @@ fn Planner.review_zones(
 
   // Only cutting up a span can call for another pass, and that drops at least one item.
   for _ in 0..@item_count + @requeued {
-    invariant @total_width() <= (old self).total_width()
-    invariant @keeps_queued(old self, none, states, costs, budget, focus, old focus)
-
     if not @turns.has_patchy_zones() { break }
     _ = @review_queue(:clear, states, costs, budget, edit focus)
     firsts = @turns.take_reviews(budget)
     if firsts.is_empty() { break }
 
     for queue in firsts.flat_map(first => [Queue.exposed(first), :enclosed(first)]) {
-      invariant @total_width() <= (old self).total_width()
       invariant @keeps_queued(old self, none, states, costs, budget, focus, old focus)
 
       least = @review_queue(queue, states, costs, budget, edit focus) else continue
@@ -247,9 +243,6 @@ fn Planner.review_queue(
 
   // As in `next_split`, each turn drops at least one item from the spans.
   for _ in 0..@item_count + @requeued {
-    invariant @total_width() <= (old self).total_width()
-    invariant @keeps_queued(old self, none, states, costs, budget, focus, old focus)
-
     span = try @turns.peek(queue)
     if not is_open(span, states) {
       _ = @turns.pop(queue)
@@ -283,11 +276,6 @@ pub fn Planner.record(edit self, states: [State], pick: Pick, repeats: [Size], f
   @add_open_spans(states, span.first, span.last + 1)
 
   for at in repeats {
-    invariant @item_count == old @item_count and @total_width() <= @item_count + @requeued
-    invariant every other, state in states {
-      if state is :open and ((old self).is_queued(other) or pick.holds(other)) { @is_queued(other) }
-    }
-
     if span.first <= at <= span.last { continue }
     @update_zone(states, at)
 

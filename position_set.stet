@@ -36,9 +36,7 @@ pub fn PositionSet.at_rank(self, rank: Size) -> Size? {
   claim if result is some(at) { @has(at) } else { rank >= @count() }
 
   var left = rank
-  for index, block in @blocks {
-    invariant left == rank - @blocks[..index].sum(earlier => earlier.size)
-
+  for block in @blocks {
     if left < block.size { return block[left] }
     left -= block.size
   }

@@ -297,7 +297,9 @@ fn Planner.update_zone(edit self, states: [State], at: Size) {
   }
 
   zone = @turns.patchy_zone_at(at) else return
-  if states[at] is :untestable {
+
+  // A position stays open if the promise was seen to be broken before it was marked.
+  if states[at] is not :settled {
     @turns.ask_for_review(zone.first)
     return
   }

@@ -1,6 +1,6 @@
 // Searches a million items in the shapes that give the planner the most work. If a probe ever took
 // time in proportion to the whole list, this would run for hours.
-import runfinder { Goal, Known, Outcome, Run, Zone, find_runs, unit_cost }
+import runfinder { BrokenPromise, Goal, Known, Outcome, Run, Zone, find_runs, unit_cost }
 
 const count = 1_000_000
 
@@ -229,6 +229,20 @@ fn repeat_into_unwanted_zone(items: [Int]) {
   }
 }
 
+// The first item is listed again all through a patchy zone, after another answer.
+fn break_promise_by_repeats(items: [Int]) {
+  var known = Map.of(items.filter(at => at % 4 == 3), at => (at, Outcome<Int>.untestable))
+  known[1] = :answer(1)
+  started = Clock.monotonic()
+  repeated = items.map(at => if at % 4 == 0 { 0 } else { at })
+  report = find_runs(repeated, edit known, _ => :answer(0)) catch BrokenPromise(_) {
+    Console.print("promise broken by repeats: {Clock.monotonic() - started}")
+    return
+  }
+
+  fail Miscount { shape: "promise broken by repeats", runs: report.runs.size, probes: known.size }
+}
+
 fn main() {
   items = List.filled_by(count, at => at)
   give_up_on_half(items)
@@ -236,6 +250,7 @@ fn main() {
   reopen_many_zones()
   confirm_nine_suspects(items)
   repeat_into_unwanted_zone(items)
+  break_promise_by_repeats(items)
   suspect_many(items)
   share_among_many_zones(items)
   search("ten runs", items, 10, 200, item => :answer(item / 100_000), unit_cost)

@@ -1,112 +1,68 @@
 import random
-
-// A slow check on the items 0, 1, 2 and so on, which remembers what it was asked.
-type Check {
-  truth: List<Outcome<Int>>,
-  costs: List<Size>,
-  goal: Goal<Int> = Goal {},
-  suspects: List<Int> = [],
-  known: Known<Int, Int> = Map(),
-  asked: List<Int> = [],
-}
-
-// The answer starts at 0, and goes up by one at each change.
-fn Check.new(count: Size, changes: [Int]) -> Check {
-  Check {
-    truth: List.filled_by(count, item => :answer(changes.count(at => at <= item))),
-    costs: List.filled(count, Size(1)),
-  }
-}
-
-fn Check.make_untestable(edit self, start: Size, end: Size) {
-  for item in start..end { @truth[item] = :untestable }
-}
-
-fn probe(item: Int, truth: [Outcome<Int>], edit asked: List<Int>) -> Outcome<Int> {
-  asked.push(item)
-  truth[item]
-}
-
-fn Check.search(edit self, budget: Budget = :unlimited) -> Report<Int> {
-  @search_in(numbers(0, @truth.size), budget)
-}
-
-fn Check.search_in(edit self, items: [Int], budget: Budget = :unlimited) -> Report<Int> {
-  find_runs(
-    items,
-    edit @known,
-    item => probe(item, @truth, edit @asked),
-    budget,
-    item => @costs[item],
-    @goal,
-    @suspects,
-  )
-}
-
-fn numbers(start: Int, end: Int) -> List<Int> { List.filled_by(end - start, i => start + i) }
+import ./tests/helpers/scene { Offline, Scene, numbers, ranges_of }
 
 test "an empty list needs no probes" {
-  var check = Check(0, [])
-  expect check.search().runs.is_empty() and check.asked.is_empty()
+  var scene = Scene(0, [])
+  expect scene.search().runs.is_empty() and scene.asked.is_empty()
 }
 
 test "a single item is probed once" {
-  var check = Check(1, [])
-  expect check.search().runs == [Run { first: 0, last: 0, answer: 0 }] and check.asked == [0]
+  var scene = Scene(1, [])
+  expect scene.search().runs == [Run { first: 0, last: 0, answer: 0 }] and scene.asked == [0]
 }
 
 test "ends that agree settle the whole list" {
-  var check = Check(1000, [])
-  expect check.search().runs == [Run { first: 0, last: 999, answer: 0 }]
-  expect check.asked == [0, 999]
+  var scene = Scene(1000, [])
+  expect scene.search().runs == [Run { first: 0, last: 999, answer: 0 }]
+  expect scene.asked == [0, 999]
 }
 
 test "one change among 257 items takes the ends and eight more probes" {
   for change in 1..257 {
-    var check = Check(257, [change])
-    expect check.search().boundaries
+    var scene = Scene(257, [change])
+    expect scene.search().boundaries
       == [Boundary { from: 0, to: 1, before: change - 1, after: change, is_exact: true }]
 
-    expect check.asked.size == 10
+    expect scene.asked.size == 10
   }
 }
 
 test "a run of a single item is found" {
-  var check = Check(1000, [300, 301, 800])
-  expect check.search().runs.map(run => (run.first, run.last))
+  var scene = Scene(1000, [300, 301, 800])
+  expect scene.search().runs.map(run => (run.first, run.last))
     == [(0, 299), (300, 300), (301, 799), (800, 999)]
 }
 
 test "untestable items on a change are left as a zone" {
-  var check = Check(100, [50])
-  check.make_untestable(48, 53)
-  found = check.search()
+  var scene = Scene(100, [50])
+  scene.make_untestable(48, 53)
+  found = scene.search()
   expect found.zones == [Zone { first: 48, last: 52, doubt: :untestable }] and found.is_finished()
   expect found.boundaries == [Boundary { from: 0, to: 1, before: 47, after: 53, is_exact: false }]
 }
 
 test "untestable ends are stepped around" {
-  var check = Check(100, [])
-  check.make_untestable(0, 3)
-  check.make_untestable(99, 100)
-  expect check.search().runs == [Run { first: 3, last: 98, answer: 0 }]
+  var scene = Scene(100, [])
+  scene.make_untestable(0, 3)
+  scene.make_untestable(99, 100)
+  expect scene.search().runs == [Run { first: 3, last: 98, answer: 0 }]
 }
 
 test "one testable item is found among untestable ones" {
-  var check = Check(50, [])
-  check.make_untestable(0, 17)
-  check.make_untestable(18, 50)
-  expect check.search().runs == [Run { first: 17, last: 17, answer: 0 }]
+  var scene = Scene(50, [])
+  scene.make_untestable(0, 17)
+  scene.make_untestable(18, 50)
+  expect scene.search().runs == [Run { first: 17, last: 17, answer: 0 }]
 }
 
 test "the search stops as soon as an answer returns, and keeps what it learned" {
-  var check = Check(101, [10, 60])
-  check.truth[25] = :answer(2)
-  expect check.search() fails BrokenPromise { earlier: 25, between: 50, later: 100 }
-  expect check.asked == [0, 100, 50, 25] and check.known.size == 4
+  var scene = Scene(101, [10, 60])
+  scene.truth[25] = :answer(2)
+  expect scene.search() fails BrokenPromise { earlier: 25, between: 50, later: 100 }
+  expect scene.asked == [0, 100, 50, 25] and scene.known.size == 4
 
-  expect check.search() fails BrokenPromise { earlier: 25, between: 50, later: 100 }
-  expect check.asked.size == 4
+  expect scene.search() fails BrokenPromise { earlier: 25, between: 50, later: 100 }
+  expect scene.asked.size == 4
 }
 
 test "an item that's listed twice is probed once" {
@@ -122,48 +78,42 @@ test "an item that's listed twice is probed once" {
 }
 
 test "a break that shows at an item's second position stops the search at once" {
-  var items = numbers(0, 100), check = Check(100, numbers(1, 10).map(n => n * 10))
-  items.insert(70, 25)
-  expect check.search_in(items) fails BrokenPromise { earlier: 25, between: 50, later: 70 }
-  expect check.asked == [0, 99, 50, 25]
+  var scene = Scene(100, numbers(1, 10).map(n => n * 10))
+  scene.items.insert(70, 25)
+  expect scene.search() fails BrokenPromise { earlier: 25, between: 50, later: 70 }
+  expect scene.asked == [0, 99, 50, 25]
 }
 
 test "an item's two positions are the ends of a run, unless another answer is known between them" {
-  var items = numbers(0, 100), check = Check(100, numbers(1, 10).map(n => n * 10))
-  items.insert(3, 99)
-  expect check.search_in(items).runs.map(run => (run.first, run.last)) == [(0, 2), (3, 100)]
-  expect check.asked == [0, 99, 1, 2]
+  var scene = Scene(100, numbers(1, 10).map(n => n * 10))
+  scene.items.insert(3, 99)
+  expect scene.search().runs.map(run => (run.first, run.last)) == [(0, 2), (3, 100)]
+  expect scene.asked == [0, 99, 1, 2]
 
-  check = Check { ..check, known: Map.of_pairs([(49, check.truth[49])]), asked: [] }
-  expect check.search_in(items) fails BrokenPromise { earlier: 3, between: 50, later: 100 }
-  expect check.asked == [0, 99]
+  scene = Scene { ..scene, known: Map.of_pairs([(49, scene.truth[49])]), asked: [] }
+  expect scene.search() fails BrokenPromise { earlier: 3, between: 50, later: 100 }
+  expect scene.asked == [0, 99]
 }
 
 test "what an item's second position settles isn't probed" {
-  var items = numbers(0, 100), check = Check(100, [41])
-  items.insert(41, 0)
-  expect check.search_in(items).is_finished() and check.asked.filter(item => item < 41) == [0]
+  var scene = Scene(100, [41])
+  scene.items.insert(41, 0)
+  expect scene.search().is_finished() and scene.asked.filter(item => item < 41) == [0]
 }
 
-data Offline {}
-
 test "a probe's failure is passed on, and the search resumes from there" {
-  var check = Check(101, [40])
-  expect find_runs(numbers(0, 101), edit check.known, item => {
-    if item == 25 { fail Offline {} }
-    check.truth[item]
-  }) fails Offline {}
-
-  expect check.known.keys() == [0, 100, 50]
-  expect check.search().boundaries[0].after == 40 and check.asked[0] == 25
+  var scene = Scene(101, [40])
+  expect scene.search_or_fail(:unlimited, item => item == 25) fails Offline {}
+  expect scene.known.keys() == [0, 100, 50]
+  expect scene.search().boundaries[0].after == 40 and scene.asked[3] == 25
 }
 
 test "earlier answers still apply when the list has moved on" {
-  var check = Check(100, [40])
-  _ = check.search()
+  var scene = Scene(100, [40])
+  _ = scene.search()
 
   var asked = List<Int>()
-  found = find_runs(numbers(10, 120), edit check.known, item => {
+  found = find_runs(numbers(10, 120), edit scene.known, item => {
     asked.push(item)
     :answer(if item < 40 { 0 } else { 1 })
   })
@@ -173,77 +123,77 @@ test "earlier answers still apply when the list has moved on" {
 }
 
 test "a budget of nothing only reports what's known" {
-  var check = Check(10, [5])
-  expect check.search(:probes(0)).zones == [Zone { first: 0, last: 9, doubt: :unfinished }]
-  expect check.asked.is_empty()
+  var scene = Scene(10, [5])
+  expect scene.search(:probes(0)).zones == [Zone { first: 0, last: 9, doubt: :unfinished }]
+  expect scene.asked.is_empty()
 }
 
 test "a search that runs out leaves a zone, and the next one carries on" {
-  var check = Check(101, [40])
-  partial = check.search(:probes(4))
+  var scene = Scene(101, [40])
+  partial = scene.search(:probes(4))
   expect partial.zones == [Zone { first: 26, last: 49, doubt: :unfinished }]
-  expect not partial.is_finished() and check.asked == [0, 100, 50, 25]
+  expect not partial.is_finished() and scene.asked == [0, 100, 50, 25]
 
-  expect check.search(:probes(5)).is_finished() and check.asked.size == 9
+  expect scene.search(:probes(5)).is_finished() and scene.asked.size == 9
 }
 
 test "a small budget is spread over all the changes" {
-  var check = Check(129, [20, 100])
-  expect check.search(:probes(7)).zones.map(zone => zone.last - zone.first + 1) == [15, 15]
+  var scene = Scene(129, [20, 100])
+  expect scene.search(:probes(7)).zones.map(zone => zone.last - zone.first + 1) == [15, 15]
 }
 
 test "an untestable item uses up a probe" {
-  var check = Check(10, [])
-  check.make_untestable(0, 10)
-  expect not check.search(:probes(9)).is_finished() and check.asked.size == 9
+  var scene = Scene(10, [])
+  scene.make_untestable(0, 10)
+  expect not scene.search(:probes(9)).is_finished() and scene.asked.size == 9
 }
 
 test "a cheap item near the middle is probed in place of a dear one" {
-  var check = Check(101, [70])
-  check.costs = List.filled(101, Size(60))
-  check.costs[41] = 2
-  _ = check.search(:probes(3))
-  expect check.asked == [0, 100, 41]
+  var scene = Scene(101, [70])
+  scene.costs = List.filled(101, Size(60))
+  scene.costs[41] = 2
+  _ = scene.search(:probes(3))
+  expect scene.asked == [0, 100, 41]
 }
 
 test "a small saving isn't worth a lopsided split" {
-  var check = Check(101, [70])
-  check.costs = List.filled(101, Size(60))
-  check.costs[2] = 30
-  _ = check.search(:probes(3))
-  expect check.asked == [0, 100, 50]
+  var scene = Scene(101, [70])
+  scene.costs = List.filled(101, Size(60))
+  scene.costs[2] = 30
+  _ = scene.search(:probes(3))
+  expect scene.asked == [0, 100, 50]
 }
 
 test "cached builds narrow a change before any other is built" {
-  var check = Check(1025, [700])
-  check.costs = List.filled_by(1025, item => if item % 16 == 0 { 1 } else { 100 })
-  expect check.search().boundaries[0].after == 700
-  expect check.asked.map(item => check.costs[item]) == [1, 1, 1, 1, 1, 1, 1, 1, 100, 100, 100, 100]
+  var scene = Scene(1025, [700])
+  scene.costs = List.filled_by(1025, item => if item % 16 == 0 { 1 } else { 100 })
+  expect scene.search().boundaries[0].after == 700
+  expect scene.asked.map(item => scene.costs[item]) == [1, 1, 1, 1, 1, 1, 1, 1, 100, 100, 100, 100]
 }
 
 test "free items are bisected too, and need no budget" {
-  var check = Check(257, [3])
-  check.costs = List.filled(257, Size(0))
-  expect check.search(:cost(0)).is_finished() and check.asked.size == 10
-  expect Check { ..check, known: Map() }.search(:probes(0)).runs.is_empty()
+  var scene = Scene(257, [3])
+  scene.costs = List.filled(257, Size(0))
+  expect scene.search(:cost(0)).is_finished() and scene.asked.size == 10
+  expect Scene { ..scene, known: Map() }.search(:probes(0)).runs.is_empty()
 }
 
 test "an end that's too dear is left until a budget can afford it" {
-  var check = Check(100, [])
-  check.costs[0] = 50
-  check.costs[99] = 50
-  expect check.search(:cost(49)).runs == [Run { first: 1, last: 98, answer: 0 }]
-  expect check.asked == [1, 98]
+  var scene = Scene(100, [])
+  scene.costs[0] = 50
+  scene.costs[99] = 50
+  expect scene.search(:cost(49)).runs == [Run { first: 1, last: 98, answer: 0 }]
+  expect scene.asked == [1, 98]
 
-  expect check.search(:cost(99)).zones == [Zone { first: 99, last: 99, doubt: :unfinished }]
-  expect check.search(:cost(50)).is_finished()
+  expect scene.search(:cost(99)).zones == [Zone { first: 99, last: 99, doubt: :unfinished }]
+  expect scene.search(:cost(50)).is_finished()
 }
 
 test "the largest costs don't overflow" {
-  var check = Check(1000, numbers(1, 1000))
-  check.costs = List.filled(1000, Size(1 << 56))
-  expect not check.search(:cost(1 << 56)).is_finished() and check.asked == [0]
-  expect check.search().runs.size == 1000
+  var scene = Scene(1000, numbers(1, 1000))
+  scene.costs = List.filled(1000, Size(1 << 56))
+  expect not scene.search(:cost(1 << 56)).is_finished() and scene.asked == [0]
+  expect scene.search().runs.size == 1000
 }
 
 test "without a cost function, each item costs one" {
@@ -268,31 +218,30 @@ test "cost is called once for each position, whatever is known or can be afforde
 
 test "a long block of untestable items beside a change is stepped over" {
   for distance in [1, 3, 50, 900] {
-    var check = Check(10_000, [4000])
-    check.make_untestable(4000 + distance, 5500 + distance)
-    expect check.search().boundaries[0].is_exact and check.asked.size <= 45
+    var scene = Scene(10_000, [4000])
+    scene.make_untestable(4000 + distance, 5500 + distance)
+    expect scene.search().boundaries[0].is_exact and scene.asked.size <= 45
   }
 }
 
 test "a block is also stepped over one probe at a time, in a list that repeats its items" {
   // The first item is listed once, and each of the others twice.
-  items = numbers(1, 4000).map(n => n / 2)
-  var check = Check(2000, [800])
-  check.make_untestable(801, 1101)
-  while not check.search_in(items, :probes(1)).is_finished() {}
-  expect check.asked.size <= 45
+  var scene = Scene { ..Scene(2000, [800]), items: numbers(1, 4000).map(n => n / 2) }
+  scene.make_untestable(801, 1101)
+  while not scene.search(:probes(1)).is_finished() {}
+  expect scene.asked.size <= 45
 }
 
 test "scattered untestable items cost only a few more probes" {
   var rng = random.new(1), probes = 0
   for _ in 0..50 {
-    var check = Check(2000, [rng.below(1999) + 1])
-    for edit outcome in check.truth {
+    var scene = Scene(2000, [rng.below(1999) + 1])
+    for edit outcome in scene.truth {
       if rng.below(10) < 3 { outcome = :untestable }
     }
 
-    expect check.search().is_finished()
-    probes += check.asked.size
+    expect scene.search().is_finished()
+    probes += scene.asked.size
   }
 
   // With nothing untestable, a search takes 13.
@@ -300,64 +249,62 @@ test "scattered untestable items cost only a few more probes" {
 }
 
 test "ten years of dates are still bisected when the weekends are known to be untestable" {
-  var check = Check(3650, [3000])
-  for day in numbers(0, 3650).filter(day => day % 7 >= 5) { check.known[day] = :untestable }
-  expect check.search().boundaries[0].after == 3000 and check.asked.size <= 60
+  var scene = Scene(3650, [3000])
+  for day in numbers(0, 3650).filter(day => day % 7 >= 5) { scene.known[day] = :untestable }
+  expect scene.search().boundaries[0].after == 3000 and scene.asked.size <= 60
 }
 
 test "untestable items that fall on every midpoint are stepped around" {
   // Halving 897 days from a Sunday lands on a Sunday, seven times over.
   for (count, period) in [(897, 7), (1025, 2)] {
-    var check = Check(count, [600])
-    for item in 0..count by period { check.truth[item] = :untestable }
-    expect check.search().is_finished() and check.asked.size <= 60
+    var scene = Scene(count, [600])
+    for item in 0..count by period { scene.truth[item] = :untestable }
+    expect scene.search().is_finished() and scene.asked.size <= 60
   }
 }
 
 test "a cheap item is still preferred between two untestable ones" {
   for cheap in 30..70 {
-    var check = Check(101, [])
-    check.known = Map.of_pairs([(0, :untestable), (100, :untestable)])
-    check.costs = List.filled(101, Size(60))
-    check.costs[cheap] = 2
-    _ = check.search(:probes(1))
-    expect check.asked == [cheap]
+    var scene = Scene(101, [])
+    scene.known = Map.of_pairs([(0, :untestable), (100, :untestable)])
+    scene.costs = List.filled(101, Size(60))
+    scene.costs[cheap] = 2
+    _ = scene.search(:probes(1))
+    expect scene.asked == [cheap]
   }
 }
 
 // Ten years of days. The weekends are untestable, and the other days cost 20.
-fn days(change: Int, weekend_cost: Size) -> Check {
-  var check = Check(3650, [change])
+fn days(change: Int, weekend_cost: Size) -> Scene {
+  var scene = Scene(3650, [change])
   for day in 0..3650 {
     is_weekend = day % 7 >= 5
-    check.costs[day] = if is_weekend { weekend_cost } else { 20 }
-    if is_weekend { check.truth[day] = :untestable }
+    scene.costs[day] = if is_weekend { weekend_cost } else { 20 }
+    if is_weekend { scene.truth[day] = :untestable }
   }
 
-  check
+  scene
 }
 
 // Every seventh of 2,000 builds is untestable.
-fn builds(change: Int, cost: fn(Size) -> Size) -> Check {
-  var check = Check(2000, [change])
-  for build in 0..2000 { check.costs[build] = cost(build) }
-  for build in 3..2000 by 7 { check.truth[build] = :untestable }
-  check
+fn builds(change: Int, cost: fn(Size) -> Size) -> Scene {
+  var scene = Scene(2000, [change])
+  for build in 0..2000 { scene.costs[build] = cost(build) }
+  for build in 3..2000 by 7 { scene.truth[build] = :untestable }
+  scene
 }
-
-fn Check.spent(self) -> Int { @asked.sum(item => @costs[item]) }
 
 // Searches each list to the end, and returns the average number of probes and the average cost,
 // both rounded up.
-fn averages(take checks: List<Check>) -> (Int, Int) {
-  for edit check in checks { expect check.search().is_finished() }
-  probes = checks.sum(check => check.asked.size)
-  (probes.ceil_div(checks.size), checks.sum(check => check.spent()).ceil_div(checks.size))
+fn averages(take scenes: List<Scene>) -> (Int, Int) {
+  for edit scene in scenes { expect scene.search().is_finished() }
+  probes = scenes.sum(scene => scene.asked.size)
+  (probes.ceil_div(scenes.size), scenes.sum(scene => scene.spent()).ceil_div(scenes.size))
 }
 
 test "sixty probes find a change in ten years of days whose weekends are cheap and untestable" {
-  var check = days(2004, 10)
-  found = check.search(:probes(60))
+  var scene = days(2004, 10)
+  found = scene.search(:probes(60))
   expect found.runs.map(run => (run.first, run.last)) == [(0, 2003), (2004, 3649)]
   expect found.is_finished() and found.boundaries[0].is_exact and found.zones.is_empty()
 }
@@ -386,19 +333,19 @@ test "cached builds are still favored when some builds are untestable" {
 }
 
 test "with nothing untestable, cached builds leave only six others to probe" {
-  var check = Check(2000, [1234])
-  for build in 0..2000 { check.costs[build] = cost_with_cache(build) }
-  expect check.search().is_finished() and check.asked.size == 14 and check.spent() == 147
+  var scene = Scene(2000, [1234])
+  for build in 0..2000 { scene.costs[build] = cost_with_cache(build) }
+  expect scene.search().is_finished() and scene.asked.size == 14 and scene.spent() == 147
 }
 
 test "cheap items that work are still favored when the untestable ones are cheaper yet" {
   (probes, cost) = averages(numbers(1, 37).map(n => {
-    var check = days(100 * n, 1)
+    var scene = days(100 * n, 1)
     for day in numbers(0, 3650).filter(day => day % 7 < 5) {
-      check.costs[day] = if day % 20 == 0 { 5 } else { 100 }
+      scene.costs[day] = if day % 20 == 0 { 5 } else { 100 }
     }
 
-    check
+    scene
   }))
 
   // The probes of a search without costs come to about 1,250.
@@ -419,16 +366,16 @@ test "between two untestable items, just the costs in an untestable item's group
     (15, false),
     (16, true),
   ] {
-    var check = Check(104, [101])
-    check.known = Map.of_pairs([(0, :untestable), (100, :untestable), (102, :untestable)])
-    for item in [101, 103] { check.known[item] = check.truth[item] }
-    check.costs = List.filled(104, Size(1000))
+    var scene = Scene(104, [101])
+    scene.known = Map.of_pairs([(0, :untestable), (100, :untestable), (102, :untestable)])
+    for item in [101, 103] { scene.known[item] = scene.truth[item] }
+    scene.costs = List.filled(104, Size(1000))
     for (item, its_cost) in [(0, 8), (100, 0), (102, 2), (10, cost)] {
-      check.costs[item] = its_cost
+      scene.costs[item] = its_cost
     }
 
-    _ = check.search(:probes(1))
-    expect (check.asked == [10]) == is_favored
+    _ = scene.search(:probes(1))
+    expect (scene.asked == [10]) == is_favored
   }
 }
 
@@ -440,18 +387,18 @@ test "cheap untestable weekends get the same probes one at a time as in one call
 }
 
 test "a budget that can only afford a weekend is spent on one" {
-  var check = days(2004, 10)
-  found = check.search(:cost(15))
-  expect check.asked == [5] and found.runs.is_empty()
+  var scene = days(2004, 10)
+  found = scene.search(:cost(15))
+  expect scene.asked == [5] and found.runs.is_empty()
   expect found.zones == [Zone { first: 0, last: 3649, doubt: :unfinished }]
 }
 
 test "an item that costs the same as the untestable ones can still hold a run" {
-  var check = Check(15, [6, 7])
-  check.costs = List.filled(15, Size(20))
-  for item in [5, 6, 12, 13] { check.costs[item] = 10 }
-  for item in [5, 12, 13] { check.truth[item] = :untestable }
-  found = check.search()
+  var scene = Scene(15, [6, 7])
+  scene.costs = List.filled(15, Size(20))
+  for item in [5, 6, 12, 13] { scene.costs[item] = 10 }
+  for item in [5, 12, 13] { scene.truth[item] = :untestable }
+  found = scene.search()
   expect found.runs.map(run => (run.first, run.last, run.answer))
     == [(0, 4, 0), (6, 6, 1), (7, 14, 2)]
 
@@ -459,47 +406,43 @@ test "an item that costs the same as the untestable ones can still hold a run" {
   expect found.boundaries.map(boundary => boundary.is_exact) == [false, true]
 }
 
-fn ranges_of(found: Report<Int>) -> List<(Size, Size)> {
-  found.runs.map(run => (run.first, run.last))
-}
-
 // The answer changes among 300 builds that don't compile.
-fn broken_builds(goal: Goal<Int>) -> Check {
-  var check = Check { ..Check(2000, [1000, 1100]), goal }
-  check.make_untestable(900, 1200)
-  check
+fn broken_builds(goal: Goal<Int>) -> Scene {
+  var scene = Scene { ..Scene(2000, [1000, 1100]), goal }
+  scene.make_untestable(900, 1200)
+  scene
 }
 
 test "a block of untestable builds is given up, and can be finished later" {
-  var check = broken_builds(Goal { gap: 30 })
-  found = check.search()
-  expect found.is_finished() and check.asked.size <= 50
+  var scene = broken_builds(Goal { gap: 30 })
+  found = scene.search()
+  expect found.is_finished() and scene.asked.size <= 50
   expect ranges_of(found) == [(0, 899), (1200, 1999)] and not found.boundaries[0].is_exact
   expect found.zones == [Zone { first: 900, last: 1199, doubt: :given_up }]
 
-  skipped = numbers(900, 1200).filter(build => not check.asked.has(build))
-  check = Check { ..check, goal: Goal {}, asked: [] }
-  expect check.search().zones == [Zone { first: 900, last: 1199, doubt: :untestable }]
-  expect check.asked.sorted() == skipped
+  skipped = numbers(900, 1200).filter(build => not scene.asked.has(build))
+  scene = Scene { ..scene, goal: Goal {}, asked: [] }
+  expect scene.search().zones == [Zone { first: 900, last: 1199, doubt: :untestable }]
+  expect scene.asked.sorted() == skipped
 }
 
 test "a working stretch that's longer than the gap is found, even one probe at a time" {
-  var check = broken_builds(Goal { gap: 30 })
-  for build in 1040..=1070 { check.truth[build] = :answer(1) }
-  var resumed = copy check
-  found = check.search()
-  expect found.is_finished() and check.asked.size <= 70
+  var scene = broken_builds(Goal { gap: 30 })
+  for build in 1040..=1070 { scene.truth[build] = :answer(1) }
+  var resumed = copy scene
+  found = scene.search()
+  expect found.is_finished() and scene.asked.size <= 70
   expect ranges_of(found) == [(0, 899), (1040, 1070), (1200, 1999)]
   expect found.zones.map(zone => zone.doubt) == [:given_up, :given_up]
 
   while not resumed.search(:probes(1)).is_finished() {}
-  expect resumed.asked == check.asked
+  expect resumed.asked == scene.asked
 }
 
 test "a width leaves each change in a zone that's no wider" {
-  var check = Check { ..Check(3650, [1000, 2500]), goal: Goal { width: 30 } }
-  found = check.search()
-  expect found.is_finished() and check.asked.size == 15
+  var scene = Scene { ..Scene(3650, [1000, 2500]), goal: Goal { width: 30 } }
+  found = scene.search()
+  expect found.is_finished() and scene.asked.size == 15
   expect found.boundaries.map(boundary => boundary.is_exact) == [false, false]
   expect found.zones == [
     Zone { first: 998, last: 1025, doubt: :narrow_enough },
@@ -508,56 +451,56 @@ test "a width leaves each change in a zone that's no wider" {
 }
 
 // The answers are 0 to 5.
-fn six_runs(wanted: [Int]) -> Check {
-  Check { ..Check(2000, [300, 700, 1100, 1500, 1800]), goal: Goal { wanted } }
+fn six_runs(wanted: [Int]) -> Scene {
+  Scene { ..Scene(2000, [300, 700, 1100, 1500, 1800]), goal: Goal { wanted } }
 }
 
 test "wanting the latest answer skips the older changes" {
-  var check = six_runs([5])
-  found = check.search()
-  expect check.asked.size <= 13 and found.zones.all(zone => zone.doubt is :unwanted)
+  var scene = six_runs([5])
+  found = scene.search()
+  expect scene.asked.size <= 13 and found.zones.all(zone => zone.doubt is :unwanted)
   expect found.runs.last() == Run { first: 1800, last: 1999, answer: 5 }
   expect found.boundaries.last()?.is_exact == true
 }
 
 test "a wanted answer in the middle gets exact boundaries on both sides" {
-  var check = six_runs([2])
-  found = check.search()
-  expect found.is_finished() and check.asked.size <= 25
+  var scene = six_runs([2])
+  found = scene.search()
+  expect found.is_finished() and scene.asked.size <= 25
   expect found.runs.has(Run { first: 700, last: 1099, answer: 2 })
   expect found.boundaries.count(edge => edge.is_exact and (edge.from == 2 or edge.to == 2)) == 2
 }
 
 test "wanting an answer that never comes is the same as wanting them all" {
-  var check = six_runs([5, 25]), plain = six_runs([])
-  found = check.search()
+  var scene = six_runs([5, 25]), plain = six_runs([])
+  found = scene.search()
   expect found == plain.search() and found.runs.size == 6 and found.zones.is_empty()
-  expect check.asked == plain.asked and check.asked.size == 48
+  expect scene.asked == plain.asked and scene.asked.size == 48
 }
 
 test "untestable builds before an unwanted run are left alone" {
-  var check = Check { ..Check(2000, [1500]), goal: Goal { wanted: [1] } }
-  check.make_untestable(0, 500)
-  found = check.search()
-  expect check.asked.size <= 15
+  var scene = Scene { ..Scene(2000, [1500]), goal: Goal { wanted: [1] } }
+  scene.make_untestable(0, 500)
+  found = scene.search()
+  expect scene.asked.size <= 15
   expect found.boundaries
     == [Boundary { from: 0, to: 1, before: 1499, after: 1500, is_exact: true }]
 
   expect found.zones.map(zone => (zone.first, zone.doubt)) == [(0, :unwanted)]
 }
 
-fn Check.doubts(edit self, goal: Goal<Int>) -> List<Doubt> {
+fn Scene.doubts(edit self, goal: Goal<Int>) -> List<Doubt> {
   @goal = goal
   @search(:probes(0)).zones.map(zone => zone.doubt)
 }
 
 test "with no probes, the zones are judged by what's known and this call's goal" {
-  var check = Check(27, [4, 7, 9, 13, 24])
-  for item in [0, 4, 7, 9, 13, 24] { check.known[item] = check.truth[item] }
-  for item in [8, 14, 15, 16, 17, 20, 21, 22, 23] { check.known[item] = :untestable }
+  var scene = Scene(27, [4, 7, 9, 13, 24])
+  for item in [0, 4, 7, 9, 13, 24] { scene.known[item] = scene.truth[item] }
+  for item in [8, 14, 15, 16, 17, 20, 21, 22, 23] { scene.known[item] = :untestable }
   goal = Goal<Int> { wanted: [2, 4, 5], width: 2, gap: 2 }
-  check.goal = goal
-  expect check.search(:probes(0)).zones == [
+  scene.goal = goal
+  expect scene.search(:probes(0)).zones == [
     Zone { first: 1, last: 3, doubt: :unwanted },
     Zone { first: 5, last: 6, doubt: :narrow_enough },
     Zone { first: 8, last: 8, doubt: :untestable },
@@ -566,120 +509,119 @@ test "with no probes, the zones are judged by what's known and this call's goal"
     Zone { first: 25, last: 26, doubt: :unfinished },
   ]
 
-  expect check.doubts(Goal { ..goal, wanted: [2, 4, 5, 25] })[0] is :unfinished
-  expect check.doubts(Goal { ..goal, gap: 1 })[4] is :unfinished
-  _ = check.known.swap_remove(15)
-  expect check.doubts(goal)[4] is :unfinished and check.asked.is_empty()
+  expect scene.doubts(Goal { ..goal, wanted: [2, 4, 5, 25] })[0] is :unfinished
+  expect scene.doubts(Goal { ..goal, gap: 1 })[4] is :unfinished
+  _ = scene.known.swap_remove(15)
+  expect scene.doubts(goal)[4] is :unfinished and scene.asked.is_empty()
 }
 
 test "a broken promise among unwanted answers is still reported" {
-  var check = Check { ..Check(10, []), goal: Goal { wanted: [2] } }
+  var scene = Scene { ..Scene(10, []), goal: Goal { wanted: [2] } }
   for (item, answer) in [(0, 0), (3, 1), (6, 0), (7, 2), (9, 2)] {
-    check.known[item] = :answer(answer)
+    scene.known[item] = :answer(answer)
   }
 
-  expect check.search() fails BrokenPromise { earlier: 0, between: 3, later: 6 }
-  expect check.asked.is_empty()
+  expect scene.search() fails BrokenPromise { earlier: 0, between: 3, later: 6 }
+  expect scene.asked.is_empty()
 }
 
 test "a zone that was given up is searched again if a repeated item's answer lands in it" {
   // Item 24 is listed again after item 9, and is probed once the rest has been given up.
-  var items = numbers(0, 26), check = Check { ..Check(26, [5, 25]), goal: Goal { gap: 5 } }
-  items.insert(10, 24)
-  for item in [0, 1, 2, 3, 8, 13, 17, 21, 22] { check.known[item] = :untestable }
-  for item in [23, 25] { check.known[item] = check.truth[item] }
-  var resumed = copy check
-  found = check.search_in(items)
+  var scene = Scene { ..Scene(26, [5, 25]), goal: Goal { gap: 5 } }
+  scene.items.insert(10, 24)
+  for item in [0, 1, 2, 3, 8, 13, 17, 21, 22] { scene.known[item] = :untestable }
+  for item in [23, 25] { scene.known[item] = scene.truth[item] }
+  var resumed = copy scene
+  found = scene.search()
   expect found.is_finished() and ranges_of(found) == [(4, 4), (5, 25), (26, 26)]
 
-  while not resumed.search_in(items, :probes(1)).is_finished() {}
-  expect resumed.asked == check.asked and check.asked[0] == 24
+  while not resumed.search(:probes(1)).is_finished() {}
+  expect resumed.asked == scene.asked and scene.asked[0] == 24
 }
 
 // Ten years of days, whose weekends are known to be untestable.
-fn known_weekends(goal: Goal<Int>) -> Check {
-  var check = Check { ..Check(3650, [2004]), goal }
-  for day in numbers(0, 3650).filter(day => day % 7 >= 5) { check.known[day] = :untestable }
-  check
+fn known_weekends(goal: Goal<Int>) -> Scene {
+  var scene = Scene { ..Scene(3650, [2004]), goal }
+  for day in numbers(0, 3650).filter(day => day % 7 >= 5) { scene.known[day] = :untestable }
+  scene
 }
 
 test "known weekends get a wide zone given up, unless the gap is shorter than a working week" {
-  var check = known_weekends(Goal { gap: 5 })
-  expect check.search().zones == [Zone { first: 1986, last: 2120, doubt: :given_up }]
+  var scene = known_weekends(Goal { gap: 5 })
+  expect scene.search().zones == [Zone { first: 1986, last: 2120, doubt: :given_up }]
 
-  check = known_weekends(Goal { gap: 4 })
-  expect check.search().zones.is_empty()
+  scene = known_weekends(Goal { gap: 4 })
+  expect scene.search().zones.is_empty()
 
   // This list starts and ends on a Saturday.
-  check = known_weekends(Goal { gap: 5 })
-  expect check.search_in(numbers(5, 3646)).zones
-    == [Zone { first: 0, last: 3640, doubt: :given_up }]
+  scene = Scene { ..known_weekends(Goal { gap: 5 }), items: numbers(5, 3646) }
+  expect scene.search().zones == [Zone { first: 0, last: 3640, doubt: :given_up }]
 
-  expect check.asked.is_empty()
+  expect scene.asked.is_empty()
 }
 
 test "new builds are probed whatever the width, but not if only an older answer is wanted" {
-  var check = Check { ..Check(103, [50]), goal: Goal { wanted: [0] } }
-  _ = check.search_in(numbers(0, 100))
-  check.asked.clear()
-  expect check.search().is_finished() and check.asked.is_empty()
+  var scene = Scene { ..Scene(103, [50]), items: numbers(0, 100), goal: Goal { wanted: [0] } }
+  _ = scene.search()
+  scene = Scene { ..scene, items: numbers(0, 103), asked: [] }
+  expect scene.search().is_finished() and scene.asked.is_empty()
 
-  check.goal = Goal { width: 1000 }
-  expect check.search().zones.is_empty() and check.asked == [102]
+  scene.goal = Goal { width: 1000 }
+  expect scene.search().zones.is_empty() and scene.asked == [102]
 }
 
 test "cached builds are still favored with a goal" {
-  var check = Check { ..Check(2000, [1234]), goal: Goal { wanted: [1], width: 49, gap: 5 } }
-  for build in 0..2000 { check.costs[build] = cost_with_cache(build) }
-  expect check.search().zones == [Zone { first: 1201, last: 1249, doubt: :narrow_enough }]
-  expect check.asked.filter(build => check.costs[build] > 1) == [1999]
+  var scene = Scene { ..Scene(2000, [1234]), goal: Goal { wanted: [1], width: 49, gap: 5 } }
+  for build in 0..2000 { scene.costs[build] = cost_with_cache(build) }
+  expect scene.search().zones == [Zone { first: 1201, last: 1249, doubt: :narrow_enough }]
+  expect scene.asked.filter(build => scene.costs[build] > 1) == [1999]
 }
 
 // The answer changes at build 1,234 of 2,000.
-fn suspecting(suspects: [Int]) -> Check { Check { ..Check(2000, [1234]), suspects } }
+fn suspecting(suspects: [Int]) -> Scene { Scene { ..Scene(2000, [1234]), suspects } }
 
 test "a right suspect is confirmed by two probes after the ends" {
-  var check = suspecting([1234])
-  found = check.search()
-  expect check.asked == [0, 1999, 1234, 1233] and found.is_finished()
+  var scene = suspecting([1234])
+  found = scene.search()
+  expect scene.asked == [0, 1999, 1234, 1233] and found.is_finished()
   expect found.boundaries
     == [Boundary { from: 0, to: 1, before: 1233, after: 1234, is_exact: true }]
 }
 
 test "a wrong suspect costs probes, and doesn't change the report" {
-  var check = suspecting([1500]), right = suspecting([1234])
-  expect check.search() == right.search()
-  expect check.asked[..5] == [0, 1999, 1500, 1499, 749] and check.asked.size == 15
+  var scene = suspecting([1500]), right = suspecting([1234])
+  expect scene.search() == right.search()
+  expect scene.asked[..5] == [0, 1999, 1500, 1499, 749] and scene.asked.size == 15
 }
 
 test "suspects are taken in the order given, even one probe at a time" {
-  var plain = Check(2000, [600, 1400])
-  var check = Check { ..plain, suspects: [1400, 5000, 600, 1400] }
-  var resumed = copy check
-  found = check.search()
-  expect check.asked == [0, 1999, 1400, 1399, 600, 599]
+  var plain = Scene(2000, [600, 1400])
+  var scene = Scene { ..plain, suspects: [1400, 5000, 600, 1400] }
+  var resumed = copy scene
+  found = scene.search()
+  expect scene.asked == [0, 1999, 1400, 1399, 600, 599]
   expect found.boundaries.map(boundary => boundary.is_exact) == [true, true]
   expect plain.search() == found and plain.asked.size == 23
 
   while not resumed.search(:probes(1)).is_finished() {}
-  expect resumed.asked == check.asked
+  expect resumed.asked == scene.asked
 }
 
 test "the item before an untestable suspect is still probed" {
-  var check = suspecting([1234])
-  check.make_untestable(1234, 1235)
-  found = check.search()
-  expect check.asked[..5] == [0, 1999, 1234, 1233, 1616] and check.asked.size == 13
+  var scene = suspecting([1234])
+  scene.make_untestable(1234, 1235)
+  found = scene.search()
+  expect scene.asked[..5] == [0, 1999, 1234, 1233, 1616] and scene.asked.size == 13
   expect found.zones == [Zone { first: 1234, last: 1234, doubt: :untestable }]
   expect found.boundaries.map(boundary => boundary.is_exact) == [false]
 }
 
 test "a suspect's items are probed however dear they are, if the budget can afford them" {
-  var check = suspecting([1234])
-  for build in 0..2000 { check.costs[build] = cost_with_cache(build) }
-  var limited = copy check
-  _ = check.search()
-  expect check.asked == [0, 1999, 1234, 1233] and check.spent() == 61
+  var scene = suspecting([1234])
+  for build in 0..2000 { scene.costs[build] = cost_with_cache(build) }
+  var limited = copy scene
+  _ = scene.search()
+  expect scene.asked == [0, 1999, 1234, 1233] and scene.spent() == 61
 
   expect limited.search(:cost(45)).zones == [Zone { first: 1151, last: 1233, doubt: :unfinished }]
   expect limited.asked == [0, 1999, 1234, 600, 900, 1050, 1150]
@@ -700,132 +642,126 @@ test "resuming makes the probes of an unbroken search after a budget of probes, 
 }
 
 test "with a wanted answer, a wrong suspect can send the rest of the search a longer way" {
-  var plain = Check { ..Check(2000, numbers(1, 100).map(n => 20 * n)), goal: Goal { wanted: [9] } }
-  var check = Check { ..plain, suspects: [357] }
+  var plain = Scene { ..Scene(2000, numbers(1, 100).map(n => 20 * n)), goal: Goal { wanted: [9] } }
+  var scene = Scene { ..plain, suspects: [357] }
   wanted = Run<Int> { first: 180, last: 199, answer: 9 }
   expect plain.search().runs.has(wanted) and plain.asked.size == 30
-  expect check.search().runs.has(wanted) and check.asked.size == 164
-  expect check.asked[..4] == [0, 1999, 357, 356]
+  expect scene.search().runs.has(wanted) and scene.asked.size == 164
+  expect scene.asked[..4] == [0, 1999, 357, 356]
 }
 
 test "so it can with untestable weekends" {
   var plain = suspecting([])
   for day in numbers(0, 2000).filter(day => day % 7 >= 5) { plain.truth[day] = :untestable }
-  var check = Check { ..plain, suspects: [923] }
-  found = check.search()
-  expect check.asked[..4] == [0, 1999, 923, 922] and found.zones.is_empty()
+  var scene = Scene { ..plain, suspects: [923] }
+  found = scene.search()
+  expect scene.asked[..4] == [0, 1999, 923, 922] and found.zones.is_empty()
   expect found.boundaries
     == [Boundary { from: 0, to: 1, before: 1233, after: 1234, is_exact: true }]
-  expect plain.search() == found and plain.asked.size == 16 and check.asked.size == 43
+  expect plain.search() == found and plain.asked.size == 16 and scene.asked.size == 43
 }
 
 test "a wrong suspect is paid for in full" {
-  var check = suspecting([1510])
-  for build in 0..2000 { check.costs[build] = cost_with_cache(build) }
-  expect check.search().is_finished() and check.spent() == 186
+  var scene = suspecting([1510])
+  for build in 0..2000 { scene.costs[build] = cost_with_cache(build) }
+  expect scene.search().is_finished() and scene.spent() == 186
 }
 
 test "suspects are named by value, and what's known or not in the list is passed over" {
-  var check = Check { ..Check(3000, [1234]), suspects: [500, 1000, 1234] }
-  check.known[1233] = :answer(0)
-  found = check.search_in(numbers(1000, 3000))
-  expect check.asked == [1000, 2999, 1234] and found.is_finished()
+  var scene = Scene { ..Scene(3000, [1234]), suspects: [500, 1000, 1234] }
+  scene.known[1233] = :answer(0)
+  scene.items = numbers(1000, 3000)
+  found = scene.search()
+  expect scene.asked == [1000, 2999, 1234] and found.is_finished()
   expect found.boundaries == [Boundary { from: 0, to: 1, before: 233, after: 234, is_exact: true }]
 }
 
 test "the ends keep their order, unless the first item is a suspect" {
   (suspects, ends) = each((List<Int>(), [1999, 0]), ([1, 1234], [1999, 0]), ([1234, 0], [0, 1999]))
-  var check = suspecting(suspects)
-  check.known[200] = :answer(0)
-  _ = check.search(:probes(2))
-  expect check.asked == ends
+  var scene = suspecting(suspects)
+  scene.known[200] = :answer(0)
+  _ = scene.search(:probes(2))
+  expect scene.asked == ends
 }
 
 test "a right suspect for the wanted answer is all that a search needs" {
-  var check = Check { ..six_runs([5]), suspects: [1800] }
-  found = check.search()
-  expect check.asked == [0, 1999, 1800, 1799] and found.is_finished()
+  var scene = Scene { ..six_runs([5]), suspects: [1800] }
+  found = scene.search()
+  expect scene.asked == [0, 1999, 1800, 1799] and found.is_finished()
   expect found.zones == [Zone { first: 1, last: 1798, doubt: :unwanted }]
 }
 
 test "no probe is spent on a suspect's item that a run covers" {
   // Build 1,000 gives the older answer, so the run covers builds 999, 500 and 499.
-  var check = suspecting([1000, 500, 1234])
-  _ = check.search()
-  expect check.asked == [0, 1999, 1000, 1234, 1233]
+  var scene = suspecting([1000, 500, 1234])
+  _ = scene.search()
+  expect scene.asked == [0, 1999, 1000, 1234, 1233]
 }
 
 test "nor on one in a zone that meets the goal" {
-  var check = Check { ..six_runs([5]), suspects: [1800, 700] }
-  _ = check.search()
-  expect check.asked == [0, 1999, 1800, 1799]
+  var scene = Scene { ..six_runs([5]), suspects: [1800, 700] }
+  _ = scene.search()
+  expect scene.asked == [0, 1999, 1800, 1799]
 
-  check = Check { ..suspecting([1230, 1234]), goal: Goal { width: 5 } }
-  expect check.search().zones == [Zone { first: 1231, last: 1233, doubt: :narrow_enough }]
-  expect check.asked == [0, 1999, 1230, 1234]
+  scene = Scene { ..suspecting([1230, 1234]), goal: Goal { width: 5 } }
+  expect scene.search().zones == [Zone { first: 1231, last: 1233, doubt: :narrow_enough }]
+  expect scene.asked == [0, 1999, 1230, 1234]
 }
 
 test "nor once a suspect has shown that the promise is broken" {
-  var check = suspecting([600, 300])
-  check.truth[599] = :answer(1)
-  check.truth[600] = :answer(2)
-  expect check.search() fails BrokenPromise { earlier: 599, between: 600, later: 1999 }
-  expect check.asked == [0, 1999, 600, 599]
+  var scene = suspecting([600, 300])
+  scene.truth[599] = :answer(1)
+  scene.truth[600] = :answer(2)
+  expect scene.search() fails BrokenPromise { earlier: 599, between: 600, later: 1999 }
+  expect scene.asked == [0, 1999, 600, 599]
 }
 
 test "a suspect that's listed twice counts at its first position" {
-  var items = numbers(0, 2000), check = suspecting([1234])
-  items.insert(1300, 1234)
-  expect check.search_in(items).is_finished() and check.asked == [0, 1999, 1234, 1233]
+  var scene = suspecting([1234])
+  scene.items.insert(1300, 1234)
+  expect scene.search().is_finished() and scene.asked == [0, 1999, 1234, 1233]
 }
 
 test "a suspect comes after the items that stand in for the ends" {
-  var check = suspecting([1234])
-  for build in [0, 1999] { check.costs[build] = 50 }
-  _ = check.search(:cost(10))
-  expect check.asked == [1, 1998, 1234, 1233]
+  var scene = suspecting([1234])
+  for build in [0, 1999] { scene.costs[build] = 50 }
+  _ = scene.search(:cost(10))
+  expect scene.asked == [1, 1998, 1234, 1233]
 }
 
 test "a suspect whose probe failed is tried again first" {
-  var check = suspecting([1234])
-  expect find_runs(
-    numbers(0, 2000),
-    edit check.known,
-    item => {
-      if item == 1233 { fail Offline {} }
-      check.truth[item]
-    },
-    suspects: [1234],
-  ) fails Offline {}
+  var scene = suspecting([1234])
+  expect scene.search_or_fail(:unlimited, item => item == 1233) fails Offline {}
 
-  expect check.search().is_finished() and check.asked == [1233]
+  scene.asked.clear()
+  expect scene.search().is_finished() and scene.asked == [1233]
 }
 
 test "suspects in an empty list, or a list of one, add no probes" {
   count = each(0..2)
-  var check = Check { ..Check(count, []), suspects: [1, 0, 0] }
-  expect check.search().is_finished() and check.asked == numbers(0, count)
+  var scene = Scene { ..Scene(count, []), suspects: [1, 0, 0] }
+  expect scene.search().is_finished() and scene.asked == numbers(0, count)
 }
 
 // The days have equal costs, and those in start..end are untestable too.
-fn days_with_block(start: Size, end: Size, changes: [Int]) -> Check {
-  var check = Check(3650, changes)
-  for day in numbers(0, 3650).filter(day => day % 7 >= 5) { check.truth[day] = :untestable }
-  check.make_untestable(start, end)
-  check
+fn days_with_block(start: Size, end: Size, changes: [Int]) -> Scene {
+  var scene = Scene(3650, changes)
+  for day in numbers(0, 3650).filter(day => day % 7 >= 5) { scene.truth[day] = :untestable }
+  scene.make_untestable(start, end)
+  scene
 }
 
 test "old untestable days don't hold up a later change, even one probe at a time" {
-  var check = days_with_block(0, 1000, [1581])
-  var resumed = copy check
-  found = check.search(:probes(100))
+  var scene = days_with_block(0, 1000, [1581])
+  var resumed = copy scene
+  found = scene.search(:probes(100))
   expect found.runs.map(run => run.last) == [1579, 3649] and found.runs[1].first == 1582
   expect found.zones.map(zone => (zone.first, zone.doubt))
     == [(0, :unfinished), (1580, :untestable)]
   expect not found.is_finished()
 
   for _ in 0..100 { _ = resumed.search(:probes(1)) }
-  expect resumed.asked == check.asked
+  expect resumed.asked == scene.asked
 
   finished = resumed.search()
   expect ranges_of(finished) == [(1001, 1579), (1582, 3649)]
@@ -837,13 +773,13 @@ test "old untestable days don't hold up a later change, even one probe at a time
 
 // A change is settled once the nearest testable item on each side has been probed, and all those
 // between them. That has to happen within 100 probes, and this returns how many it took.
-fn probes_to_settle(take check: Check, change: Size) -> Int {
-  _ = check.search(:probes(100))
-  before = check.truth[..change].find_last_where(outcome => outcome is :answer(_))
-  after = check.truth[change..].find_where(outcome => outcome is :answer(_))
+fn probes_to_settle(take scene: Scene, change: Size) -> Int {
+  _ = scene.search(:probes(100))
+  before = scene.truth[..change].find_last_where(outcome => outcome is :answer(_))
+  after = scene.truth[change..].find_where(outcome => outcome is :answer(_))
   needed = numbers(before else 0, change + (after else 0) + 1)
-  expect needed.all(item => check.asked.has(item))
-  1 + (check.asked.find_last_where(item => needed.has(item)) else 0)
+  expect needed.all(item => scene.asked.has(item))
+  1 + (scene.asked.find_last_where(item => needed.has(item)) else 0)
 }
 
 test "a change after a block at the start is settled in 45 probes on average" {
@@ -861,12 +797,12 @@ test "so is one after a block that hides another change" {
 test "so is one among scattered untestable builds, before a block at the end" {
   changes = numbers(2, 55).map(n => 25 * n)
   probes = changes.sum(at => {
-    var check = Check(2000, [at])
+    var scene = Scene(2000, [at])
     for build in 0..2000 {
-      if build % 10 is 1 | 4 | 8 or build >= 1400 { check.truth[build] = :untestable }
+      if build % 10 is 1 | 4 | 8 or build >= 1400 { scene.truth[build] = :untestable }
     }
 
-    probes_to_settle(check, at)
+    probes_to_settle(scene, at)
   })
 
   expect probes <= 45 * changes.size

@@ -1,4 +1,8 @@
 import random
+import ./tests/helpers/examples {
+  builds, cached_builds, cost_with_cache, days, days_with_block, days_with_known_weekends,
+  priced_days, six_runs,
+}
 import ./tests/helpers/scene { Offline, Scene, numbers, ranges_of }
 
 test "an empty list needs no probes" {
@@ -249,8 +253,7 @@ test "scattered untestable items cost only a few more probes" {
 }
 
 test "ten years of dates are still bisected when the weekends are known to be untestable" {
-  var scene = Scene(3650, [3000])
-  for day in numbers(0, 3650).filter(day => day % 7 >= 5) { scene.known[day] = :untestable }
+  var scene = days_with_known_weekends(3000)
   expect scene.search().boundaries[0].after == 3000 and scene.asked.size <= 60
 }
 
@@ -274,20 +277,8 @@ test "a cheap item is still preferred between two untestable ones" {
   }
 }
 
-// Ten years of days. The weekends are untestable, and the other days cost 20.
-fn days(change: Int, weekend_cost: Size) -> Scene {
-  var scene = Scene(3650, [change])
-  for day in 0..3650 {
-    is_weekend = day % 7 >= 5
-    scene.costs[day] = if is_weekend { weekend_cost } else { 20 }
-    if is_weekend { scene.truth[day] = :untestable }
-  }
-
-  scene
-}
-
 // Every seventh of 2,000 builds is untestable.
-fn builds(change: Int, cost: fn(Size) -> Size) -> Scene {
+fn patchy_builds(change: Int, cost: fn(Size) -> Size) -> Scene {
   var scene = Scene(2000, [change])
   for build in 0..2000 { scene.costs[build] = cost(build) }
   for build in 3..2000 by 7 { scene.truth[build] = :untestable }
@@ -303,7 +294,7 @@ fn averages(take scenes: List<Scene>) -> (Int, Int) {
 }
 
 test "sixty probes find a change in ten years of days whose weekends are cheap and untestable" {
-  var scene = days(2004, 10)
+  var scene = priced_days(2004, 10)
   found = scene.search(:probes(60))
   expect found.runs.map(run => (run.first, run.last)) == [(0, 2003), (2004, 3649)]
   expect found.is_finished() and found.boundaries[0].is_exact and found.zones.is_empty()
@@ -311,37 +302,33 @@ test "sixty probes find a change in ten years of days whose weekends are cheap a
 
 test "untestable weekends that are cheap or free take few probes, and cost little" {
   (weekend_cost, most_cost) = each((Size(10), 650), (Size(0), 570))
-  (probes, cost) = averages(numbers(1, 37).map(n => days(100 * n, weekend_cost)))
+  (probes, cost) = averages(numbers(1, 37).map(n => priced_days(100 * n, weekend_cost)))
   expect probes <= 54 and cost <= most_cost
 }
 
 test "so do untestable builds that stop early, each at its own cost" {
   (probes, cost) = averages(numbers(1, 40).map(n => {
-    builds(50 * n, build => if build % 7 == 3 { 1 + build % 5 } else { 15 + build % 11 })
+    patchy_builds(50 * n, build => if build % 7 == 3 { 1 + build % 5 } else { 15 + build % 11 })
   }))
 
   expect probes <= 44 and cost <= 535
 }
 
-fn cost_with_cache(build: Size) -> Size {
-  if build % 50 == 0 { 1 } else { 20 }
-}
-
 test "cached builds are still favored when some builds are untestable" {
-  (_, cost) = averages(numbers(0, 40).map(n => builds(25 + 50 * n, cost_with_cache)))
+  (_, cost) = averages(numbers(0, 40).map(n => patchy_builds(25 + 50 * n, cost_with_cache)))
   expect cost <= 200
 }
 
 test "with nothing untestable, cached builds leave only six others to probe" {
-  var scene = Scene(2000, [1234])
-  for build in 0..2000 { scene.costs[build] = cost_with_cache(build) }
+  var scene = cached_builds()
   expect scene.search().is_finished() and scene.asked.size == 14 and scene.spent() == 147
 }
 
 test "cheap items that work are still favored when the untestable ones are cheaper yet" {
   (probes, cost) = averages(numbers(1, 37).map(n => {
-    var scene = days(100 * n, 1)
-    for day in numbers(0, 3650).filter(day => day % 7 < 5) {
+    var scene = priced_days(100 * n, 1)
+    for day, outcome in scene.truth {
+      if outcome is :untestable { continue }
       scene.costs[day] = if day % 20 == 0 { 5 } else { 100 }
     }
 
@@ -380,14 +367,14 @@ test "between two untestable items, just the costs in an untestable item's group
 }
 
 test "cheap untestable weekends get the same probes one at a time as in one call" {
-  var at_once = days(2004, 10), resumed = days(2004, 10)
+  var at_once = priced_days(2004, 10), resumed = priced_days(2004, 10)
   _ = at_once.search(:probes(60))
   while not resumed.search(:probes(1)).is_finished() {}
   expect resumed.asked == at_once.asked
 }
 
 test "a budget that can only afford a weekend is spent on one" {
-  var scene = days(2004, 10)
+  var scene = priced_days(2004, 10)
   found = scene.search(:cost(15))
   expect scene.asked == [5] and found.runs.is_empty()
   expect found.zones == [Zone { first: 0, last: 3649, doubt: :unfinished }]
@@ -448,11 +435,6 @@ test "a width leaves each change in a zone that's no wider" {
     Zone { first: 998, last: 1025, doubt: :narrow_enough },
     Zone { first: 2480, last: 2507, doubt: :narrow_enough },
   ]
-}
-
-// The answers are 0 to 5.
-fn six_runs(wanted: [Int]) -> Scene {
-  Scene { ..Scene(2000, [300, 700, 1100, 1500, 1800]), goal: Goal { wanted } }
 }
 
 test "wanting the latest answer skips the older changes" {
@@ -539,22 +521,15 @@ test "a zone that was given up is searched again if a repeated item's answer lan
   expect resumed.asked == scene.asked and scene.asked[0] == 24
 }
 
-// Ten years of days, whose weekends are known to be untestable.
-fn known_weekends(goal: Goal<Int>) -> Scene {
-  var scene = Scene { ..Scene(3650, [2004]), goal }
-  for day in numbers(0, 3650).filter(day => day % 7 >= 5) { scene.known[day] = :untestable }
-  scene
-}
-
 test "known weekends get a wide zone given up, unless the gap is shorter than a working week" {
-  var scene = known_weekends(Goal { gap: 5 })
+  var scene = days_with_known_weekends(2004, Goal { gap: 5 })
   expect scene.search().zones == [Zone { first: 1986, last: 2120, doubt: :given_up }]
 
-  scene = known_weekends(Goal { gap: 4 })
+  scene = days_with_known_weekends(2004, Goal { gap: 4 })
   expect scene.search().zones.is_empty()
 
   // This list starts and ends on a Saturday.
-  scene = Scene { ..known_weekends(Goal { gap: 5 }), items: numbers(5, 3646) }
+  scene = Scene { ..days_with_known_weekends(2004, Goal { gap: 5 }), items: numbers(5, 3646) }
   expect scene.search().zones == [Zone { first: 0, last: 3640, doubt: :given_up }]
 
   expect scene.asked.is_empty()
@@ -571,17 +546,13 @@ test "new builds are probed whatever the width, but not if only an older answer 
 }
 
 test "cached builds are still favored with a goal" {
-  var scene = Scene { ..Scene(2000, [1234]), goal: Goal { wanted: [1], width: 49, gap: 5 } }
-  for build in 0..2000 { scene.costs[build] = cost_with_cache(build) }
+  var scene = Scene { ..cached_builds(), goal: Goal { wanted: [1], width: 49, gap: 5 } }
   expect scene.search().zones == [Zone { first: 1201, last: 1249, doubt: :narrow_enough }]
   expect scene.asked.filter(build => scene.costs[build] > 1) == [1999]
 }
 
-// The answer changes at build 1,234 of 2,000.
-fn suspecting(suspects: [Int]) -> Scene { Scene { ..Scene(2000, [1234]), suspects } }
-
 test "a right suspect is confirmed by two probes after the ends" {
-  var scene = suspecting([1234])
+  var scene = builds(suspects: [1234])
   found = scene.search()
   expect scene.asked == [0, 1999, 1234, 1233] and found.is_finished()
   expect found.boundaries
@@ -589,7 +560,7 @@ test "a right suspect is confirmed by two probes after the ends" {
 }
 
 test "a wrong suspect costs probes, and doesn't change the report" {
-  var scene = suspecting([1500]), right = suspecting([1234])
+  var scene = builds(suspects: [1500]), right = builds(suspects: [1234])
   expect scene.search() == right.search()
   expect scene.asked[..5] == [0, 1999, 1500, 1499, 749] and scene.asked.size == 15
 }
@@ -608,7 +579,7 @@ test "suspects are taken in the order given, even one probe at a time" {
 }
 
 test "the item before an untestable suspect is still probed" {
-  var scene = suspecting([1234])
+  var scene = builds(suspects: [1234])
   scene.make_untestable(1234, 1235)
   found = scene.search()
   expect scene.asked[..5] == [0, 1999, 1234, 1233, 1616] and scene.asked.size == 13
@@ -617,8 +588,7 @@ test "the item before an untestable suspect is still probed" {
 }
 
 test "a suspect's items are probed however dear they are, if the budget can afford them" {
-  var scene = suspecting([1234])
-  for build in 0..2000 { scene.costs[build] = cost_with_cache(build) }
+  var scene = cached_builds(suspects: [1234])
   var limited = copy scene
   _ = scene.search()
   expect scene.asked == [0, 1999, 1234, 1233] and scene.spent() == 61
@@ -628,8 +598,7 @@ test "a suspect's items are probed however dear they are, if the budget can affo
 }
 
 test "resuming makes the probes of an unbroken search after a budget of probes, but not of cost" {
-  var by_cost = suspecting([1234])
-  for build in 0..2000 { by_cost.costs[build] = cost_with_cache(build) }
+  var by_cost = cached_builds(suspects: [1234])
   var by_probes = copy by_cost
 
   _ = by_cost.search(:cost(45))
@@ -651,8 +620,7 @@ test "with a wanted answer, a wrong suspect can send the rest of the search a lo
 }
 
 test "so it can with untestable weekends" {
-  var plain = suspecting([])
-  for day in numbers(0, 2000).filter(day => day % 7 >= 5) { plain.truth[day] = :untestable }
+  var plain = days([1234], count: 2000)
   var scene = Scene { ..plain, suspects: [923] }
   found = scene.search()
   expect scene.asked[..4] == [0, 1999, 923, 922] and found.zones.is_empty()
@@ -662,8 +630,7 @@ test "so it can with untestable weekends" {
 }
 
 test "a wrong suspect is paid for in full" {
-  var scene = suspecting([1510])
-  for build in 0..2000 { scene.costs[build] = cost_with_cache(build) }
+  var scene = cached_builds(suspects: [1510])
   expect scene.search().is_finished() and scene.spent() == 186
 }
 
@@ -678,7 +645,7 @@ test "suspects are named by value, and what's known or not in the list is passed
 
 test "the ends keep their order, unless the first item is a suspect" {
   (suspects, ends) = each((List<Int>(), [1999, 0]), ([1, 1234], [1999, 0]), ([1234, 0], [0, 1999]))
-  var scene = suspecting(suspects)
+  var scene = builds(suspects)
   scene.known[200] = :answer(0)
   _ = scene.search(:probes(2))
   expect scene.asked == ends
@@ -693,7 +660,7 @@ test "a right suspect for the wanted answer is all that a search needs" {
 
 test "no probe is spent on a suspect's item that a run covers" {
   // Build 1,000 gives the older answer, so the run covers builds 999, 500 and 499.
-  var scene = suspecting([1000, 500, 1234])
+  var scene = builds(suspects: [1000, 500, 1234])
   _ = scene.search()
   expect scene.asked == [0, 1999, 1000, 1234, 1233]
 }
@@ -703,13 +670,13 @@ test "nor on one in a zone that meets the goal" {
   _ = scene.search()
   expect scene.asked == [0, 1999, 1800, 1799]
 
-  scene = Scene { ..suspecting([1230, 1234]), goal: Goal { width: 5 } }
+  scene = Scene { ..builds(suspects: [1230, 1234]), goal: Goal { width: 5 } }
   expect scene.search().zones == [Zone { first: 1231, last: 1233, doubt: :narrow_enough }]
   expect scene.asked == [0, 1999, 1230, 1234]
 }
 
 test "nor once a suspect has shown that the promise is broken" {
-  var scene = suspecting([600, 300])
+  var scene = builds(suspects: [600, 300])
   scene.truth[599] = :answer(1)
   scene.truth[600] = :answer(2)
   expect scene.search() fails BrokenPromise { earlier: 599, between: 600, later: 1999 }
@@ -717,20 +684,20 @@ test "nor once a suspect has shown that the promise is broken" {
 }
 
 test "a suspect that's listed twice counts at its first position" {
-  var scene = suspecting([1234])
+  var scene = builds(suspects: [1234])
   scene.items.insert(1300, 1234)
   expect scene.search().is_finished() and scene.asked == [0, 1999, 1234, 1233]
 }
 
 test "a suspect comes after the items that stand in for the ends" {
-  var scene = suspecting([1234])
+  var scene = builds(suspects: [1234])
   for build in [0, 1999] { scene.costs[build] = 50 }
   _ = scene.search(:cost(10))
   expect scene.asked == [1, 1998, 1234, 1233]
 }
 
 test "a suspect whose probe failed is tried again first" {
-  var scene = suspecting([1234])
+  var scene = builds(suspects: [1234])
   expect scene.search_or_fail(:unlimited, item => item == 1233) fails Offline {}
 
   scene.asked.clear()
@@ -741,14 +708,6 @@ test "suspects in an empty list, or a list of one, add no probes" {
   count = each(0..2)
   var scene = Scene { ..Scene(count, []), suspects: [1, 0, 0] }
   expect scene.search().is_finished() and scene.asked == numbers(0, count)
-}
-
-// The days have equal costs, and those in start..end are untestable too.
-fn days_with_block(start: Size, end: Size, changes: [Int]) -> Scene {
-  var scene = Scene(3650, changes)
-  for day in numbers(0, 3650).filter(day => day % 7 >= 5) { scene.truth[day] = :untestable }
-  scene.make_untestable(start, end)
-  scene
 }
 
 test "old untestable days don't hold up a later change, even one probe at a time" {

@@ -1,19 +1,14 @@
 // Checks searches with suspects against a slow model of the rules, on generated lists.
 import random
-import runfinder { BrokenPromise, Budget, Goal }
-import ./goals {
-  Scene, has_answer_returned, model_zones, random_goal, random_scene, scene_with_shared_items,
-  seen_along,
+import runfinder { Budget, Goal }
+import ./helpers/generate {
+  random_goal, random_scene, random_suspects, repeat_items, rounds, scene_with_shared_items,
 }
-
-// Makes one call, and returns its probes even if it finds the promise broken.
-fn probes_of(take scene: Scene, goal: Goal<Int>, budget: Budget) -> List<Int> {
-  _ = scene.search(goal, budget) catch BrokenPromise(_) {}
-  scene.asked
-}
+import ./helpers/model { expect_goal_followed, has_answer_returned, model_zones, seen_along }
+import ./helpers/scene { Scene }
 
 // Follows the rules by hand, with the help of searches that have no suspects.
-type Model { scene: Scene, goal: Goal<Int>, left: Budget, asked: List<Int> = [] }
+type Model { scene: Scene, left: Budget, asked: List<Int> = [] }
 
 fn Model.can_probe(self, at: Int) -> Bool {
   item = @scene.items.get(at) else return false
@@ -27,7 +22,7 @@ fn Model.can_probe(self, at: Int) -> Bool {
   is_affordable
     and seen[at] is none
     and not has_answer_returned(seen)
-    and model_zones(seen, @goal)
+    and model_zones(seen, @scene.goal)
       .any(zone => zone.doubt is :unfinished and zone.first <= at <= zone.last)
 }
 
@@ -51,16 +46,14 @@ fn Model.has_end_left(self) -> Bool {
   })
 }
 
-fn model_probes(scene: Scene, goal: Goal<Int>, budget: Budget) -> List<Int> {
+fn model_probes(scene: Scene, budget: Budget) -> List<Int> {
   plain = Scene { ..scene, suspects: [] }
-  if not scene.suspects.any(suspect => scene.items.has(suspect)) {
-    return probes_of(plain, goal, budget)
-  }
+  if not scene.suspects.any(suspect => scene.items.has(suspect)) { return plain.probes(budget) }
 
-  var model = Model { scene: plain, goal, left: budget }, named = Set<Int>()
+  var model = Model { scene: plain, left: budget }, named = Set<Int>()
   if scene.suspects.has(scene.items[0]) and model.can_probe(0) { model.probe(scene.items[0]) }
 
-  while model.has_end_left() { model.probe(probes_of(model.scene, goal, model.left)[0]) }
+  while model.has_end_left() { model.probe(model.scene.probes(model.left)[0]) }
 
   for suspect in scene.suspects {
     first = scene.items.find(suspect) else continue
@@ -70,27 +63,12 @@ fn model_probes(scene: Scene, goal: Goal<Int>, budget: Budget) -> List<Int> {
     }
   }
 
-  model.asked + probes_of(model.scene, goal, model.left)
-}
-
-// Some are right, some are named twice, and some aren't in the list.
-fn random_suspects(edit rng: random.Rng, scene: Scene) -> List<Int> {
-  count = scene.truth.size
-  changes = List
-    .filled_by(count, item => item)
-    .filter(item => item == 0 or scene.truth[item] != scene.truth[item - 1])
-
-  List.filled_by(rng.below([4, 12, 60][rng.below(3)]), _ => {
-    if rng.below(3) == 0 { changes[rng.below(changes.size)] } else { rng.below(count + 4) - 2 }
-  })
+  model.asked + model.scene.probes(model.left)
 }
 
 fn random_budget(edit rng: random.Rng) -> Budget {
   [Budget.unlimited, :probes(rng.below(15)), :cost(rng.below(20))][rng.below(3)]
 }
-
-// Each seed gives this many lists.
-const rounds = 10
 
 test "a search takes the ends, then the suspects, and then goes on as one without any" (seed: u64) {
   var rng = random.new(seed)
@@ -101,12 +79,12 @@ test "a search takes the ends, then the suspects, and then goes on as one withou
       random_scene(edit rng)
     }
 
-    if rng.below(3) == 0 { scene.repeat_items(edit rng, rng.below(40)) }
+    if rng.below(3) == 0 { repeat_items(edit scene, edit rng, rng.below(40)) }
     scene.suspects = random_suspects(edit rng, scene)
-    goal = if rng.below(3) == 0 { Goal<Int> {} } else { random_goal(edit rng) }
+    if rng.below(3) != 0 { scene.goal = random_goal(edit rng) }
     budget = random_budget(edit rng)
-    expect probes_of(scene, goal, budget) == model_probes(scene, goal, budget)
-    scene.expect_goal_followed(goal, budget)
+    expect scene.probes(budget) == model_probes(scene, budget)
+    expect_goal_followed(edit scene, budget)
   }
 }
 
@@ -134,26 +112,26 @@ test "a suspect that was passed over leaves no trace in the order of later probe
     scene.items.insert(at, item)
   }
 
-  goal = Goal<Int> { wanted: [2, 0], width: 5, gap: 4 }
-  expect probes_of(scene, goal, :unlimited) == model_probes(scene, goal, :unlimited)
+  scene.goal = Goal { wanted: [2, 0], width: 5, gap: 4 }
+  expect scene.probes() == model_probes(scene, :unlimited)
 }
 
 test "with no budget and no goal, the report is the same whatever is suspected" (seed: u64) {
   var rng = random.new(seed)
   for _ in 0..rounds {
     var plain = random_scene(edit rng)
-    if rng.below(2) == 0 { plain.repeat_items(edit rng, 0) }
+    if rng.below(2) == 0 { repeat_items(edit plain, edit rng, 0) }
     var scene = Scene { ..plain, suspects: random_suspects(edit rng, plain) }
-    expect scene.search(Goal {}, :unlimited) == plain.search(Goal {}, :unlimited)
+    expect scene.search() == plain.search()
   }
 }
 
 // Between installments, `known` also gains items that aren't in the list.
 fn expect_same_when_resumed(take scene: Scene, edit rng: random.Rng) {
   scene.suspects = random_suspects(edit rng, scene)
-  goal = if rng.below(2) == 0 { Goal<Int> {} } else { random_goal(edit rng) }
-  at_once = probes_of(scene, goal, :unlimited)
-  while not scene.search(goal, :probes(1 + rng.below(3))).is_finished() {
+  if rng.below(2) != 0 { scene.goal = random_goal(edit rng) }
+  at_once = scene.probes()
+  while not scene.search(:probes(1 + rng.below(3))).is_finished() {
     scene.known[-1 - scene.known.size] = :untestable
   }
 
@@ -164,7 +142,7 @@ test "with the same suspects, a search in installments makes the same probes" (s
   var rng = random.new(seed)
   for _ in 0..rounds {
     var scene = random_scene(edit rng)
-    if rng.below(2) == 0 { scene.repeat_items(edit rng, 0) }
+    if rng.below(2) == 0 { repeat_items(edit scene, edit rng, 0) }
     expect_same_when_resumed(scene, edit rng)
   }
 }
@@ -175,7 +153,7 @@ test "so does one whose items are all testable, and are repeated later in their 
     var scene = Scene { ..random_scene(edit rng), known: Map() }
     length = 1 + rng.below(30)
     scene.truth = scene.items.map(item => :answer(item / length))
-    scene.repeat_items(edit rng, 40)
+    repeat_items(edit scene, edit rng, 40)
     scene.items.sort_by(item => item / length)
     expect_same_when_resumed(scene, edit rng)
   }

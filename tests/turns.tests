@@ -1,9 +1,9 @@
 // Checks how zones share the probes, on generated lists.
 import random
 import runfinder { BrokenPromise, Goal, Zone }
-import ./goals {
-  Scene, model_zones, random_goal, random_scene, scene_with_shared_items, seen_along,
-}
+import ./helpers/generate { any_scene, random_goal, rounds }
+import ./helpers/model { model_zones, seen_along }
+import ./helpers/scene { Scene }
 
 // Up to four parts, each with an answer of its own. A part has 1,000 items or a few, and its own
 // share of untestable ones, some or all of which may be known already.
@@ -43,7 +43,7 @@ const longest_wait = 250
 test "no unfinished zone waits while another's untestable items are probed one by one" (seed: u64) {
   var rng = random.new(seed), scene = scene_with_blocks(edit rng)
   var replayed = copy scene, waits = waits_in(scene)
-  _ = scene.search(Goal {}, :unlimited)
+  _ = scene.search()
   for item in scene.asked {
     replayed.known[item] = scene.truth[item]
     if scene.truth[item] is :answer(_) {
@@ -90,8 +90,8 @@ fn widest_of(stretches: [Stretch]) -> Stretch? {
 }
 
 // The stretches that the rules allow the next probe to be in, when this much of the budget is left.
-fn model_choices(scene: Scene, goal: Goal<Int>, left: Int) -> List<Stretch> {
-  zones = model_zones(seen_along(scene.items, scene.known), goal)
+fn model_choices(scene: Scene, left: Int) -> List<Stretch> {
+  zones = model_zones(seen_along(scene.items, scene.known), scene.goal)
     .filter(zone => zone.doubt is :unfinished)
     .map(zone => stretches_in(zone, scene, left))
     .filter(zone => not zone.is_empty())
@@ -119,34 +119,15 @@ fn model_choices(scene: Scene, goal: Goal<Int>, left: Int) -> List<Stretch> {
   enclosed.filter(stretch => stretch.width().bit_width() == bits)
 }
 
-// Some repeat their items with others in between, and so may break the promise.
-pub fn any_scene(edit rng: random.Rng) -> Scene {
-  var scene = if rng.below(5) == 0 {
-    scene_with_shared_items(edit rng)
-  } else {
-    random_scene(edit rng)
-  }
-
-  if rng.below(2) == 0 { scene.repeat_items(edit rng, rng.below(2) * rng.below(200)) }
-  if rng.below(2) == 0 {
-    scene.costs = scene.costs.map(cost => [Size(0), 1, 5, 40][cost])
-  }
-
-  scene
-}
-
-// Each seed gives this many lists.
-const rounds = 10
-
 test "each probe goes to the zone whose turn it is, with any goal and budget" (seed: u64) {
   var rng = random.new(seed)
   for _ in 0..rounds {
     var scene = any_scene(edit rng), left = [10, 100, 100_000][rng.below(3)]
+    if rng.below(2) != 0 { scene.goal = random_goal(edit rng) }
     var replayed = copy scene
-    goal = if rng.below(2) == 0 { Goal<Int> {} } else { random_goal(edit rng) }
-    _ = scene.search(goal, :cost(left)) catch BrokenPromise(_) {}
+    _ = scene.search(:cost(left)) catch BrokenPromise(_) {}
     for item in scene.asked {
-      expect model_choices(replayed, goal, left)
+      expect model_choices(replayed, left)
         .any(stretch => scene.items[stretch.first..stretch.last + 1].has(item))
 
       replayed.known[item] = scene.truth[item]

@@ -1,5 +1,5 @@
 // A list to search, with a check that remembers what it was asked.
-import runfinder { Budget, Goal, Known, Outcome, Report, find_runs }
+import runfinder { BrokenPromise, Budget, Goal, Known, Outcome, Report, find_runs }
 
 // The items are numbers from 0. `truth` and `costs` have an entry for each, however often it's
 // listed.
@@ -50,6 +50,13 @@ pub fn Scene.search_or_fail(edit self, budget: Budget, is_offline: fn(Int) -> Bo
     @goal,
     @suspects,
   )
+}
+
+// Returns the probes that one more call would make, even if it found the promise broken.
+pub fn Scene.probes(self, budget: Budget = :unlimited) -> List<Int> {
+  var scene = Scene { ..self, asked: [] }
+  _ = scene.search(budget) catch BrokenPromise(_) {}
+  scene.asked
 }
 
 pub fn Scene.spent(self) -> Int { @asked.sum(item => @costs[item]) }

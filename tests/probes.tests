@@ -1,8 +1,10 @@
 // Checks which items are probed, and how many, on generated lists.
 import random
-import runfinder { BrokenPromise, Budget, Known, Outcome, find_runs }
+import runfinder { BrokenPromise, Known, Outcome, find_runs }
+import ./helpers/model { has_answer_returned, seen_along }
+import ./helpers/scene { Scene, numbers }
+import ./helpers/stretches { Small }
 
-type Small = Int where 0 <= it <= 5
 type RunLength = Int where 1 <= it <= 300
 type RunLengths = List<RunLength> where 1 <= it.size <= 8
 
@@ -12,8 +14,6 @@ fn outcomes_of(lengths: [RunLength]) -> List<Outcome<Int>> {
   for answer, length in lengths { outcomes.grow_by(length, :answer(answer)) }
   outcomes
 }
-
-fn positions(count: Size) -> List<Int> { List.filled_by(count, at => at) }
 
 // Bisection probes the ends. Then each round halves every stretch that holds a change, of which
 // there's at first one, and in each round at most twice as many.
@@ -40,7 +40,7 @@ test "items that cost the same take no more probes than bisection" (
 ) {
   truth = outcomes_of(lengths)
   var known = Known<Int, Int>()
-  report = find_runs(positions(truth.size), edit known, at => truth[at], cost: _ => cost)
+  report = find_runs(numbers(0, truth.size), edit known, at => truth[at], cost: _ => cost)
   expect report.runs.size == lengths.size and report.zones.is_empty()
   expect known.size <= most_probes(truth.size, lengths.size - 1)
 }
@@ -56,7 +56,7 @@ test "a block of untestable items at most doubles the probes" (
   for at in start..min(start + block_length, truth.size) { truth[at] = :untestable }
 
   var known = Known<Int, Int>()
-  report = find_runs(positions(truth.size), edit known, at => truth[at])
+  report = find_runs(numbers(0, truth.size), edit known, at => truth[at])
   in_zones = report.zones.sum(zone => zone.last - zone.first + 1)
   expect report.is_finished()
   expect known.size - in_zones <= 2 * most_probes(truth.size, lengths.size + 1)
@@ -79,7 +79,7 @@ test "with one change, each suspect adds at most two probes to those of bisectio
   truth = outcomes_of([before, after])
   suspects = named.map(n => Int(n % truth.size))
   var known = Known<Int, Int>()
-  expect find_runs(positions(truth.size), edit known, at => truth[at], suspects: suspects)
+  expect find_runs(numbers(0, truth.size), edit known, at => truth[at], suspects: suspects)
     .is_finished()
   expect known.size <= most_probes(truth.size, 1) + 2 * suspects.size
 }
@@ -107,7 +107,7 @@ test "untestable items that are known in advance don't turn a search into a scan
   }
 
   truth = outcomes_changing_at(change, count)
-  expect find_runs(positions(count), edit known, at => truth[at]).is_finished()
+  expect find_runs(numbers(0, count), edit known, at => truth[at]).is_finished()
   expect known.size - gap_count <= 10 * most_probes(count, 1)
 }
 
@@ -131,7 +131,7 @@ test "untestable items that recur don't have to be probed one by one" (
   }
 
   var known = Known<Int, Int>()
-  expect find_runs(positions(truth.size), edit known, at => truth[at], cost: _ => cost)
+  expect find_runs(numbers(0, truth.size), edit known, at => truth[at], cost: _ => cost)
     .is_finished()
   expect known.size <= 10 * most_probes(truth.size, 1)
 }
@@ -173,7 +173,7 @@ fn Shape.count_probes(self, change: Twentieths, seed: Size) -> Int {
   }
 
   already = known.size
-  expect find_runs(positions(shape_size), edit known, at => truth[at], cost: at => costs[at])
+  expect find_runs(numbers(0, shape_size), edit known, at => truth[at], cost: at => costs[at])
     .is_finished()
   known.size - already
 }
@@ -201,7 +201,7 @@ test "an unlucky list takes more than ten times the probes of bisection" {
 
 fn probes_of(truth: [Outcome<Int>], cost: fn(Int) -> Size) -> List<Int> {
   var known = Known<Int, Int>()
-  _ = find_runs(positions(truth.size), edit known, at => truth[at], :unlimited, cost)
+  _ = find_runs(numbers(0, truth.size), edit known, at => truth[at], :unlimited, cost)
   known.keys()
 }
 
@@ -226,7 +226,7 @@ test "after the ends, a probe splits the widest zone, and no item there is a bet
   pattern: Pattern,
 ) {
   truth = outcomes_of(lengths.map(length => length % 40 + 1))
-  items = positions(truth.size)
+  items = numbers(0, truth.size)
   costs = items.map(at => pattern[at % pattern.size])
   var known = Known<Int, Int>()
   var report = find_runs(items, edit known, at => truth[at], :probes(2), at => costs[at])
@@ -255,7 +255,7 @@ test "the ends come first, whatever is known and whatever they cost" (
   truth = outcomes_of(lengths)
   last = truth.size - 1
   var known = Map.of(known_already.map(n => n % truth.size), at => (Int(at), truth[at]))
-  _ = find_runs(positions(truth.size), edit known, at => truth[at], :probes(2), at => {
+  _ = find_runs(numbers(0, truth.size), edit known, at => truth[at], :probes(2), at => {
     if at == 0 or at == last { 1000 } else { 1 }
   })
 
@@ -268,45 +268,38 @@ fn answers_along(items: [Int], known: Known<Int, Int>) -> List<Int> {
   items.filter_map(item => if known.get(item) is some(:answer(answer)) { answer } else { none })
 }
 
-fn has_answer_returned(items: [Int], known: Known<Int, Int>) -> Bool {
-  var answers = answers_along(items, known)
-  answers.dedup()
-  Set.of(answers).size < answers.size
-}
-
 // The items that haven't been probed, and don't have the same answer somewhere on each side.
-fn worth_probing(items: [Int], known: Known<Int, Int>) -> List<Int> {
-  positions(items.size).filter_map(at => {
+fn uncertain_items(items: [Int], known: Known<Int, Int>) -> List<Int> {
+  numbers(0, items.size).filter_map(at => {
     after = answers_along(items[at..], known)
     is_covered = answers_along(items[..at], known).any(answer => after.has(answer))
     if is_covered or known.has(items[at]) { none } else { items[at] }
   })
 }
 
-// Replays a search's probes one at a time. Item i gives `truth[i]`, and costs `i % 3`.
-fn expect_no_waste(items: [Int], truth: [Outcome<Int>], edit known: Known<Int, Int>, limit: Size) {
-  var replayed = copy known, asked = List<Int>(), is_broken = false
-  _ = find_runs(
-    items,
-    edit known,
-    item => {
-      asked.push(item)
-      truth[item]
-    },
-    :cost(limit),
-    item => item % 3,
-  ) catch BrokenPromise(_) {
-    is_broken = true
+// The costs are 0, 1 and 2 in rotation.
+fn scene_with_small_costs(take truth: List<Outcome<Int>>) -> Scene {
+  costs = List.filled_by(truth.size, item => Size(item % 3))
+  Scene { ..Scene.of(truth), costs }
+}
+
+// Makes one call, and then replays its probes one at a time.
+fn expect_no_waste(edit scene: Scene, limit: Size) {
+  var replayed = copy scene.known, is_broken = false
+  scene.asked.clear()
+  _ = scene.search(:cost(limit)) catch BrokenPromise(_) { is_broken = true }
+
+  for item in scene.asked {
+    expect not has_answer_returned(seen_along(scene.items, replayed))
+    expect uncertain_items(scene.items, replayed).has(item)
+    replayed[item] = scene.truth[item]
   }
 
-  for item in asked {
-    expect not has_answer_returned(items, replayed) and worth_probing(items, replayed).has(item)
-    replayed[item] = truth[item]
-  }
-
-  left = limit - asked.sum(item => item % 3)
-  expect known == replayed and left >= 0 and is_broken == has_answer_returned(items, known)
-  expect is_broken or worth_probing(items, known).all(item => item % 3 > left)
+  left = limit - scene.spent()
+  expect scene.known == replayed and left >= 0
+  expect is_broken == has_answer_returned(seen_along(scene.items, scene.known))
+  expect is_broken
+    or uncertain_items(scene.items, scene.known).all(item => scene.costs[item] > left)
 }
 
 // Each edit spoils a list of the items 0 to 23, whose answer goes up at every sixth.
@@ -318,25 +311,25 @@ test "a search probes only uncertain items, until it can't afford one or sees a 
   edits: Edits,
   limits: List<Small>,
 ) {
-  var items = positions(24), truth = outcomes_of([6, 6, 6, 6]), known = Known<Int, Int>()
+  var scene = scene_with_small_costs(outcomes_of([6, 6, 6, 6]))
   for change in edits {
     match change {
-      :repeat(item, at) => items.insert(at, item)
-      :untestable(item) => truth[item] = :untestable
-      :answer(item, answer) => truth[item] = :answer(answer)
-      :known_already(item) => known[item] = truth[item]
+      :repeat(item, at) => scene.items.insert(at, item)
+      :untestable(item) => scene.truth[item] = :untestable
+      :answer(item, answer) => scene.truth[item] = :answer(answer)
+      :known_already(item) => scene.known[item] = scene.truth[item]
     }
   }
 
-  for limit in limits.first_items(3) { expect_no_waste(items, truth, edit known, limit) }
-  expect_no_waste(items, truth, edit known, 100)
+  for limit in limits.first_items(3) { expect_no_waste(edit scene, limit) }
+  expect_no_waste(edit scene, 100)
 }
 
 // Of the five items, two share an answer, two have their own, and one is untestable.
 test "that holds of every list of six, drawn from five items" {
-  truth: List<Outcome<Int>> = [:answer(0), :answer(0), :answer(1), :answer(2), :untestable]
+  five = scene_with_small_costs([:answer(0), :answer(0), :answer(1), :answer(2), :untestable])
   for code in 0..5.pow(6) {
-    var known = Known<Int, Int>()
-    expect_no_waste(List.filled_by(6, at => code / 5.pow(at) % 5), truth, edit known, 100)
+    var scene = Scene { ..five, items: List.filled_by(6, at => code / 5.pow(at) % 5) }
+    expect_no_waste(edit scene, 100)
   }
 }

@@ -3,7 +3,7 @@ import ./tests/helpers/examples {
   builds, cached_builds, cost_with_cache, days, days_with_block, days_with_known_weekends,
   priced_days, six_runs,
 }
-import ./tests/helpers/scene { Offline, Scene, numbers, ranges_of }
+import ./tests/helpers/scene { Scene, numbers, ranges_of }
 
 test "an empty list needs no probes" {
   var scene = Scene(0, [])
@@ -105,40 +105,10 @@ test "what an item's second position settles isn't probed" {
   expect scene.search().is_finished() and scene.asked.filter(item => item < 41) == [0]
 }
 
-test "a probe's failure is passed on, and the search resumes from there" {
-  var scene = Scene(101, [40])
-  expect scene.search_or_fail(:unlimited, item => item == 25) fails Offline {}
-  expect scene.known.keys() == [0, 100, 50]
-  expect scene.search().boundaries[0].after == 40 and scene.asked[3] == 25
-}
-
-test "earlier answers still apply when the list has moved on" {
-  var scene = Scene(100, [40])
-  _ = scene.search()
-
-  var asked = List<Int>()
-  found = find_runs(numbers(10, 120), edit scene.known, item => {
-    asked.push(item)
-    :answer(if item < 40 { 0 } else { 1 })
-  })
-
-  expect asked.sorted() == [10, 119]
-  expect found.boundaries == [Boundary { from: 0, to: 1, before: 29, after: 30, is_exact: true }]
-}
-
 test "a budget of nothing only reports what's known" {
   var scene = Scene(10, [5])
   expect scene.search(:probes(0)).zones == [Zone { first: 0, last: 9, doubt: :unfinished }]
   expect scene.asked.is_empty()
-}
-
-test "a search that runs out leaves a zone, and the next one carries on" {
-  var scene = Scene(101, [40])
-  partial = scene.search(:probes(4))
-  expect partial.zones == [Zone { first: 26, last: 49, doubt: :unfinished }]
-  expect not partial.is_finished() and scene.asked == [0, 100, 50, 25]
-
-  expect scene.search(:probes(5)).is_finished() and scene.asked.size == 9
 }
 
 test "a small budget is spread over all the changes" {
@@ -366,13 +336,6 @@ test "between two untestable items, just the costs in an untestable item's group
   }
 }
 
-test "cheap untestable weekends get the same probes one at a time as in one call" {
-  var at_once = priced_days(2004, 10), resumed = priced_days(2004, 10)
-  _ = at_once.search(:probes(60))
-  while not resumed.search(:probes(1)).is_finished() {}
-  expect resumed.asked == at_once.asked
-}
-
 test "a budget that can only afford a weekend is spent on one" {
   var scene = priced_days(2004, 10)
   found = scene.search(:cost(15))
@@ -597,19 +560,6 @@ test "a suspect's items are probed however dear they are, if the budget can affo
   expect limited.asked == [0, 1999, 1234, 600, 900, 1050, 1150]
 }
 
-test "resuming makes the probes of an unbroken search after a budget of probes, but not of cost" {
-  var by_cost = cached_builds(suspects: [1234])
-  var by_probes = copy by_cost
-
-  _ = by_cost.search(:cost(45))
-  expect by_cost.search().is_finished()
-  expect by_cost.asked == [0, 1999, 1234, 600, 900, 1050, 1150, 1233]
-
-  _ = by_probes.search(:probes(3))
-  expect by_probes.asked == [0, 1999, 1234]
-  expect by_probes.search().is_finished() and by_probes.asked == [0, 1999, 1234, 1233]
-}
-
 test "with a wanted answer, a wrong suspect can send the rest of the search a longer way" {
   var plain = Scene { ..Scene(2000, numbers(1, 100).map(n => 20 * n)), goal: Goal { wanted: [9] } }
   var scene = Scene { ..plain, suspects: [357] }
@@ -694,14 +644,6 @@ test "a suspect comes after the items that stand in for the ends" {
   for build in [0, 1999] { scene.costs[build] = 50 }
   _ = scene.search(:cost(10))
   expect scene.asked == [1, 1998, 1234, 1233]
-}
-
-test "a suspect whose probe failed is tried again first" {
-  var scene = builds(suspects: [1234])
-  expect scene.search_or_fail(:unlimited, item => item == 1233) fails Offline {}
-
-  scene.asked.clear()
-  expect scene.search().is_finished() and scene.asked == [1233]
 }
 
 test "suspects in an empty list, or a list of one, add no probes" {

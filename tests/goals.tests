@@ -21,19 +21,6 @@ test "a search probes only unfinished zones, and goes on while it can afford to"
   }
 }
 
-test "with the same goal, a search in installments makes the same probes" (seed: u64) {
-  var rng = random.new(seed)
-  for _ in 0..rounds {
-    var at_once = random_scene(edit rng)
-    if rng.below(2) == 0 { repeat_items(edit at_once, edit rng, 0) }
-    at_once.goal = random_goal(edit rng)
-    var resumed = copy at_once
-    found = at_once.search()
-    while not resumed.search(:probes(1 + rng.below(3))).is_finished() {}
-    expect resumed.asked == at_once.asked and resumed.search() == found
-  }
-}
-
 test "a finished search misses only what its goal allows" (seed: u64) {
   var rng = random.new(seed)
   for _ in 0..rounds {

@@ -1,7 +1,7 @@
 // Checks the package against the spec's rules on generated lists, using only what a user can.
 import runfinder { BrokenPromise, Known, find_runs }
 import ./helpers/model { Seen, has_answer_returned }
-import ./helpers/scene { Scene, numbers }
+import ./helpers/scene { Scene }
 import ./helpers/stretches { Build, Small, Stretch, builds_of, expect_truthful, scene_of }
 
 // The first position, last position and answer of each run, found by testing every item.
@@ -28,58 +28,6 @@ test "a full search finds what probing every item would" (stretches: List<Stretc
 
   expect report.is_finished() and Set.of(scene.asked).size == scene.asked.size
   expect_truthful(report, builds, scene.asked)
-}
-
-test "a search in installments makes the same probes" (
-  stretches: List<Stretch>,
-  limits: List<Small>,
-) {
-  builds = builds_of(stretches)
-  var scene = scene_of(builds)
-  for limit in limits {
-    already = scene.asked.size
-    report = scene.search(:probes(limit))
-    expect scene.asked.size - already <= limit
-    expect report.is_finished() or scene.asked.size - already == limit
-    expect_truthful(report, builds, scene.asked)
-  }
-
-  var at_once = scene_of(builds)
-  expect scene.search() == at_once.search() and scene.asked == at_once.asked
-}
-
-// Between installments, `known` also gains items that aren't in the list, as it would if it were
-// shared with a search of another.
-fn expect_same_probes_when_resumed(items: [Int], builds: [Build], limit: Size) {
-  var at_once = Scene { ..scene_of(builds), items }, resumed = copy at_once
-  _ = at_once.search()
-  while not resumed.search(:probes(limit)).is_finished() {
-    resumed.known[-1 - resumed.known.size] = :untestable
-  }
-
-  expect resumed.asked == at_once.asked
-}
-
-test "installments make the same probes when items are listed several times in a row" (
-  stretches: List<Stretch>,
-  repeats: List<Size>,
-  limit: Small,
-) {
-  builds = builds_of(stretches)
-  if builds.is_empty() { return }
-  items = numbers(0, builds.size) + repeats.map(n => n % builds.size)
-  expect_same_probes_when_resumed(items.sorted(), builds, limit + 1)
-}
-
-test "installments make the same probes when testable items are repeated later in their runs" (
-  stretches: List<Stretch>,
-  repeats: List<Size>,
-  limit: Small,
-) {
-  builds = builds_of(stretches).map(build => Build { ..build, is_untestable: false })
-  if builds.is_empty() { return }
-  items = numbers(0, builds.size) + repeats.map(n => n % builds.size)
-  expect_same_probes_when_resumed(items.sorted_by(item => builds[item].answer), builds, limit + 1)
 }
 
 test "a search stops only when it can't afford any uncertain item" (

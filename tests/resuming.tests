@@ -1,8 +1,162 @@
-// Checks that a resumed search makes the probes of an unbroken one, on generated lists.
+// Checks that a search can be resumed, and then makes the probes of an unbroken one.
 import random
-import runfinder { BrokenPromise, Budget }
-import ./helpers/generate { any_scene, random_goal, rounds }
-import ./helpers/scene { Offline, Scene }
+import runfinder { Boundary, BrokenPromise, Budget, Zone, find_runs }
+import ./helpers/examples { builds, cached_builds, priced_days }
+import ./helpers/generate {
+  any_scene, random_goal, random_scene, random_suspects, repeat_items, rounds,
+}
+import ./helpers/scene { Offline, Scene, numbers }
+import ./helpers/stretches { Build, Small, Stretch, builds_of, expect_truthful, scene_of }
+
+test "a probe's failure is passed on, and the search resumes from there" {
+  var scene = Scene(101, [40])
+  expect scene.search_or_fail(:unlimited, item => item == 25) fails Offline {}
+  expect scene.known.keys() == [0, 100, 50]
+  expect scene.search().boundaries[0].after == 40 and scene.asked[3] == 25
+}
+
+test "earlier answers still apply when the list has moved on" {
+  var scene = Scene(100, [40])
+  _ = scene.search()
+
+  var asked = List<Int>()
+  found = find_runs(numbers(10, 120), edit scene.known, item => {
+    asked.push(item)
+    :answer(if item < 40 { 0 } else { 1 })
+  })
+
+  expect asked.sorted() == [10, 119]
+  expect found.boundaries == [Boundary { from: 0, to: 1, before: 29, after: 30, is_exact: true }]
+}
+
+test "a search that runs out leaves a zone, and the next one carries on" {
+  var scene = Scene(101, [40])
+  partial = scene.search(:probes(4))
+  expect partial.zones == [Zone { first: 26, last: 49, doubt: :unfinished }]
+  expect not partial.is_finished() and scene.asked == [0, 100, 50, 25]
+
+  expect scene.search(:probes(5)).is_finished() and scene.asked.size == 9
+}
+
+test "cheap untestable weekends get the same probes one at a time as in one call" {
+  var at_once = priced_days(2004, 10), resumed = priced_days(2004, 10)
+  _ = at_once.search(:probes(60))
+  while not resumed.search(:probes(1)).is_finished() {}
+  expect resumed.asked == at_once.asked
+}
+
+test "resuming makes the probes of an unbroken search after a budget of probes, but not of cost" {
+  var by_cost = cached_builds(suspects: [1234])
+  var by_probes = copy by_cost
+
+  _ = by_cost.search(:cost(45))
+  expect by_cost.search().is_finished()
+  expect by_cost.asked == [0, 1999, 1234, 600, 900, 1050, 1150, 1233]
+
+  _ = by_probes.search(:probes(3))
+  expect by_probes.asked == [0, 1999, 1234]
+  expect by_probes.search().is_finished() and by_probes.asked == [0, 1999, 1234, 1233]
+}
+
+test "a suspect whose probe failed is tried again first" {
+  var scene = builds(suspects: [1234])
+  expect scene.search_or_fail(:unlimited, item => item == 1233) fails Offline {}
+
+  scene.asked.clear()
+  expect scene.search().is_finished() and scene.asked == [1233]
+}
+
+// Between installments, `known` also gains items that aren't in the list, as it would if it were
+// shared with a search of another.
+fn expect_same_in_installments(scene: Scene, next_limit: fn() -> Size) {
+  var at_once = copy scene, resumed = copy scene
+  found = at_once.search()
+  while not resumed.search(:probes(next_limit())).is_finished() {
+    resumed.known[-1 - resumed.known.size] = :untestable
+  }
+
+  expect resumed.asked == at_once.asked and resumed.search() == found
+}
+
+test "a search in installments keeps to each budget, and makes the probes of an unbroken one" (
+  stretches: List<Stretch>,
+  limits: List<Small>,
+) {
+  builds = builds_of(stretches)
+  var scene = scene_of(builds)
+  for limit in limits {
+    already = scene.asked.size
+    report = scene.search(:probes(limit))
+    expect scene.asked.size - already <= limit
+    expect report.is_finished() or scene.asked.size - already == limit
+    expect_truthful(report, builds, scene.asked)
+  }
+
+  var at_once = scene_of(builds)
+  expect scene.search() == at_once.search() and scene.asked == at_once.asked
+}
+
+test "installments make the same probes when items are listed several times in a row" (
+  stretches: List<Stretch>,
+  repeats: List<Size>,
+  limit: Small,
+) {
+  builds = builds_of(stretches)
+  if builds.is_empty() { return }
+  items = numbers(0, builds.size) + repeats.map(n => n % builds.size)
+  expect_same_in_installments(Scene { ..scene_of(builds), items: items.sorted() }, () => limit + 1)
+}
+
+test "installments make the same probes when testable items are repeated later in their runs" (
+  stretches: List<Stretch>,
+  repeats: List<Size>,
+  limit: Small,
+) {
+  builds = builds_of(stretches).map(build => Build { ..build, is_untestable: false })
+  if builds.is_empty() { return }
+  items = numbers(0, builds.size) + repeats.map(n => n % builds.size)
+  scene = Scene { ..scene_of(builds), items: items.sorted_by(item => builds[item].answer) }
+  expect_same_in_installments(scene, () => limit + 1)
+}
+
+test "with the same goal, a search in installments makes the same probes" (seed: u64) {
+  var rng = random.new(seed)
+  for _ in 0..rounds {
+    var scene = random_scene(edit rng)
+    if rng.below(2) == 0 { repeat_items(edit scene, edit rng, 0) }
+    scene.goal = random_goal(edit rng)
+    expect_same_in_installments(scene, () => 1 + rng.below(3))
+  }
+}
+
+fn expect_same_with_suspects(take scene: Scene, edit rng: random.Rng) {
+  scene.suspects = random_suspects(edit rng, scene)
+  if rng.below(2) != 0 { scene.goal = random_goal(edit rng) }
+  expect_same_in_installments(scene, () => 1 + rng.below(3))
+}
+
+test "with the same suspects, a search in installments makes the same probes" (seed: u64) {
+  var rng = random.new(seed)
+  for _ in 0..rounds {
+    var scene = random_scene(edit rng)
+    if rng.below(2) == 0 { repeat_items(edit scene, edit rng, 0) }
+    expect_same_with_suspects(scene, edit rng)
+  }
+}
+
+test "installments with suspects make the same probes when testable items recur in their runs" (
+  seed: u64,
+) {
+  var rng = random.new(seed)
+  for _ in 0..rounds {
+    var scene = Scene { ..random_scene(edit rng), known: Map() }
+    length = 1 + rng.below(30)
+    scene.truth = scene.items.map(item => :answer(item / length))
+    repeat_items(edit scene, edit rng, 40)
+    scene.items.sort_by(item => item / length)
+    expect_same_with_suspects(scene, edit rng)
+  }
+}
 
 // Makes one call, in which the probe fails after this many outcomes. Returns whether it got so far.
 fn fails_after(edit scene: Scene, count: Int, budget: Budget) -> Bool {
@@ -30,7 +184,7 @@ fn scene_with_suspects_or_gap(edit rng: random.Rng) -> Scene {
   scene
 }
 
-test "after a budget of probes, even with untestable items that are repeated far apart" (
+test "installments make the same probes even with untestable items that are repeated far apart" (
   seed: u64,
 ) {
   var rng = random.new(seed)
@@ -46,7 +200,9 @@ test "after a budget of probes, even with untestable items that are repeated far
   }
 }
 
-test "after a failed probe, with what the other probes left of a cost budget" (seed: u64) {
+test "resuming after a failed probe, with the rest of a cost budget, makes the same probes" (
+  seed: u64,
+) {
   var rng = random.new(seed)
   for _ in 0..rounds {
     scene = scene_with_suspects_or_gap(edit rng)

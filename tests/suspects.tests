@@ -125,36 +125,3 @@ test "with no budget and no goal, the report is the same whatever is suspected" 
     expect scene.search() == plain.search()
   }
 }
-
-// Between installments, `known` also gains items that aren't in the list.
-fn expect_same_when_resumed(take scene: Scene, edit rng: random.Rng) {
-  scene.suspects = random_suspects(edit rng, scene)
-  if rng.below(2) != 0 { scene.goal = random_goal(edit rng) }
-  at_once = scene.probes()
-  while not scene.search(:probes(1 + rng.below(3))).is_finished() {
-    scene.known[-1 - scene.known.size] = :untestable
-  }
-
-  expect scene.asked == at_once
-}
-
-test "with the same suspects, a search in installments makes the same probes" (seed: u64) {
-  var rng = random.new(seed)
-  for _ in 0..rounds {
-    var scene = random_scene(edit rng)
-    if rng.below(2) == 0 { repeat_items(edit scene, edit rng, 0) }
-    expect_same_when_resumed(scene, edit rng)
-  }
-}
-
-test "so does one whose items are all testable, and are repeated later in their runs" (seed: u64) {
-  var rng = random.new(seed)
-  for _ in 0..rounds {
-    var scene = Scene { ..random_scene(edit rng), known: Map() }
-    length = 1 + rng.below(30)
-    scene.truth = scene.items.map(item => :answer(item / length))
-    repeat_items(edit scene, edit rng, 40)
-    scene.items.sort_by(item => item / length)
-    expect_same_when_resumed(scene, edit rng)
-  }
-}

@@ -198,7 +198,7 @@ test "a long block of untestable items beside a change is stepped over" {
   }
 }
 
-test "a block is also stepped over one probe at a time, in a list that repeats its items" {
+test "a block is stepped over one probe at a time, in a list that repeats its items" {
   // The first item is listed once, and each of the others twice.
   var scene = Scene { ..Scene(2000, [800]), items: numbers(1, 4000).map(n => n / 2) }
   scene.make_untestable(801, 1101)
@@ -276,7 +276,7 @@ test "untestable weekends that are cheap or free take few probes, and cost littl
   expect probes <= 54 and cost <= most_cost
 }
 
-test "so do untestable builds that stop early, each at its own cost" {
+test "untestable builds that stop early, each at its own cost, take few probes and cost little" {
   (probes, cost) = averages(numbers(1, 40).map(n => {
     patchy_builds(50 * n, build => if build % 7 == 3 { 1 + build % 5 } else { 15 + build % 11 })
   }))
@@ -569,7 +569,7 @@ test "with a wanted answer, a wrong suspect can send the rest of the search a lo
   expect scene.asked[..4] == [0, 1999, 357, 356]
 }
 
-test "so it can with untestable weekends" {
+test "with untestable weekends, a wrong suspect can send the rest of the search a longer way" {
   var plain = days([1234], count: 2000)
   var scene = Scene { ..plain, suspects: [923] }
   found = scene.search()
@@ -615,7 +615,7 @@ test "no probe is spent on a suspect's item that a run covers" {
   expect scene.asked == [0, 1999, 1000, 1234, 1233]
 }
 
-test "nor on one in a zone that meets the goal" {
+test "no probe is spent on a suspect's item in a zone that meets the goal" {
   var scene = Scene { ..six_runs([5]), suspects: [1800, 700] }
   _ = scene.search()
   expect scene.asked == [0, 1999, 1800, 1799]
@@ -625,7 +625,7 @@ test "nor on one in a zone that meets the goal" {
   expect scene.asked == [0, 1999, 1230, 1234]
 }
 
-test "nor once a suspect has shown that the promise is broken" {
+test "no probe is spent once a suspect has shown that the promise is broken" {
   var scene = builds(suspects: [600, 300])
   scene.truth[599] = :answer(1)
   scene.truth[600] = :answer(2)
@@ -689,13 +689,13 @@ test "a change after a block at the start is settled in 45 probes on average" {
     <= 45 * changes.size
 }
 
-test "so is one after a block that hides another change" {
+test "a change after a block that hides another is settled in 45 probes on average" {
   changes = numbers(32, 73).map(n => 50 * n)
   expect changes.sum(at => probes_to_settle(days_with_block(500, 1500, [500, at]), at))
     <= 45 * changes.size
 }
 
-test "so is one among scattered untestable builds, before a block at the end" {
+test "a change among scattered untestable builds and before a block takes 45 probes on average" {
   changes = numbers(2, 55).map(n => 25 * n)
   probes = changes.sum(at => {
     var scene = Scene(2000, [at])

@@ -39,7 +39,7 @@ test "a finished search misses only what its goal allows" (seed: u64) {
   }
 }
 
-test "a goal is also followed when items are listed again, even where they break the promise" (
+test "a goal is followed when items are listed again, even where they break the promise" (
   seed: u64,
 ) {
   var rng = random.new(seed)

@@ -307,7 +307,7 @@ type Item = Int where 0 <= it < 24
 type Edit = repeat(Item, Item) | untestable(Item) | answer(Item, Small) | known_already(Item)
 type Edits = List<Edit> where it.size <= 12
 
-test "a search probes only uncertain items, until it can't afford one or sees a break" (
+test "a search probes only uncertain items, until it can't afford one or sees a broken promise" (
   edits: Edits,
   limits: List<Small>,
 ) {
@@ -326,7 +326,7 @@ test "a search probes only uncertain items, until it can't afford one or sees a 
 }
 
 // Of the five items, two share an answer, two have their own, and one is untestable.
-test "that holds of every list of six, drawn from five items" {
+test "a search probes only uncertain items, in every list of six that's drawn from five" {
   five = scene_with_small_costs([:answer(0), :answer(0), :answer(1), :answer(2), :untestable])
   for code in 0..5.pow(6) {
     var scene = Scene { ..five, items: List.filled_by(6, at => code / 5.pow(at) % 5) }

@@ -1,9 +1,72 @@
-// Checks how zones share the probes, on generated lists.
+// Checks how zones share the probes, on examples and against a slow model of the rules.
 import random
 import runfinder { BrokenPromise, Goal, Zone }
+import ./helpers/examples { days_with_block }
 import ./helpers/generate { any_scene, random_goal, rounds }
 import ./helpers/model { model_zones, seen_along }
-import ./helpers/scene { Scene }
+import ./helpers/scene { Scene, numbers, ranges_of }
+
+test "a small budget is spread over all the changes" {
+  var scene = Scene(129, [20, 100])
+  expect scene.search(:probes(7)).zones.map(zone => zone.last - zone.first + 1) == [15, 15]
+}
+
+test "old untestable days don't hold up a later change, even one probe at a time" {
+  var scene = days_with_block(0, 1000, [1581])
+  var resumed = copy scene
+  found = scene.search(:probes(100))
+  expect found.runs.map(run => run.last) == [1579, 3649] and found.runs[1].first == 1582
+  expect found.zones.map(zone => (zone.first, zone.doubt))
+    == [(0, :unfinished), (1580, :untestable)]
+  expect not found.is_finished()
+
+  for _ in 0..100 { _ = resumed.search(:probes(1)) }
+  expect resumed.asked == scene.asked
+
+  finished = resumed.search()
+  expect ranges_of(finished) == [(1001, 1579), (1582, 3649)]
+  expect finished.zones == [
+    Zone { first: 0, last: 1000, doubt: :untestable },
+    Zone { first: 1580, last: 1581, doubt: :untestable },
+  ]
+}
+
+// A change is settled once the nearest testable item on each side has been probed, and all those
+// between them. That has to happen within 100 probes, and this returns how many it took.
+fn probes_to_settle(take scene: Scene, change: Size) -> Int {
+  _ = scene.search(:probes(100))
+  before = scene.truth[..change].find_last_where(outcome => outcome is :answer(_))
+  after = scene.truth[change..].find_where(outcome => outcome is :answer(_))
+  needed = numbers(before else 0, change + (after else 0) + 1)
+  expect needed.all(item => scene.asked.has(item))
+  1 + (scene.asked.find_last_where(item => needed.has(item)) else 0)
+}
+
+test "a change after a block at the start is settled in 45 probes on average" {
+  changes = numbers(22, 73).map(n => 50 * n)
+  expect changes.sum(at => probes_to_settle(days_with_block(0, 1000, [at]), at))
+    <= 45 * changes.size
+}
+
+test "a change after a block that hides another is settled in 45 probes on average" {
+  changes = numbers(32, 73).map(n => 50 * n)
+  expect changes.sum(at => probes_to_settle(days_with_block(500, 1500, [500, at]), at))
+    <= 45 * changes.size
+}
+
+test "a change among scattered untestable builds and before a block takes 45 probes on average" {
+  changes = numbers(2, 55).map(n => 25 * n)
+  probes = changes.sum(at => {
+    var scene = Scene(2000, [at])
+    for build in 0..2000 {
+      if build % 10 is 1 | 4 | 8 or build >= 1400 { scene.truth[build] = :untestable }
+    }
+
+    probes_to_settle(scene, at)
+  })
+
+  expect probes <= 45 * changes.size
+}
 
 // Up to four parts, each with an answer of its own. A part has 1,000 items or a few, and its own
 // share of untestable ones, some or all of which may be known already.

@@ -1,7 +1,4 @@
-import random
-import ./tests/helpers/examples {
-  cached_builds, cost_with_cache, days_with_known_weekends, priced_days,
-}
+import ./tests/helpers/examples { cached_builds, cost_with_cache, priced_days }
 import ./tests/helpers/scene { Scene, numbers }
 
 test "an empty list needs no probes" {
@@ -34,28 +31,6 @@ test "a run of a single item is found" {
   var scene = Scene(1000, [300, 301, 800])
   expect scene.search().runs.map(run => (run.first, run.last))
     == [(0, 299), (300, 300), (301, 799), (800, 999)]
-}
-
-test "untestable items on a change are left as a zone" {
-  var scene = Scene(100, [50])
-  scene.make_untestable(48, 53)
-  found = scene.search()
-  expect found.zones == [Zone { first: 48, last: 52, doubt: :untestable }] and found.is_finished()
-  expect found.boundaries == [Boundary { from: 0, to: 1, before: 47, after: 53, is_exact: false }]
-}
-
-test "untestable ends are stepped around" {
-  var scene = Scene(100, [])
-  scene.make_untestable(0, 3)
-  scene.make_untestable(99, 100)
-  expect scene.search().runs == [Run { first: 3, last: 98, answer: 0 }]
-}
-
-test "one testable item is found among untestable ones" {
-  var scene = Scene(50, [])
-  scene.make_untestable(0, 17)
-  scene.make_untestable(18, 50)
-  expect scene.search().runs == [Run { first: 17, last: 17, answer: 0 }]
 }
 
 test "the search stops as soon as an answer returns, and keeps what it learned" {
@@ -181,52 +156,6 @@ test "cost is called once for each position, whatever is known or can be afforde
     })
 
     expect priced == items
-  }
-}
-
-test "a long block of untestable items beside a change is stepped over" {
-  for distance in [1, 3, 50, 900] {
-    var scene = Scene(10_000, [4000])
-    scene.make_untestable(4000 + distance, 5500 + distance)
-    expect scene.search().boundaries[0].is_exact and scene.asked.size <= 45
-  }
-}
-
-test "a block is stepped over one probe at a time, in a list that repeats its items" {
-  // The first item is listed once, and each of the others twice.
-  var scene = Scene { ..Scene(2000, [800]), items: numbers(1, 4000).map(n => n / 2) }
-  scene.make_untestable(801, 1101)
-  while not scene.search(:probes(1)).is_finished() {}
-  expect scene.asked.size <= 45
-}
-
-test "scattered untestable items cost only a few more probes" {
-  var rng = random.new(1), probes = 0
-  for _ in 0..50 {
-    var scene = Scene(2000, [rng.below(1999) + 1])
-    for edit outcome in scene.truth {
-      if rng.below(10) < 3 { outcome = :untestable }
-    }
-
-    expect scene.search().is_finished()
-    probes += scene.asked.size
-  }
-
-  // With nothing untestable, a search takes 13.
-  expect probes <= 50 * 26
-}
-
-test "ten years of dates are still bisected when the weekends are known to be untestable" {
-  var scene = days_with_known_weekends(3000)
-  expect scene.search().boundaries[0].after == 3000 and scene.asked.size <= 60
-}
-
-test "untestable items that fall on every midpoint are stepped around" {
-  // Halving 897 days from a Sunday lands on a Sunday, seven times over.
-  for (count, period) in [(897, 7), (1025, 2)] {
-    var scene = Scene(count, [600])
-    for item in 0..count by period { scene.truth[item] = :untestable }
-    expect scene.search().is_finished() and scene.asked.size <= 60
   }
 }
 

@@ -1,38 +1,12 @@
 // Checks which items are probed, and how many, on generated lists.
 import random
 import runfinder { BrokenPromise, Known, Outcome, find_runs }
+import ./helpers/bisection {
+  Period, RunLengths, Twentieths, most_probes, outcomes_changing_at, outcomes_of,
+}
 import ./helpers/model { has_answer_returned, seen_along }
 import ./helpers/scene { Scene, numbers }
 import ./helpers/stretches { Small }
-
-type RunLength = Int where 1 <= it <= 300
-type RunLengths = List<RunLength> where 1 <= it.size <= 8
-
-// The answers 0, 1, 2 and so on, each for as many items as its length says.
-fn outcomes_of(lengths: [RunLength]) -> List<Outcome<Int>> {
-  var outcomes = List<Outcome<Int>>()
-  for answer, length in lengths { outcomes.grow_by(length, :answer(answer)) }
-  outcomes
-}
-
-// Bisection probes the ends. Then each round halves every stretch that holds a change, of which
-// there's at first one, and in each round at most twice as many.
-fn most_probes(count: Int, changes: Int) -> Int {
-  var probes = min(count, 2), stretches = 1
-  while stretches < count - 1 {
-    probes += min(stretches, changes)
-    stretches *= 2
-  }
-
-  probes
-}
-
-test most_probes {
-  1, 0         => 1
-  1000, 0      => 2
-  257, 1       => 10
-  1_000_000, 9 => 161
-}
 
 test "items that cost the same take no more probes than bisection" (
   lengths: RunLengths,
@@ -43,97 +17,6 @@ test "items that cost the same take no more probes than bisection" (
   report = find_runs(numbers(0, truth.size), edit known, at => truth[at], cost: _ => cost)
   expect report.runs.size == lengths.size and report.zones.is_empty()
   expect known.size <= most_probes(truth.size, lengths.size - 1)
-}
-
-// The block's two edges count as changes. Its items all have to be probed only if they form a zone.
-test "a block of untestable items at most doubles the probes" (
-  lengths: RunLengths,
-  block_start: Size,
-  block_length: RunLength,
-) {
-  var truth = outcomes_of(lengths)
-  start = block_start % truth.size
-  for at in start..min(start + block_length, truth.size) { truth[at] = :untestable }
-
-  var known = Known<Int, Int>()
-  report = find_runs(numbers(0, truth.size), edit known, at => truth[at])
-  in_zones = report.zones.sum(zone => zone.last - zone.first + 1)
-  expect report.is_finished()
-  expect known.size - in_zones <= 2 * most_probes(truth.size, lengths.size + 1)
-}
-
-// Where the answer changes, in twentieths of the list.
-type Twentieths = Int where 0 <= it <= 20
-
-fn outcomes_changing_at(change: Twentieths, count: Size) -> List<Outcome<Int>> {
-  List.filled_by(count, at => :answer(if at < count * change / 20 { 0 } else { 1 }))
-}
-
-type Suspects = List<Size> where it.size <= 5
-
-test "with one change, each suspect adds at most two probes to those of bisection" (
-  before: RunLength,
-  after: RunLength,
-  named: Suspects,
-) {
-  truth = outcomes_of([before, after])
-  suspects = named.map(n => Int(n % truth.size))
-  var known = Known<Int, Int>()
-  expect find_runs(numbers(0, truth.size), edit known, at => truth[at], suspects: suspects)
-    .is_finished()
-  expect known.size <= most_probes(truth.size, 1) + 2 * suspects.size
-}
-
-type Gap = Int where 1 <= it <= 12
-type GapCount = Int where 1 <= it <= 300
-type Spacing = even | widening | narrowing
-
-test "untestable items that are known in advance don't turn a search into a scan" (
-  gap: Gap,
-  gap_count: GapCount,
-  spacing: Spacing,
-  change: Twentieths,
-) {
-  var known = Known<Int, Int>(), count = 0
-  for i in 0..gap_count {
-    known[count] = :untestable
-    extra = match spacing {
-      :even => 0
-      :widening => i / 2
-      :narrowing => (gap_count - i) / 2
-    }
-
-    count += 1 + gap + extra
-  }
-
-  truth = outcomes_changing_at(change, count)
-  expect find_runs(numbers(0, count), edit known, at => truth[at]).is_finished()
-  expect known.size - gap_count <= 10 * most_probes(count, 1)
-}
-
-type Period = Int where 2 <= it <= 12
-type Doublings = Int where 0 <= it <= 9
-
-// Up to half of each period is untestable. The list's size is about a period times a power of two,
-// so that halving it keeps landing on the same place in the period.
-test "untestable items that recur don't have to be probed one by one" (
-  period: Period,
-  phase: Size,
-  more_untestable: Size,
-  doublings: Doublings,
-  extra_items: Small,
-  change: Twentieths,
-  cost: Small,
-) {
-  var truth = outcomes_changing_at(change, (period << doublings) + extra_items)
-  for at in 0..truth.size {
-    if (at + phase) % period <= more_untestable % (period / 2) { truth[at] = :untestable }
-  }
-
-  var known = Known<Int, Int>()
-  expect find_runs(numbers(0, truth.size), edit known, at => truth[at], cost: _ => cost)
-    .is_finished()
-  expect known.size <= 10 * most_probes(truth.size, 1)
 }
 
 type Layout = recurring | scattered

@@ -1,6 +1,7 @@
 // Checks searches with suspects, on examples and against a slow model of the rules.
 import random
-import runfinder { Boundary, BrokenPromise, Budget, Goal, Run, Zone }
+import runfinder { Boundary, BrokenPromise, Budget, Goal, Known, Run, Zone, find_runs }
+import ./helpers/bisection { RunLength, most_probes, outcomes_of }
 import ./helpers/examples { builds, cached_builds, days, six_runs }
 import ./helpers/generate {
   random_goal, random_scene, random_suspects, repeat_items, rounds, scene_with_shared_items,
@@ -263,4 +264,19 @@ test "with no budget and no goal, the report is the same whatever is suspected" 
     var scene = Scene { ..plain, suspects: random_suspects(edit rng, plain) }
     expect scene.search() == plain.search()
   }
+}
+
+type Suspects = List<Size> where it.size <= 5
+
+test "with one change, each suspect adds at most two probes to those of bisection" (
+  before: RunLength,
+  after: RunLength,
+  named: Suspects,
+) {
+  truth = outcomes_of([before, after])
+  suspects = named.map(n => Int(n % truth.size))
+  var known = Known<Int, Int>()
+  expect find_runs(numbers(0, truth.size), edit known, at => truth[at], suspects: suspects)
+    .is_finished()
+  expect known.size <= most_probes(truth.size, 1) + 2 * suspects.size
 }

@@ -1,5 +1,7 @@
-import ./tests/helpers/examples { priced_days }
+// Checks plain searches. Each other subject has a file of its own in tests/.
+import ./tests/helpers/bisection { RunLengths, most_probes, outcomes_in_runs }
 import ./tests/helpers/scene { Scene, numbers }
+import ./tests/helpers/stretches { Build, Small, Stretch, builds_of, expect_truthful, scene_of }
 
 test "an empty list needs no probes" {
   var scene = Scene(0, [])
@@ -33,78 +35,53 @@ test "a run of a single item is found" {
     == [(0, 299), (300, 300), (301, 799), (800, 999)]
 }
 
-test "the search stops as soon as an answer returns, and keeps what it learned" {
-  var scene = Scene(101, [10, 60])
-  scene.truth[25] = :answer(2)
-  expect scene.search() fails BrokenPromise { earlier: 25, between: 50, later: 100 }
-  expect scene.asked == [0, 100, 50, 25] and scene.known.size == 4
+// The first position, last position and answer of each run, found by testing every item.
+fn runs_by_brute_force(builds: [Build]) -> List<(Int, Int, Int)> {
+  var runs = List<(Int, Int, Int)>()
+  for at, build in builds {
+    if build.is_untestable { continue }
+    if edit runs.last() is some(run) and run.2 == build.answer {
+      run.1 = at
+    } else {
+      runs.push((at, at, build.answer))
+    }
+  }
 
-  expect scene.search() fails BrokenPromise { earlier: 25, between: 50, later: 100 }
-  expect scene.asked.size == 4
+  runs
 }
 
-test "an item that's listed twice is probed once" {
-  var known = Known<Text, Int>(), asked = List<Text>()
-  items: List<Text> = ["ox", "ox", "ox", "yak", "yak"]
-  found = find_runs(items, edit known, item => {
-    asked.push(item)
-    :answer(item.size)
+test "a full search finds what probing every item would" (stretches: List<Stretch>) {
+  builds = builds_of(stretches)
+  var scene = scene_of(builds)
+  report = scene.search()
+  expect report.runs.map(run => (Int(run.first), Int(run.last), run.answer))
+    == runs_by_brute_force(builds)
+
+  expect report.is_finished() and Set.of(scene.asked).size == scene.asked.size
+  expect_truthful(report, builds, scene.asked)
+}
+
+test "items that cost the same take no more probes than bisection" (
+  lengths: RunLengths,
+  cost: Small,
+) {
+  truth = outcomes_in_runs(lengths)
+  var known = Known<Int, Int>()
+  report = find_runs(numbers(0, truth.size), edit known, at => truth[at], cost: _ => cost)
+  expect report.runs.size == lengths.size and report.zones.is_empty()
+  expect known.size <= most_probes(truth.size, lengths.size - 1)
+}
+
+test "the ends come first, whatever is known and whatever they cost" (
+  lengths: RunLengths,
+  known_already: List<Size>,
+) {
+  truth = outcomes_in_runs(lengths)
+  last = truth.size - 1
+  var known = Map.of(known_already.map(n => n % truth.size), at => (Int(at), truth[at]))
+  _ = find_runs(numbers(0, truth.size), edit known, at => truth[at], :probes(2), at => {
+    if at == 0 or at == last { 1000 } else { 1 }
   })
 
-  expect asked == ["ox", "yak"]
-  expect found.boundaries == [Boundary { from: 2, to: 3, before: 2, after: 3, is_exact: true }]
-}
-
-test "a break that shows at an item's second position stops the search at once" {
-  var scene = Scene(100, numbers(1, 10).map(n => n * 10))
-  scene.items.insert(70, 25)
-  expect scene.search() fails BrokenPromise { earlier: 25, between: 50, later: 70 }
-  expect scene.asked == [0, 99, 50, 25]
-}
-
-test "an item's two positions are the ends of a run, unless another answer is known between them" {
-  var scene = Scene(100, numbers(1, 10).map(n => n * 10))
-  scene.items.insert(3, 99)
-  expect scene.search().runs.map(run => (run.first, run.last)) == [(0, 2), (3, 100)]
-  expect scene.asked == [0, 99, 1, 2]
-
-  scene = Scene { ..scene, known: Map.of_pairs([(49, scene.truth[49])]), asked: [] }
-  expect scene.search() fails BrokenPromise { earlier: 3, between: 50, later: 100 }
-  expect scene.asked == [0, 99]
-}
-
-test "what an item's second position settles isn't probed" {
-  var scene = Scene(100, [41])
-  scene.items.insert(41, 0)
-  expect scene.search().is_finished() and scene.asked.filter(item => item < 41) == [0]
-}
-
-test "a budget of nothing only reports what's known" {
-  var scene = Scene(10, [5])
-  expect scene.search(:probes(0)).zones == [Zone { first: 0, last: 9, doubt: :unfinished }]
-  expect scene.asked.is_empty()
-}
-
-test "an untestable item uses up a probe" {
-  var scene = Scene(10, [])
-  scene.make_untestable(0, 10)
-  expect not scene.search(:probes(9)).is_finished() and scene.asked.size == 9
-}
-
-test "an end that's too dear is left until a budget can afford it" {
-  var scene = Scene(100, [])
-  scene.costs[0] = 50
-  scene.costs[99] = 50
-  expect scene.search(:cost(49)).runs == [Run { first: 1, last: 98, answer: 0 }]
-  expect scene.asked == [1, 98]
-
-  expect scene.search(:cost(99)).zones == [Zone { first: 99, last: 99, doubt: :unfinished }]
-  expect scene.search(:cost(50)).is_finished()
-}
-
-test "a budget that can only afford a weekend is spent on one" {
-  var scene = priced_days(2004, 10)
-  found = scene.search(:cost(15))
-  expect scene.asked == [5] and found.runs.is_empty()
-  expect found.zones == [Zone { first: 0, last: 3649, doubt: :unfinished }]
+  expect known.has(0) and known.has(last)
 }

@@ -2,7 +2,7 @@
 import random
 import runfinder { Budget, Known, Outcome, Zone, find_runs }
 import ./helpers/bisection {
-  Period, RunLengths, Twentieths, most_probes, outcomes_changing_at, outcomes_of,
+  Period, RunLengths, Twentieths, most_probes, outcomes_changing_at, outcomes_in_runs,
 }
 import ./helpers/examples { cached_builds, cost_with_cache, priced_days }
 import ./helpers/scene { Scene, numbers }
@@ -253,7 +253,7 @@ test "items that all cost the same get the probes of a search without costs" (
   cost: Cost,
   seed: u16,
 ) {
-  var truth = outcomes_of(lengths), rng = random.new(seed)
+  var truth = outcomes_in_runs(lengths), rng = random.new(seed)
   for edit outcome in truth {
     if rng.below(10) < untestable_share { outcome = :untestable }
   }
@@ -267,7 +267,7 @@ test "after the ends, a probe splits the widest zone, and no item there is a bet
   lengths: RunLengths,
   pattern: Pattern,
 ) {
-  truth = outcomes_of(lengths.map(length => length % 40 + 1))
+  truth = outcomes_in_runs(lengths.map(length => length % 40 + 1))
   items = numbers(0, truth.size)
   costs = items.map(at => pattern[at % pattern.size])
   var known = Known<Int, Int>()

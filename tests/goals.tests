@@ -1,6 +1,6 @@
 // Checks searches with goals, on examples and against a slow model of the rules.
 import random
-import runfinder { Boundary, BrokenPromise, Doubt, Goal, Run, Zone }
+import runfinder { Boundary, Doubt, Goal, Run, Zone }
 import ./helpers/examples { cached_builds, days_with_known_weekends, six_runs }
 import ./helpers/generate {
   random_goal, random_scene, repeat_items, rounds, scene_with_shared_items,
@@ -110,16 +110,6 @@ test "with no probes, the zones are judged by what's known and this call's goal"
   expect scene.doubts(Goal { ..goal, gap: 1 })[4] is :unfinished
   _ = scene.known.swap_remove(15)
   expect scene.doubts(goal)[4] is :unfinished and scene.asked.is_empty()
-}
-
-test "a broken promise among unwanted answers is still reported" {
-  var scene = Scene { ..Scene(10, []), goal: Goal { wanted: [2] } }
-  for (item, answer) in [(0, 0), (3, 1), (6, 0), (7, 2), (9, 2)] {
-    scene.known[item] = :answer(answer)
-  }
-
-  expect scene.search() fails BrokenPromise { earlier: 0, between: 3, later: 6 }
-  expect scene.asked.is_empty()
 }
 
 test "a zone that was given up is searched again if a repeated item's answer lands in it" {

@@ -1,7 +1,7 @@
 // Checks searches with suspects, on examples and against a slow model of the rules.
 import random
 import runfinder { Boundary, BrokenPromise, Budget, Goal, Known, Run, Zone, find_runs }
-import ./helpers/bisection { RunLength, most_probes, outcomes_of }
+import ./helpers/bisection { RunLength, most_probes, outcomes_in_runs }
 import ./helpers/examples { builds, cached_builds, days, six_runs }
 import ./helpers/generate {
   random_goal, random_scene, random_suspects, repeat_items, rounds, scene_with_shared_items,
@@ -273,7 +273,7 @@ test "with one change, each suspect adds at most two probes to those of bisectio
   after: RunLength,
   named: Suspects,
 ) {
-  truth = outcomes_of([before, after])
+  truth = outcomes_in_runs([before, after])
   suspects = named.map(n => Int(n % truth.size))
   var known = Known<Int, Int>()
   expect find_runs(numbers(0, truth.size), edit known, at => truth[at], suspects: suspects)

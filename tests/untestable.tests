@@ -2,7 +2,7 @@
 import random
 import runfinder { Boundary, Known, Run, Zone, find_runs }
 import ./helpers/bisection {
-  Period, RunLength, RunLengths, Twentieths, most_probes, outcomes_changing_at, outcomes_of,
+  Period, RunLength, RunLengths, Twentieths, most_probes, outcomes_changing_at, outcomes_in_runs,
 }
 import ./helpers/examples { days_with_known_weekends }
 import ./helpers/scene { Scene, numbers }
@@ -82,7 +82,7 @@ test "a block of untestable items at most doubles the probes" (
   block_start: Size,
   block_length: RunLength,
 ) {
-  var truth = outcomes_of(lengths)
+  var truth = outcomes_in_runs(lengths)
   start = block_start % truth.size
   for at in start..min(start + block_length, truth.size) { truth[at] = :untestable }
 

@@ -5,7 +5,7 @@ pub type RunLength = Int where 1 <= it <= 300
 pub type RunLengths = List<RunLength> where 1 <= it.size <= 8
 
 // The answers 0, 1, 2 and so on, each for as many items as its length says.
-pub fn outcomes_of(lengths: [RunLength]) -> List<Outcome<Int>> {
+pub fn outcomes_in_runs(lengths: [RunLength]) -> List<Outcome<Int>> {
   var outcomes = List<Outcome<Int>>()
   for answer, length in lengths { outcomes.grow_by(length, :answer(answer)) }
   outcomes

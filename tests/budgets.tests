@@ -1,36 +1,62 @@
-// Checks which items are probed, and how many, on generated lists.
-import runfinder { BrokenPromise, Known, Outcome, find_runs }
-import ./helpers/bisection { RunLengths, most_probes, outcomes_of }
+// Checks that a search keeps to its budget, and spends it only on items that are still uncertain.
+import runfinder { BrokenPromise, Known, Outcome, Run, Zone }
+import ./helpers/bisection { outcomes_in_runs }
+import ./helpers/examples { priced_days }
 import ./helpers/model { has_answer_returned, seen_along }
 import ./helpers/scene { Scene, numbers }
-import ./helpers/stretches { Small }
+import ./helpers/stretches { Small, Stretch, builds_of, expect_truthful, scene_of }
 
-test "items that cost the same take no more probes than bisection" (
-  lengths: RunLengths,
-  cost: Small,
-) {
-  truth = outcomes_of(lengths)
-  var known = Known<Int, Int>()
-  report = find_runs(numbers(0, truth.size), edit known, at => truth[at], cost: _ => cost)
-  expect report.runs.size == lengths.size and report.zones.is_empty()
-  expect known.size <= most_probes(truth.size, lengths.size - 1)
+test "a budget of nothing only reports what's known" {
+  var scene = Scene(10, [5])
+  expect scene.search(:probes(0)).zones == [Zone { first: 0, last: 9, doubt: :unfinished }]
+  expect scene.asked.is_empty()
 }
 
-test "the ends come first, whatever is known and whatever they cost" (
-  lengths: RunLengths,
-  known_already: List<Size>,
-) {
-  truth = outcomes_of(lengths)
-  last = truth.size - 1
-  var known = Map.of(known_already.map(n => n % truth.size), at => (Int(at), truth[at]))
-  _ = find_runs(numbers(0, truth.size), edit known, at => truth[at], :probes(2), at => {
-    if at == 0 or at == last { 1000 } else { 1 }
-  })
-
-  expect known.has(0) and known.has(last)
+test "an untestable item uses up a probe" {
+  var scene = Scene(10, [])
+  scene.make_untestable(0, 10)
+  expect not scene.search(:probes(9)).is_finished() and scene.asked.size == 9
 }
 
-// The tests below allow what the others rule out: repeated items, and broken promises.
+test "an end that's too dear is left until a budget can afford it" {
+  var scene = Scene(100, [])
+  scene.costs[0] = 50
+  scene.costs[99] = 50
+  expect scene.search(:cost(49)).runs == [Run { first: 1, last: 98, answer: 0 }]
+  expect scene.asked == [1, 98]
+
+  expect scene.search(:cost(99)).zones == [Zone { first: 99, last: 99, doubt: :unfinished }]
+  expect scene.search(:cost(50)).is_finished()
+}
+
+test "a budget that can only afford a weekend is spent on one" {
+  var scene = priced_days(2004, 10)
+  found = scene.search(:cost(15))
+  expect scene.asked == [5] and found.runs.is_empty()
+  expect found.zones == [Zone { first: 0, last: 3649, doubt: :unfinished }]
+}
+
+test "a search stops only when it can't afford any uncertain item" (
+  stretches: List<Stretch>,
+  limits: List<Small>,
+) {
+  builds = builds_of(stretches)
+  var scene = scene_of(builds)
+  for limit in limits {
+    already = scene.asked.size
+    report = scene.search(:cost(limit * 7))
+    left = limit * 7 - scene.asked[already..].sum(at => builds[at].cost)
+    expect left >= 0
+    for zone in report.zones {
+      for at in zone.first..=zone.last { expect scene.asked.has(at) or builds[at].cost > left }
+    }
+
+    expect_truthful(report, builds, scene.asked)
+  }
+
+  expect scene.search().is_finished()
+  expect Set.of(scene.asked).size == scene.asked.size
+}
 
 fn answers_along(items: [Int], known: Known<Int, Int>) -> List<Int> {
   items.filter_map(item => if known.get(item) is some(:answer(answer)) { answer } else { none })
@@ -70,7 +96,8 @@ fn expect_no_waste(edit scene: Scene, limit: Size) {
     or uncertain_items(scene.items, scene.known).all(item => scene.costs[item] > left)
 }
 
-// Each edit spoils a list of the items 0 to 23, whose answer goes up at every sixth.
+// Each edit spoils a list of the items 0 to 23, whose answer goes up at every sixth. It may repeat
+// an item, or break the promise.
 type Item = Int where 0 <= it < 24
 type Edit = repeat(Item, Item) | untestable(Item) | answer(Item, Small) | known_already(Item)
 type Edits = List<Edit> where it.size <= 12
@@ -79,7 +106,7 @@ test "a search probes only uncertain items, until it can't afford one or sees a 
   edits: Edits,
   limits: List<Small>,
 ) {
-  var scene = scene_with_small_costs(outcomes_of([6, 6, 6, 6]))
+  var scene = scene_with_small_costs(outcomes_in_runs([6, 6, 6, 6]))
   for change in edits {
     match change {
       :repeat(item, at) => scene.items.insert(at, item)

@@ -1,7 +1,9 @@
 // Checks searches with goals, on examples and against a slow model of the rules.
 import random
 import runfinder { Boundary, Doubt, Goal, Run, Zone }
-import ./helpers/examples { cached_builds, days_with_known_weekends, six_runs }
+import ./helpers/examples {
+  builds, cached_builds, days, days_with_known_weekends, priced_days, six_runs,
+}
 import ./helpers/generate {
   random_goal, random_scene, repeat_items, rounds, scene_with_shared_items,
 }
@@ -138,6 +140,42 @@ test "known weekends get a wide zone given up, unless the gap is shorter than a 
   expect scene.search().zones == [Zone { first: 0, last: 3640, doubt: :given_up }]
 
   expect scene.asked.is_empty()
+}
+
+test "cheap weekends get a wide zone given up, even if they aren't known beforehand" {
+  var scene = Scene { ..days([1780]), goal: Goal { gap: 30 } }
+  expect scene.search().boundaries
+    == [Boundary { from: 0, to: 1, before: 1779, after: 1780, is_exact: true }]
+  expect scene.asked.size == 14
+
+  scene = Scene { ..priced_days(1780, 10), goal: Goal { gap: 30 } }
+  found = scene.search()
+  expect found.is_finished() and scene.asked.size == 39
+  expect found.zones == [Zone { first: 1776, last: 1847, doubt: :given_up }]
+}
+
+test "dense and scattered untestable items can get a zone of many working ones given up" {
+  var rng = random.new(13), scene = Scene { ..builds(), goal: Goal { gap: 30 } }
+  for edit outcome in scene.truth {
+    if rng.below(10) < 5 { outcome = :untestable }
+  }
+
+  expect scene.search().zones == [
+    Zone { first: 0, last: 0, doubt: :untestable },
+    Zone { first: 1215, last: 1351, doubt: :given_up },
+    Zone { first: 1999, last: 1999, doubt: :untestable },
+  ]
+
+  expect scene.truth[1215..1352].count(outcome => outcome is :answer(_)) == 64
+}
+
+test "a width can hide the whole run of a wanted answer" {
+  var scene = Scene { ..builds(), goal: Goal { wanted: [2], width: 20 } }
+  for build in 1234..=1236 { scene.truth[build] = :answer(2) }
+  found = scene.search()
+  expect scene.asked == [0, 1999, 999, 1499, 1249, 1124, 1186, 1217, 1233]
+  expect found.is_finished() and found.runs.all(run => run.answer != 2)
+  expect found.zones == [Zone { first: 1234, last: 1248, doubt: :narrow_enough }]
 }
 
 test "new builds are probed whatever the width, but not if only an older answer is wanted" {

@@ -1,5 +1,6 @@
 // Checks what happens when an answer returns after a different one.
-import runfinder { BrokenPromise, Goal }
+import runfinder { Boundary, BrokenPromise, Goal }
+import ./helpers/examples { builds, exact_change }
 import ./helpers/model { Seen, has_answer_returned }
 import ./helpers/scene { Scene }
 import ./helpers/stretches { Build, scene_of }
@@ -22,6 +23,30 @@ test "a broken promise among unwanted answers is still reported" {
 
   expect scene.search() fails BrokenPromise { earlier: 0, between: 3, later: 6 }
   expect scene.asked.is_empty()
+}
+
+test "a flaky answer that broke the promise stops every search, until it's removed" {
+  var scene = builds()
+  scene.truth[999] = :answer(2)
+  expect scene.search() fails BrokenPromise { earlier: 0, between: 999, later: 1124 }
+  expect scene.asked == [0, 1999, 999, 1499, 499, 749, 1249, 874, 1124]
+
+  scene.asked.clear()
+  expect scene.search(:probes(0)) fails BrokenPromise { earlier: 0, between: 999, later: 1124 }
+
+  _ = scene.known.swap_remove(999)
+  found = scene.search()
+  expect scene.asked == [1186, 1217, 1233, 1241, 1237, 1235, 1234]
+  expect found.is_finished() and found.boundaries == [exact_change()]
+}
+
+test "a flaky answer that breaks no promise can give a false exact boundary" {
+  var scene = builds()
+  scene.truth[1499] = :answer(0)
+  found = scene.search()
+  expect found.is_finished()
+  expect found.boundaries
+    == [Boundary { from: 0, to: 1, before: 1499, after: 1500, is_exact: true }]
 }
 
 // What these probes showed at each position.

@@ -1,7 +1,7 @@
 // Checks that a search can be resumed, and then makes the probes of an unbroken one.
 import random
 import runfinder { Boundary, BrokenPromise, Budget, Zone, find_runs }
-import ./helpers/examples { builds, cached_builds, priced_days }
+import ./helpers/examples { builds, cached_builds, exact_change, priced_days }
 import ./helpers/generate {
   any_scene, random_goal, random_scene, random_suspects, repeat_items, rounds,
 }
@@ -13,6 +13,37 @@ test "a probe's failure is passed on, and the search resumes from there" {
   expect scene.search_or_fail(:unlimited, item => item == 25) fails Offline {}
   expect scene.known.keys() == [0, 100, 50]
   expect scene.search().boundaries[0].after == 40 and scene.asked[3] == 25
+}
+
+test "a probe that always fails stops every search, until its item is recorded as untestable" {
+  var scene = builds()
+  calls: List<List<Int>> = [[0, 1999, 999], [999]]
+  for expected in calls {
+    var tried = List<Int>()
+    expect scene.search_or_fail(:unlimited, item => {
+      tried.push(item)
+      item == 999
+    }) fails Offline {}
+
+    expect tried == expected
+  }
+
+  scene.known[999] = :untestable
+  scene.asked.clear()
+  found = scene.search_or_fail(:unlimited, item => item == 999)
+  expect scene.asked.size == 13 and found.is_finished()
+  expect found.boundaries == [exact_change()] and found.zones.is_empty()
+}
+
+test "an untestable item that's repaired and removed from what's known is the only one probed" {
+  var scene = builds()
+  scene.make_untestable(1234, 1235)
+  expect scene.search().zones == [Zone { first: 1234, last: 1234, doubt: :untestable }]
+
+  scene.truth[1234] = :answer(1)
+  _ = scene.known.swap_remove(1234)
+  scene.asked.clear()
+  expect scene.search().boundaries == [exact_change()] and scene.asked == [1234]
 }
 
 test "earlier answers still apply when the list has moved on" {
@@ -43,6 +74,16 @@ test "cheap untestable weekends get the same probes one at a time as in one call
   _ = at_once.search(:probes(60))
   while not resumed.search(:probes(1)).is_finished() {}
   expect resumed.asked == at_once.asked
+}
+
+test "a cost that drops to 0 once its item is probed makes a resumed search far longer" {
+  (is_free_once_probed, probes) = each((false, 44), (true, 562))
+  var scene = priced_days(2004, 10)
+  while not scene.search(:probes(1)).is_finished() {
+    if is_free_once_probed { scene.costs[scene.asked[scene.asked.size - 1]] = 0 }
+  }
+
+  expect scene.asked.size == probes
 }
 
 test "resuming makes the probes of an unbroken search after a budget of probes, but not of cost" {

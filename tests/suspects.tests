@@ -2,7 +2,7 @@
 import random
 import runfinder { Boundary, BrokenPromise, Budget, Goal, Known, Run, Zone, find_runs }
 import ./helpers/bisection { RunLength, most_probes, outcomes_in_runs }
-import ./helpers/examples { builds, cached_builds, days, six_runs }
+import ./helpers/examples { builds, cached_builds, days, exact_change, six_runs }
 import ./helpers/generate {
   random_goal, random_scene, random_suspects, repeat_items, rounds, scene_with_shared_items,
 }
@@ -13,8 +13,7 @@ test "a right suspect is confirmed by two probes after the ends" {
   var scene = builds(suspects: [1234])
   found = scene.search()
   expect scene.asked == [0, 1999, 1234, 1233] and found.is_finished()
-  expect found.boundaries
-    == [Boundary { from: 0, to: 1, before: 1233, after: 1234, is_exact: true }]
+  expect found.boundaries == [exact_change()]
 }
 
 test "a wrong suspect costs probes, and doesn't change the report" {
@@ -34,6 +33,13 @@ test "suspects are taken in the order given, even one probe at a time" {
 
   while not resumed.search(:probes(1)).is_finished() {}
   expect resumed.asked == scene.asked
+}
+
+test "wrong suspects that are named newest first each take both their probes" {
+  expect builds(suspects: [1900, 1700, 1500, 1234]).probes()
+    == [0, 1999, 1900, 1899, 1700, 1699, 1500, 1499, 1234, 1233]
+
+  expect builds(suspects: [1234, 1500, 1700, 1900]).probes() == [0, 1999, 1234, 1233]
 }
 
 test "the item before an untestable suspect is still probed" {
@@ -69,8 +75,7 @@ test "with untestable weekends, a wrong suspect can send the rest of the search 
   var scene = Scene { ..plain, suspects: [923] }
   found = scene.search()
   expect scene.asked[..4] == [0, 1999, 923, 922] and found.zones.is_empty()
-  expect found.boundaries
-    == [Boundary { from: 0, to: 1, before: 1233, after: 1234, is_exact: true }]
+  expect found.boundaries == [exact_change()]
   expect plain.search() == found and plain.asked.size == 16 and scene.asked.size == 43
 }
 

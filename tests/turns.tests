@@ -11,6 +11,16 @@ test "a small budget is spread over all the changes" {
   expect scene.search(:probes(7)).zones.map(zone => zone.last - zone.first + 1) == [15, 15]
 }
 
+test "a clear zone gets every other probe, and two patchy ones take turns at the rest" {
+  var scene = Scene(377, [100, 120, 320])
+  scene.make_untestable(1, 100)
+  scene.make_untestable(101, 120)
+  for item in [0, 50, 100, 110, 120, 376] { scene.known[item] = scene.truth[item] }
+  asked = scene.probes(:probes(8))
+  expect asked.size == 8 and [0, 2, 4, 6].map(i => asked[i]) == [248, 312, 344, 328]
+  expect [1, 5].all(i => 101 <= asked[i] <= 119) and [3, 7].all(i => 1 <= asked[i] <= 99)
+}
+
 test "old untestable days don't hold up a later change, even one probe at a time" {
   var scene = days_with_block(0, 1000, [1581])
   var resumed = copy scene

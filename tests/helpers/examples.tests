@@ -1,9 +1,14 @@
 // The lists that several tests use as examples.
-import runfinder { Goal }
+import runfinder { Boundary, Goal }
 import ./scene { Scene }
 
 // The answer changes at build 1,234 of 2,000.
 pub fn builds(suspects: [Int] = []) -> Scene { Scene { ..Scene(2000, [1234]), suspects } }
+
+// What a search of those builds finds, if it can test them all.
+pub fn exact_change() -> Boundary<Int> {
+  Boundary { from: 0, to: 1, before: 1233, after: 1234, is_exact: true }
+}
 
 // Every 50th build is cached.
 pub fn cost_with_cache(build: Size) -> Size {

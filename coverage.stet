@@ -20,7 +20,7 @@ pub type Coverage<Answer: Key + Owned> {
 }
   claim @outcomes.size == @states.size
   claim if @is_promise_broken { not keeps_promise(@outcomes) }
-  claim if not @is_promise_broken { are_in_step(@states, @runs, @outcomes) }
+  claim if not @is_promise_broken { fit_outcomes(@states, @runs, @outcomes) }
 
 pub fn Coverage.new<Answer: Key + Copy + Owned>(outcomes: [Outcome<Answer>?]) -> Coverage<Answer> {
   claim result.states.size == outcomes.size
@@ -142,7 +142,7 @@ pub spec fn unprobed<Answer>(outcomes: [Outcome<Answer>?]) -> Int {
   outcomes.count(outcome => outcome is none)
 }
 
-spec fn are_in_step<Answer: Key>(
+spec fn fit_outcomes<Answer: Key>(
   states: [State],
   runs: Map<Answer, Span>,
   outcomes: [Outcome<Answer>?],

@@ -14,7 +14,7 @@ pub type Focus {
   pub readonly survey: Survey,
   verdicts: List<Verdict>,
 
-  // This is only kept while hunches need it.
+  // This is only kept while suspects need it.
   zones: ZoneTable? = none,
 }
   claim @verdicts.size == @survey.marks.size
@@ -42,7 +42,7 @@ pub fn Focus.skips(edit self, span: Span) -> Bool {
 
   spec zone = zone_around(@survey.marks, span.first)
   prove is_zone(@survey.marks, zone.first, zone.last) and span.last <= zone.last
-  if @survey.has_no_goal() { return false }
+  if not @survey.can_skip_zones() { return false }
   if @verdicts[span.first] is :undecided { @decide(zone_around(@survey.marks, span.first)) }
   @verdicts[span.first] is :skipped
 }
@@ -50,14 +50,14 @@ pub fn Focus.skips(edit self, span: Span) -> Bool {
 // Whether this unprobed item is in a zone that meets the goal. Asking `skips` would do, but it
 // reads the whole zone after each answer, which only suits probes that split their zones about
 // evenly.
-pub fn Focus.skips_hunch(edit self, at: Size) -> Bool {
+pub fn Focus.skips_suspect(edit self, at: Size) -> Bool {
   proved require at < @survey.marks.size and @survey.marks[at] is :unprobed
   claim @survey == old @survey and @reopens_only(old self, none)
   claim if result { @is_skipped(at) } else { @survey.needs(at) }
 
   spec zone = zone_around(@survey.marks, at)
   prove is_zone(@survey.marks, zone.first, zone.last)
-  if @survey.has_no_goal() { return false }
+  if not @survey.can_skip_zones() { return false }
   if @zones is none { @zones = ZoneTable.new(@survey.marks) }
   if edit @zones is some(zones) and zones.shows_unfinished(@survey, at) { return false }
   @skips(Span { first: at, last: at })

@@ -23,11 +23,11 @@ pub fn Wishlist.new<Answer: Key + Copy + Owned>(
   wanted: [Answer],
   outcomes: [Outcome<Answer>?],
 ) -> Wishlist<Answer> {
-  claim result.is_in_step(wanted, outcomes)
+  claim result.is_up_to_date(wanted, outcomes)
 
   var wishlist = Wishlist { wanted: Set.of(wanted), missing: Set.of(wanted) }
   for at, outcome in outcomes {
-    invariant wishlist.is_in_step(wanted, outcomes[..at])
+    invariant wishlist.is_up_to_date(wanted, outcomes[..at])
 
     if outcome is some(known) { wishlist.cross_off(known) }
   }
@@ -47,14 +47,14 @@ pub fn Wishlist.record<Answer: Key + Copy + Owned>(
   before: ProofOnly<List<Outcome<Answer>?>>,
   after: ProofOnly<List<Outcome<Answer>?>>,
 ) -> Span? {
-  proved require are_in_step(self, focus.survey, before, goal)
+  proved require reflect_outcomes(self, focus.survey, before, goal)
   proved require probed < before.size and before[probed] is none
   proved require every at in repeats { at < before.size and before[at] is none }
   proved require after.size == before.size and every at, marked in after {
     marked == if at == probed or repeats.has(at) { some(outcome) } else { before[at] }
   }
 
-  claim are_in_step(self, focus.survey, after, goal) and focus.survey.marks.size == after.size
+  claim reflect_outcomes(self, focus.survey, after, goal) and focus.survey.marks.size == after.size
   claim focus.reopens_only(old focus, result)
 
   reopened = focus.mark_item(probed, repeats, @mark_of(outcome))
@@ -157,17 +157,17 @@ spec fn is_found<Answer: Equal>(outcomes: [Outcome<Answer>?], answer: Answer) ->
   any at in 0..outcomes.size { gave(outcomes, at, answer) }
 }
 
-pub spec fn are_in_step<Answer: Key + Owned>(
+pub spec fn reflect_outcomes<Answer: Key + Owned>(
   wishlist: Wishlist<Answer>,
   survey: Survey,
   outcomes: [Outcome<Answer>?],
   goal: Goal<Answer>,
 ) -> Bool {
   opaque
-  wishlist.is_in_step(goal.wanted, outcomes) and is_survey_of(survey, outcomes, goal)
+  wishlist.is_up_to_date(goal.wanted, outcomes) and is_survey_of(survey, outcomes, goal)
 }
 
-spec fn Wishlist.is_in_step(self, wanted: [Answer], outcomes: [Outcome<Answer>?]) -> Bool {
+spec fn Wishlist.is_up_to_date(self, wanted: [Answer], outcomes: [Outcome<Answer>?]) -> Bool {
   every answer: Answer {
     @wanted.has(answer) == wanted.has(answer)
       and @missing.has(answer) == (wanted.has(answer) and not is_found(outcomes, answer))
@@ -181,7 +181,7 @@ pub proof fn survey_is_right<Answer: Key + Owned>(
   outcomes: [Outcome<Answer>?],
   goal: Goal<Answer>,
 ) {
-  require are_in_step(wishlist, survey, outcomes, goal)
+  require reflect_outcomes(wishlist, survey, outcomes, goal)
   claim survey.marks.size == outcomes.size
   claim every at, outcome in outcomes {
     if outcome is none { survey.marks[at] is :unprobed }
@@ -195,6 +195,6 @@ proof fn complete_if_all_found<Answer: Key + Owned>(
   wanted: [Answer],
   outcomes: [Outcome<Answer>?],
 ) {
-  require wishlist.is_in_step(wanted, outcomes)
+  require wishlist.is_up_to_date(wanted, outcomes)
   claim wishlist.is_complete() == has_all(outcomes, wanted)
 }

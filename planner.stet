@@ -2,15 +2,15 @@
 //
 // The items that are still worth probing form spans. Each probe splits one span in two, and a span
 // is dropped once a run covers it, its zone meets the goal, or nothing in it is affordable.
-// The caller's hunches are probed after the ends of the list, and before any other span.
+// The caller's suspects are probed after the ends of the list, and before any other span.
 import ./budget { Budget }
 import ./cost_groups { CostGroups }
 import ./coverage { Span, State }
 import ./focus { Focus }
 import ./ranks { scramble }
-import ./turns { ProbeCount, Queue, Turns, any_holds, is_enclosed, width }
+import ./turns { KnownCount, Queue, Turns, any_holds, is_enclosed, width }
 
-// The position to probe, and the span that it splits. A hunch has none, as its span stays queued.
+// The position to probe, and the span that it splits. A suspect has none, as its span stays queued.
 pub type Pick { pub readonly at: Size, pub readonly span: Span? }
 
 pub type Planner {
@@ -25,17 +25,16 @@ pub type Planner {
   // The total width of what has been queued again, which the queues may now hold twice.
   pub readonly requeued: Size = 0,
 
-  // The positions that the suspects ask for and that haven't had their turn, with the next one
-  // last.
-  hunches: List<Size>,
-  is_trying_hunches: Bool,
+  // The positions that the suspects ask for and that haven't been tried, with the next one last.
+  suspected: List<Size>,
+  is_trying_suspects: Bool,
 }
-  claim every at in @hunches { at < @item_count }
+  claim every at in @suspected { at < @item_count }
   claim @turns.item_count == @item_count
   claim @requeued <= @item_count
 
-pub fn Planner.new(states: [State], hunches: [Size]) -> Planner {
-  proved require every at in hunches { at < states.size }
+pub fn Planner.new(states: [State], suspected: [Size]) -> Planner {
+  proved require every at in suspected { at < states.size }
   claim result.item_count == states.size and result.requeued == 0
   claim result.total_width() <= states.size
   claim every at, state in states {
@@ -45,8 +44,8 @@ pub fn Planner.new(states: [State], hunches: [Size]) -> Planner {
   var planner = Planner {
     item_count: states.size,
     turns: Turns(states.size),
-    hunches: hunches.reversed(),
-    is_trying_hunches: not hunches.is_empty(),
+    suspected: suspected.reversed(),
+    is_trying_suspects: not suspected.is_empty(),
   }
 
   planner.add_open_spans(states, 0, states.size)
@@ -59,7 +58,7 @@ pub fn Planner.next(
   states: [State],
   costs: [Size],
   untestable_costs: CostGroups,
-  probe_count: ProbeCount,
+  known_count: KnownCount,
   budget: Budget,
   edit focus: Focus,
 ) -> Pick? {
@@ -82,18 +81,18 @@ pub fn Planner.next(
   claim @keeps_queued(old self, result, states, costs, budget, focus, old focus)
   claim if result is none { @total_width() == 0 }
 
-  // A hunch is passed over for the same reasons as any other item. A resumed search finds that they
-  // still hold, so it needs no record of which hunches have had their turn.
-  for _ in 0..@hunches.size + 1 {
+  // A suspect is passed over for the same reasons as any other item. A resumed search finds that
+  // they still hold, so it needs no record of which suspects have been tried.
+  for _ in 0..@suspected.size + 1 {
     invariant @keeps_queued(old self, none, states, costs, budget, focus, old focus)
 
-    if not @is_trying_hunches { break }
-    if @hunches.last() != 0 {
+    if not @is_trying_suspects { break }
+    if @suspected.last() != 0 {
       end = @next_split(
         states,
         costs,
         untestable_costs,
-        probe_count,
+        known_count,
         budget,
         edit focus,
         ends_only: true,
@@ -101,20 +100,20 @@ pub fn Planner.next(
       if end is some(pick) { return pick }
     }
 
-    at = @hunches.pop() else {
-      // The spans and verdicts that the hunches left could change the order, from a new search's.
-      @is_trying_hunches = false
+    at = @suspected.pop() else {
+      // The spans and verdicts that the suspects left could change the order, from a new search's.
+      @is_trying_suspects = false
       @restart(states)
       focus.forget_zones()
       break
     }
 
-    if states[at] is :open and budget.can_afford(costs[at]) and not focus.skips_hunch(at) {
+    if states[at] is :open and budget.can_afford(costs[at]) and not focus.skips_suspect(at) {
       return Pick { at, span: none }
     }
   }
 
-  @next_split(states, costs, untestable_costs, probe_count, budget, edit focus, ends_only: false)
+  @next_split(states, costs, untestable_costs, known_count, budget, edit focus, ends_only: false)
 }
 
 // Picks from the first span that has an item to probe. With `ends_only`, it stops at one that
@@ -124,7 +123,7 @@ fn Planner.next_split(
   states: [State],
   costs: [Size],
   untestable_costs: CostGroups,
-  probe_count: ProbeCount,
+  known_count: KnownCount,
   budget: Budget,
   edit focus: Focus,
   ends_only: Bool,
@@ -152,10 +151,10 @@ fn Planner.next_split(
   claim @keeps_queued(old self, result, states, costs, budget, focus, old focus)
   claim if result is none and not ends_only { @total_width() == 0 }
 
-  // Each turn drops at least one item from the spans, so the turns never run out early. With a
+  // Each pass drops at least one item from the spans, so the passes never run out early. With a
   // `while`, `stet add` would warn that the loop may not end.
-  for turn in 0..@item_count + @requeued {
-    invariant @total_width() <= @item_count + @requeued - turn
+  for pass in 0..@item_count + @requeued {
+    invariant @total_width() <= @item_count + @requeued - pass
 
     // A span is only dropped if nothing in it can still be probed.
     invariant @keeps_queued(old self, none, states, costs, budget, focus, old focus)
@@ -165,7 +164,7 @@ fn Planner.next_split(
       @review_zones(states, costs, budget, edit focus)
     }
 
-    span = @turns.pop(@turns.next_queue(probe_count)) else break
+    span = @turns.pop(@turns.next_queue(known_count)) else break
     if not is_open(span, states) {
       @add_open_spans(states, span.first, span.last + 1)
       continue
@@ -241,7 +240,7 @@ fn Planner.review_queue(
   claim focus.survey == old focus.survey
   claim @keeps_queued(old self, none, states, costs, budget, focus, old focus)
 
-  // As in `next_split`, each turn drops at least one item from the spans.
+  // As in `next_split`, each pass drops at least one item from the spans.
   for _ in 0..@item_count + @requeued {
     span = try @turns.peek(queue)
     if not is_open(span, states) {
@@ -270,7 +269,7 @@ pub fn Planner.record(edit self, states: [State], pick: Pick, repeats: [Size], f
     if state is :open and ((old self).is_queued(at) or pick.holds(at)) { @is_queued(at) }
   }
 
-  // All the spans are queued afresh after the last hunch.
+  // All the spans are queued afresh after the last suspect.
   span = pick.span else return
   @update_zone(states, pick.at)
   @add_open_spans(states, span.first, span.last + 1)
@@ -475,7 +474,8 @@ pub spec fn Planner.is_queued(self, at: Int) -> Bool { @turns.holds(at) }
 
 pub spec fn Planner.total_width(self) -> Int { @turns.total_width() }
 
-// Whether the pick's span could be queued again, without outgrowing the bound on a search's turns.
+// Whether the pick's span could be queued again, without outgrowing the bound on the passes of its
+// loops.
 pub spec fn Planner.has_room_for(self, pick: Pick) -> Bool {
   match pick.span {
     some(span) =>

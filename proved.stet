@@ -131,7 +131,7 @@ pub fn search_builds(
   found
 }
 
-// A hunch is never taken for a fact. If the caller keeps the promise, two searches with no budget
+// A suspect is never taken for a fact. If the caller keeps the promise, two searches with no budget
 // and no goal end with the same report, whatever each suspects and whatever each knew at first.
 pub fn search_twice(
   builds: [Build],

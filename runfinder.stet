@@ -8,7 +8,9 @@ import ./budget as budgets
 import ./cost_groups { CostGroups }
 import ./coverage { Coverage, states_are_right, unprobed }
 import ./focus { Focus, skipped_is_not_needed }
-import ./goal as goals { Wishlist, are_in_step, doubt_of, is_needed, survey_is_right, survey_of }
+import ./goal as goals {
+  Wishlist, reflect_outcomes, doubt_of, is_needed, survey_is_right, survey_of,
+}
 import ./numbering { Numbering, numbers_keep_up, numbers_say_the_same }
 import ./planner { Planner }
 import ./repeats { Repeats }
@@ -42,7 +44,7 @@ pub type Known<Item: Key, Answer> = Map<Item, Outcome<Answer>>
 // `goal` says when the search has found enough. No probe is made in a zone that meets it.
 //
 // `suspects` are items that you think each start a new run. After the ends of the list, the search
-// probes each in turn and then the item before it, if they're affordable and still worth probing.
+// probes each one and then the item before it, if they're affordable and still worth probing.
 pub fn find_runs<Item: Key + Copy + Owned, Answer: Key + Copy + Owned, E>(
   items: [Item],
   edit known: Known<Item, Answer>,
@@ -120,17 +122,17 @@ pub fn find_runs<Item: Key + Copy + Owned, Answer: Key + Copy + Owned, E>(
   numbered_goal = numbering.number_goal(goal)
   at_first = numbering.number_known(items, repeats.firsts, known)
   var coverage = Coverage<Size>.new(at_first), left = budget
-  hunches = positions_to_try(items, suspects)
-  probed_before = count_probed(items, known)
-  var planner = Planner.new(coverage.states, hunches)
+  suspected = positions_to_try(items, suspects)
+  known_before = count_known(items, known)
+  var planner = Planner.new(coverage.states, suspected)
   var untestable_costs = costs_of_untestable(items, known, costs)
   var wishlist = Wishlist<Size>.new(numbered_goal.wanted, at_first)
   var focus = Focus.new(survey_of(at_first, numbered_goal))
 
-  // Each turn probes a new item, so the turns never run out early. With a `while`, `stet add` would
-  // warn that the loop may not end.
-  for turn in 0..items.size {
-    invariant unprobed(coverage.outcomes) <= items.size - turn
+  // Each pass probes a new item, so the passes never run out early. With a `while`, `stet add`
+  // would warn that the loop may not end.
+  for pass in 0..items.size {
+    invariant unprobed(coverage.outcomes) <= items.size - pass
     invariant coverage.states.size == items.size and planner.item_count == items.size
     invariant planner.total_width() <= items.size + planner.requeued
     invariant numbering.are_outcomes(coverage.outcomes, outcomes_of(items, known))
@@ -149,7 +151,7 @@ pub fn find_runs<Item: Key + Copy + Owned, Answer: Key + Copy + Owned, E>(
       and every at, item in items { known.has(item) == (coverage.outcomes[at] is not none) }
 
     // The focus judges each zone as a report would now.
-    invariant are_in_step(wishlist, focus.survey, coverage.outcomes, numbered_goal)
+    invariant reflect_outcomes(wishlist, focus.survey, coverage.outcomes, numbered_goal)
 
     invariant match budget {
       :unlimited => left is :unlimited
@@ -172,7 +174,7 @@ pub fn find_runs<Item: Key + Copy + Owned, Answer: Key + Copy + Owned, E>(
       coverage.states,
       costs,
       untestable_costs,
-      probed_before + turn,
+      known_before + pass,
       left,
       edit focus,
     ) else break
@@ -241,7 +243,7 @@ fn ask<Item: Key, Answer, E>(
 }
 
 // An item that's listed twice took one probe, so it counts once.
-fn count_probed<Item: Key + Copy + Owned, Answer>(
+fn count_known<Item: Key + Copy + Owned, Answer>(
   items: [Item],
   known: Known<Item, Answer>,
 ) -> Size {

@@ -15,8 +15,8 @@ pub data Survey { marks: List<Mark>, has_all_wanted: Bool, width: Size, gap: Siz
 // With fewer, some scattered untestable items could pass for a block.
 pub const least_untestable = 8
 
-// Whether no zone can meet the goal for now.
-pub fn Survey.has_no_goal(self) -> Bool { not @has_all_wanted and @width == 0 and @gap == 0 }
+// Whether any zone could meet the goal now. Wanted answers only count once they all have runs.
+pub fn Survey.can_skip_zones(self) -> Bool { @has_all_wanted or @width > 0 or @gap > 0 }
 
 // Judges the zone at positions first..=last.
 pub fn Survey.doubt(self, first: Size, last: Size) -> Doubt {

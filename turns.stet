@@ -3,7 +3,7 @@
 // A zone is patchy if it holds an item that's known to be untestable, and otherwise it's clear.
 // There's no telling how many probes a patchy zone will waste, so those take turns.
 //
-// A turn depends only on how many items have been probed and which zones are waiting, so that a
+// A turn depends only on how many items are known and which zones are waiting, so that a
 // resumed search carries on where the last one stopped. A zone therefore can't stay here until its
 // turn to be found finished. Whatever might leave it with nothing to probe puts it up for review.
 import ./budget { Budget }
@@ -16,7 +16,7 @@ import ./ranks { enclosed_rank, exposed_rank, is_inside }
 pub type Queue = clear | exposed(Size) | enclosed(Size)
 
 // How many of the list's items are known, counting a repeated one once.
-pub type ProbeCount = Int where it >= 0
+pub type KnownCount = Int where it >= 0
 
 // The zone that starts at `first` has an item to probe while the budget can afford this cost.
 type Need { cost: Size, first: Size }
@@ -72,15 +72,15 @@ pub fn Turns.push(edit self, span: Span, states: [State]) {
 
 // Returns the queue that the next probe comes from. After the ends, the clear zones get every other
 // probe, and the patchy ones share the rest in the order of the list.
-pub fn Turns.next_queue(self, probe_count: ProbeCount) -> Queue {
+pub fn Turns.next_queue(self, known_count: KnownCount) -> Queue {
   claim @peek(result) is not none or @total_width() == 0
 
   has_clear = @queues.has(:clear)
-  if not @has_patchy_zones() or @is_end_next() or (has_clear and probe_count % 2 == 0) {
+  if not @has_patchy_zones() or @is_end_next() or (has_clear and known_count % 2 == 0) {
     return :clear
   }
 
-  turn = if has_clear { probe_count / 2 } else { probe_count }
+  turn = if has_clear { known_count / 2 } else { known_count }
   first = @firsts.at_rank(turn % @lasts.size) else return :clear
   @queue_in_zone(first, round: turn / @lasts.size)
 }

@@ -1,7 +1,8 @@
 // Shows that an item's zone is unfinished, without reading that zone.
 //
-// A hunch may cut just one item off a wide zone, and so may the next. Reading what's left each time
-// would take a pass over the list for each suspect. Here, only the smaller side of a cut is read.
+// A suspect may cut just one item off a wide zone, and so may the next. Reading what's left each
+// time would take a pass over the list for each suspect. Here, only the smaller side of a cut is
+// read.
 import ./survey { Mark, Survey, are_unprobed, is_zone, least_untestable, untestable_count }
 
 // The zone at positions start..end.

@@ -1,12 +1,10 @@
 // Keeps track of which items are still uncertain as outcomes arrive, without reading the whole list
 // each time as a report does.
 import ./report { Outcome, gave, is_uncertain, keeps_promise }
+import ./span { Span }
 
 // An item is settled once it lies within a run.
 pub type State = open | untestable | settled
-
-// The positions first..=last.
-pub data Span { first: Size, last: Size } where first <= last
 
 pub type Coverage<Answer: Key + Owned> {
   pub readonly states: List<State>,

@@ -2,7 +2,7 @@
 //
 // A zone may be most of the list, and take a probe for each of its items. So its verdict is kept
 // until an outcome could change it.
-import ./coverage { Span }
+import ./span { Span, span_at }
 import ./survey { Mark, Survey, are_unprobed, is_obstacle, is_zone }
 import ./zone_table { ZoneTable }
 
@@ -60,7 +60,7 @@ pub fn Focus.skips_suspect(edit self, at: Size) -> Bool {
   if not @survey.can_skip_zones() { return false }
   if @zones is none { @zones = ZoneTable.new(@survey.marks) }
   if edit @zones is some(zones) and zones.shows_unfinished(@survey, at) { return false }
-  @skips(Span { first: at, last: at })
+  @skips(span_at(at))
 }
 
 // Whether this position's zone has already been found to meet the goal.
@@ -201,9 +201,7 @@ fn zone_around(marks: [Mark], at: Size) -> Span {
   claim result.first <= at <= result.last < marks.size
   claim if not marks[at].is_answer() { is_zone(marks, result.first, result.last) }
 
-  before = marks[..at].find_last_where(mark => mark.is_answer()) else -1
-  after = marks[at + 1..].find_where(mark => mark.is_answer()) else (marks.size - at - 1)
-  Span { first: before + 1, last: at + after }
+  span_at(at).widened(marks, mark => mark.is_answer())
 }
 
 pub spec fn Focus.is_skipped(self, at: Int) -> Bool {

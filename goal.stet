@@ -1,7 +1,7 @@
 // What a caller asks of a search, and which of the answers that they want have turned up.
-import ./coverage { Span }
 import ./focus { Focus }
 import ./report { Outcome, gave }
+import ./span { Span }
 import ./survey { Doubt, Mark, Survey, doubt_by_rule, is_zone }
 
 // Says when a search has found enough. Each part may be left out.

@@ -5,9 +5,10 @@
 // The caller's suspects are probed after the ends of the list, and before any other span.
 import ./budget { Budget }
 import ./cost_groups { CostGroups }
-import ./coverage { Span, State }
+import ./coverage { State }
 import ./focus { Focus }
 import ./ranks { scramble }
+import ./span { Span, span_at }
 import ./turns { KnownCount, Queue, Turns, any_holds, is_enclosed, width }
 
 // The position to probe, and the span that it splits. A suspect has none, as its span stays queued.
@@ -281,7 +282,7 @@ pub fn Planner.record(edit self, states: [State], pick: Pick, repeats: [Size], f
     // Cutting up this position's span can't wait, as its parts may give a zone a turn. In a zone
     // that's skipped they can't, and finding that out again would mean reading all of it.
     if states[at] is :untestable and not focus.has_skipped(at) {
-      @requeue(states, open_around(at, states))
+      @requeue(states, span_at(at).widened(states, state => state is not :open))
     }
   }
 }
@@ -392,16 +393,6 @@ fn is_open(span: Span, states: [State]) -> Bool {
   require span.last < states.size
 
   states[span.first..span.last + 1].all(state => state is :open)
-}
-
-// Returns this position with the open items that lead up to it on each side.
-fn open_around(at: Size, states: [State]) -> Span {
-  require at < states.size
-  claim result.last < states.size
-
-  before = states[..at].find_last_where(state => state is not :open) else -1
-  after = states[at + 1..].find_where(state => state is not :open) else (states.size - at - 1)
-  Span { first: before + 1, last: at + after }
 }
 
 // Returns the best item in the span that the budget can afford, if there is one. At an end of the

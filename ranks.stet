@@ -1,6 +1,6 @@
 // Says which of two spans is split first.
 import random
-import ./coverage { Span }
+import ./span { Span }
 
 pub fn is_inside(span: Span, count: Size) -> Bool { span.first > 0 and span.last < count - 1 }
 

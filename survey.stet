@@ -1,5 +1,5 @@
 // Judges a zone by a goal.
-import ./coverage { Span }
+import ./span { Span }
 
 // Why a zone's items are uncertain. Only an unfinished zone has any that are still to be probed.
 pub type Doubt = untestable | unfinished | unwanted | narrow_enough | given_up

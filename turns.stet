@@ -7,9 +7,10 @@
 // resumed search carries on where the last one stopped. A zone therefore can't stay here until its
 // turn to be found finished. Whatever might leave it with nothing to probe puts it up for review.
 import ./budget { Budget }
-import ./coverage { Span, State }
+import ./coverage { State }
 import ./position_set { PositionSet }
 import ./ranks { enclosed_rank, exposed_rank, is_inside }
+import ./span { Span }
 
 // A patchy zone is named by its first position, and has two queues. A span is enclosed if the items
 // on both sides of it are untestable. The clear zones share a queue with the ends of the list.
@@ -61,7 +62,7 @@ pub fn Turns.push(edit self, span: Span, states: [State]) {
   var queue = Queue.clear
   if is_inside(span, count)
       and (states[span.first - 1] is :untestable or states[span.last + 1] is :untestable) {
-    zone = @patchy_zone_at(span.first) else zone_around(span, states)
+    zone = @patchy_zone_at(span.first) else span.widened(states, state => state is :settled)
     if @lasts.put(zone.first, zone.last) is none { @firsts.add(zone.first) }
     queue = if is_enclosed(span, states) { :enclosed(zone.first) } else { :exposed(zone.first) }
     ask_once(edit @to_review, zone.first)
@@ -180,14 +181,6 @@ fn ask_once(edit to_review: List<Size>, first: Size) {
 
 pub fn is_enclosed(span: Span, states: [State]) -> Bool {
   states.get(span.first - 1) == :untestable and states.get(span.last + 1) == :untestable
-}
-
-fn zone_around(span: Span, states: [State]) -> Span {
-  require span.last < states.size
-
-  before = states[..span.first].find_last_where(state => state is :settled) else -1
-  after = states[span.last + 1..].find(:settled) else (states.size - span.last - 1)
-  Span { first: before + 1, last: span.last + after }
 }
 
 fn is_sooner(a: Span, b: Span, queue: Queue, count: Size) -> Bool {

@@ -296,7 +296,7 @@ fn Planner.update_zone(edit self, states: [State], at: Size) {
     if state is :open and (old self).is_queued(other) { @is_queued(other) }
   }
 
-  zone = @turns.patchy_zone_at(at) else return
+  zone = @turns.zones.zone_at(at) else return
 
   // A position stays open if the promise was seen to be broken before it was marked.
   if states[at] is not :settled {

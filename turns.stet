@@ -8,9 +8,9 @@
 // turn to be found finished. Whatever might leave it with nothing to probe puts it up for review.
 import ./budget { Budget }
 import ./coverage { State }
-import ./position_set { PositionSet }
 import ./ranks { enclosed_rank, exposed_rank, is_inside }
 import ./span { Span }
+import ./zone_set { ZoneSet }
 
 // A patchy zone is named by its first position, and has two queues. A span is enclosed if the items
 // on both sides of it are untestable. The clear zones share a queue with the ends of the list.
@@ -26,9 +26,8 @@ pub type Turns {
   pub readonly item_count: Size,
   queues: Map<Queue, Heap<Span>> = Map(),
 
-  // The patchy zones that have a span in a queue. `lasts` says where each of them ends.
-  firsts: PositionSet = PositionSet(),
-  lasts: Map<Size, Size> = Map(),
+  // The patchy zones that have a span in a queue.
+  pub readonly zones: ZoneSet = ZoneSet(),
 
   to_review: List<Size> = [],
   needs: Heap<Need> = Heap(),
@@ -38,10 +37,8 @@ pub type Turns {
     every span in spans.items() { span.last < @item_count }
   }
 
-  claim @firsts.count() == @lasts.size
-  claim every first: Size { @firsts.has(first) == @lasts.has(first) }
   claim every first: Size {
-    @lasts.has(first) == (@queues.has(:exposed(first)) or @queues.has(:enclosed(first)))
+    @zones.has(first) == (@queues.has(:exposed(first)) or @queues.has(:enclosed(first)))
   }
 
 pub fn Turns.new(item_count: Size) -> Turns {
@@ -62,8 +59,9 @@ pub fn Turns.push(edit self, span: Span, states: [State]) {
   var queue = Queue.clear
   if is_inside(span, count)
       and (states[span.first - 1] is :untestable or states[span.last + 1] is :untestable) {
-    zone = @patchy_zone_at(span.first) else span.widened(states, state => state is :settled)
-    if @lasts.put(zone.first, zone.last) is none { @firsts.add(zone.first) }
+    waiting = @zones.zone_at(span.first)
+    zone = waiting else span.widened(states, state => state is :settled)
+    if waiting is none { @zones.put(zone) }
     queue = if is_enclosed(span, states) { :enclosed(zone.first) } else { :exposed(zone.first) }
     ask_once(edit @to_review, zone.first)
   }
@@ -82,8 +80,8 @@ pub fn Turns.next_queue(self, known_count: KnownCount) -> Queue {
   }
 
   turn = if has_clear { known_count / 2 } else { known_count }
-  first = @firsts.at_rank(turn % @lasts.size) else return :clear
-  @queue_in_zone(first, round: turn / @lasts.size)
+  zone = @zones.at_rank(turn % @zones.size) else return :clear
+  @queue_in_zone(zone.first, round: turn / @zones.size)
 }
 
 // Untestable items may be scattered, and then the widest span is the best one to split. Or they may
@@ -105,7 +103,7 @@ pub fn Turns.is_end_next(self) -> Bool {
   @peek(:clear) is some(span) and not is_inside(span, @item_count)
 }
 
-pub fn Turns.has_patchy_zones(self) -> Bool { not @lasts.is_empty() }
+pub fn Turns.has_patchy_zones(self) -> Bool { @zones.size > 0 }
 
 pub fn Turns.peek(self, queue: Queue) -> Span? {
   claim (result is not none) == @queues.has(queue)
@@ -141,23 +139,15 @@ pub fn Turns.pop_all(edit self, queue: Queue) -> List<Span> {
   if queue is :exposed(first) | :enclosed(first)
       and not @queues.has(:exposed(first))
       and not @queues.has(:enclosed(first)) {
-    @firsts.remove(first)
-    @lasts.swap_remove(first)
+    @zones.remove(first)
   }
 
   spans.into_list()
 }
 
-// Only finds a zone that has a span in a queue.
-pub fn Turns.patchy_zone_at(self, at: Size) -> Span? {
-  first = try @firsts.last_up_to(at)
-  last = try @lasts.get(first)
-  if first <= at <= last { Span { first, last } } else { none }
-}
-
 pub fn Turns.ask_for_review(edit self, first: Size) { ask_once(edit @to_review, first) }
 
-pub fn Turns.ask_to_review_all(edit self) { @to_review = @lasts.keys() }
+pub fn Turns.ask_to_review_all(edit self) { @to_review = @zones.firsts() }
 
 pub fn Turns.review_once_unaffordable(edit self, first: Size, cost: Size) {
   @needs.push(Need { cost, first }, is_dearer)

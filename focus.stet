@@ -1,7 +1,8 @@
 // Tells the planner which items the goal lets it skip, as outcomes arrive.
 //
 // A zone may be most of the list, and take a probe for each of its items. So its verdict is kept
-// until an outcome could change it.
+// until an outcome could change it. It's kept at each of the zone's positions, in a byte, so that
+// a span finds it at once and no list of zones is needed.
 import ./span { Span, span_at }
 import ./survey { Mark, Survey, are_unprobed, is_obstacle, is_zone }
 import ./zone_table { ZoneTable }
@@ -14,7 +15,7 @@ pub type Focus {
   pub readonly survey: Survey,
   verdicts: List<Verdict>,
 
-  // This is only kept while suspects need it.
+  // This takes a word for each position, so it's only kept while the suspects need it.
   zones: ZoneTable? = none,
 }
   claim @verdicts.size == @survey.marks.size
@@ -78,13 +79,11 @@ fn Focus.decide(edit self, zone: Span) {
   }
 
   spec before = @verdicts
-  if @survey.doubt(zone.first, zone.last) is not :unfinished {
+  if @survey.doubt(zone) is not :unfinished {
     fill(edit @verdicts, zone, :skipped)
   } else {
     fill(edit @verdicts, zone, :needed)
-    if @survey.obstacle(zone.first, zone.last) is some(part) {
-      fill(edit @verdicts, part, :watched)
-    }
+    if @survey.obstacle(zone) is some(part) { fill(edit @verdicts, part, :watched) }
   }
 
   prove every first in 0..@verdicts.size {

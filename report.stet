@@ -3,6 +3,7 @@
 //
 // `outcomes` has an entry for each item, which is none if that item hasn't been probed.
 import ./goal { Goal, doubt_of, is_needed, marks_of, survey_of }
+import ./span { Span }
 import ./survey { Doubt, Survey, is_zone }
 
 // What probing one item gave.
@@ -157,7 +158,7 @@ fn zones_around<Answer: Equal>(
 fn zone_of(survey: Survey, first: Size, last: Size) -> Zone {
   proved require is_zone(survey.marks, first, last)
 
-  Zone { first, last, doubt: survey.doubt(first, last) }
+  Zone { first, last, doubt: survey.doubt(Span { first, last }) }
 }
 
 // The claims above are written in terms of these definitions, which are never compiled.

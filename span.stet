@@ -18,4 +18,11 @@ pub fn Span.widened<T>(self, list: [T], is_edge: fn(T) -> Bool) -> Span {
 
 pub fn span_at(at: Size) -> Span { Span { first: at, last: at } }
 
+// Returns none if no position is in first..=last.
+pub fn span_from(first: Size, last: Int) -> Span? {
+  require last < 1 << 56
+
+  if first <= last { Span { first, last } } else { none }
+}
+
 pub spec fn Span.holds(self, at: Int) -> Bool { @first <= at <= @last }

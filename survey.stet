@@ -1,5 +1,5 @@
 // Judges a zone by a goal.
-import ./span { Span }
+import ./span { Span, span_at }
 
 // Why a zone's items are uncertain. Only an unfinished zone has any that are still to be probed.
 pub type Doubt = untestable | unfinished | unwanted | narrow_enough | given_up
@@ -13,50 +13,74 @@ pub fn Mark.is_answer(self) -> Bool { self is :wanted_answer | :other_answer }
 pub data Survey { marks: List<Mark>, has_all_wanted: Bool, width: Size, gap: Size }
 
 // With fewer, some scattered untestable items could pass for a block.
-pub const least_untestable = 8
+const least_untestable = 8
 
 // Whether any zone could meet the goal now. Wanted answers only count once they all have runs.
 pub fn Survey.can_skip_zones(self) -> Bool { @has_all_wanted or @width > 0 or @gap > 0 }
 
-// Judges the zone at positions first..=last.
-pub fn Survey.doubt(self, first: Size, last: Size) -> Doubt {
-  proved require is_zone(@marks, first, last)
-  claim result == @ruling(first, last)
+pub fn Survey.doubt(self, zone: Span) -> Doubt {
+  proved require is_zone(@marks, zone.first, zone.last)
+  claim result == @ruling(zone.first, zone.last)
 
-  if not @marks[first..last + 1].has(:unprobed) { return :untestable }
-  if @is_unwanted(first, last) { return :unwanted }
-  if @is_narrow_enough(first, last) { return :narrow_enough }
-  if @obstacle(first, last) is none { :given_up } else { :unfinished }
+  if not @marks[zone.first..zone.last + 1].has(:unprobed) { return :untestable }
+  if @is_unwanted(zone) { return :unwanted }
+  if @is_narrow_enough(zone) { return :narrow_enough }
+  if @obstacle(zone) is none { :given_up } else { :unfinished }
 }
 
-pub fn Survey.is_unwanted(self, first: Size, last: Size) -> Bool {
+pub fn Survey.is_unwanted(self, zone: Span) -> Bool {
   @has_all_wanted
-    and @marks.get(first - 1) != :wanted_answer
-    and @marks.get(last + 1) != :wanted_answer
+    and @marks.get(zone.first - 1) != :wanted_answer
+    and @marks.get(zone.last + 1) != :wanted_answer
 }
 
-pub fn Survey.is_narrow_enough(self, first: Size, last: Size) -> Bool {
-  first > 0 and last < @marks.size - 1 and last - first + 1 <= @width
+pub fn Survey.is_narrow_enough(self, zone: Span) -> Bool {
+  zone.first > 0 and zone.last < @marks.size - 1 and zone.last - zone.first + 1 <= @width
 }
 
 // Returns none if the zone is to be given up. Otherwise it returns a part of the zone, and the zone
 // can't be given up until an item in that part is probed.
-pub fn Survey.obstacle(self, first: Size, last: Size) -> Span? {
-  proved require is_zone(@marks, first, last)
+pub fn Survey.obstacle(self, zone: Span) -> Span? {
+  proved require is_zone(@marks, zone.first, zone.last)
   claim if result is some(part) {
-    is_obstacle(@marks, @gap, first, last, part.first, part.last)
+    is_obstacle(@marks, @gap, zone.first, zone.last, part.first, part.last)
   }
 
-  claim (result is none) == is_given_up(@marks, @gap, first, last)
+  claim (result is none) == is_given_up(@marks, @gap, zone.first, zone.last)
 
-  if @marks[first] is :unprobed { return Span { first, last: first } }
-  if @marks[last] is :unprobed { return Span { first: last, last } }
+  @obstacle_by(zone, () => @middle_wide_stretch(zone), () => count_untestable(@marks, zone))
+}
 
-  // Any of these would do. The middle one lasts if they're probed in order, from either end.
-  starts = @wide_stretches(first, last)
-  if starts.get(starts.size / 2) is some(start) { return Span { first: start, last: start + @gap } }
-  untestable = @marks[first..last + 1].count(mark => mark is :untestable)
-  if untestable < least_untestable { Span { first, last } } else { none }
+// The rule on giving up, for any way of measuring a zone. A wide stretch has more unprobed items
+// than the gap. Either measure may read the whole zone, so each is only taken if it's needed.
+pub inline fn Survey.obstacle_by(
+  self,
+  zone: Span,
+  find_wide_stretch: fn() -> Span?,
+  untestable: fn() -> Size,
+) -> Span? {
+  require zone.last < @marks.size
+
+  if @marks[zone.first] is :unprobed { return span_at(zone.first) }
+  if @marks[zone.last] is :unprobed { return span_at(zone.last) }
+  if find_wide_stretch() is some(stretch) { return stretch }
+  if untestable() < least_untestable { zone } else { none }
+}
+
+pub fn count_untestable(marks: [Mark], zone: Span) -> Size {
+  require zone.last < marks.size
+
+  marks[zone.first..zone.last + 1].count(mark => mark is :untestable)
+}
+
+// Any wide stretch is an obstacle. The middle one lasts if they're probed in order, from either
+// end.
+fn Survey.middle_wide_stretch(self, zone: Span) -> Span? {
+  require zone.last < @marks.size
+
+  starts = @wide_stretches(zone.first, zone.last)
+  start = try starts.get(starts.size / 2)
+  Span { first: start, last: start + @gap }
 }
 
 // Returns where each stretch of more unprobed items than the gap starts.

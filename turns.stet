@@ -26,7 +26,8 @@ pub type Turns {
   pub readonly item_count: Size,
   queues: Map<Queue, Heap<Span>> = Map(),
 
-  // The patchy zones that have a span in a queue.
+  // The patchy zones that have a span in a queue. A turn has to find one by its rank, which Focus
+  // couldn't do without reading the whole list.
   pub readonly zones: ZoneSet = ZoneSet(),
 
   to_review: List<Size> = [],

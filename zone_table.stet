@@ -1,19 +1,19 @@
 // Shows that an item's zone is unfinished, without reading that zone.
 //
-// A suspect may cut just one item off a wide zone, and so may the next. Reading what's left each
-// time would take a pass over the list for each suspect. Here, only the smaller side of a cut is
-// read.
-import ./survey { Mark, Survey, are_unprobed, is_zone, least_untestable, untestable_count }
+// A suspect may cut just one item off a wide zone, and so may the next. Focus reads what's left of
+// a zone to judge it, which would take a pass over the list for each suspect. Here, only the
+// smaller side of a cut is read.
+import ./span { Span, span_from }
+import ./survey { Mark, Survey, are_unprobed, count_untestable, is_zone, untestable_count }
 
-// The zone at positions start..end.
 type Entry {
-  start: Size,
-  end: Size,
+  zone: Span,
   untestable: Size,
 
-  // The unprobed items at which the search for a stretch that's wider than the gap has paused.
-  stretch_start: Size,
-  stretch_end: Size,
+  // The search for a wide stretch has paused before `unread`, in a stretch of unprobed items that
+  // began at `stretch_first`. It has none so far if the two are equal.
+  stretch_first: Size,
+  unread: Size,
 }
 
 // Each position without an answer is labeled with the index of its zone's entry.
@@ -22,17 +22,17 @@ pub type ZoneTable { labels: List<Size>, entries: List<Entry> = [] }
 pub fn ZoneTable.new(marks: [Mark]) -> ZoneTable {
   claim result.matches(marks)
 
-  var table = ZoneTable { labels: List.filled(marks.size, Size(0)) }, start = 0
+  var table = ZoneTable { labels: List.filled(marks.size, Size(0)) }, first = 0
   for at, mark in marks {
-    invariant 0 <= start <= at and (start == 0 or marks[start - 1].is_answer())
-    invariant every other in 0..start { table.is_right_at(marks, other) }
+    invariant 0 <= first <= at and (first == 0 or marks[first - 1].is_answer())
+    invariant every other in 0..first { table.is_right_at(marks, other) }
 
     if not mark.is_answer() { continue }
-    _ = table.add(marks, start, at)
-    start = at + 1
+    if span_from(first, at - 1) is some(zone) { _ = table.add(marks, zone) }
+    first = at + 1
   }
 
-  _ = table.add(marks, start, marks.size)
+  if span_from(first, marks.size - 1) is some(zone) { _ = table.add(marks, zone) }
   table
 }
 
@@ -45,44 +45,43 @@ pub fn ZoneTable.record(edit self, marks: [Mark], at: Size, before: ProofOnly<Li
 
   label = @labels[at]
   var entry = @entries[label]
+  (first, last) = (entry.zone.first, entry.zone.last)
   prove entry.untestable
-    == untestable_in(marks, entry.start, at) + untestable_in(marks, at + 1, entry.end)
-  if entry.stretch_start <= at < entry.stretch_end { entry.stretch_start = at + 1 }
-  if not marks[at].is_answer() {
-    entry.untestable += 1
-  } else if at - entry.start < entry.end - at {
-    entry.untestable -= @add(marks, entry.start, at)
-    entry.start = at + 1
+    == untestable_count(marks, first, at - 1) + untestable_count(marks, at + 1, last)
+  if entry.stretch_first <= at < entry.unread { entry.stretch_first = at + 1 }
+  if marks[at].is_answer() {
+    (below, above) = (span_from(first, at - 1), span_from(at + 1, last))
+    (smaller, larger) = if at - first <= last - at { (below, above) } else { (above, below) }
+
+    // If nothing is left of the zone, no position has its label any more.
+    entry.zone = larger else return
+    if smaller is some(zone) { entry.untestable -= @add(marks, zone) }
   } else {
-    entry.untestable -= @add(marks, at + 1, entry.end)
-    entry.end = at
+    entry.untestable += 1
   }
 
-  entry.stretch_start = entry.stretch_start.clamp(entry.start, entry.end)
-  entry.stretch_end = entry.stretch_end.clamp(entry.start, entry.end)
+  entry.stretch_first = entry.stretch_first.clamp(entry.zone.first, entry.zone.last + 1)
+  entry.unread = entry.unread.clamp(entry.zone.first, entry.zone.last + 1)
   @entries[label] = entry
 }
 
-// Gives the zone at start..end an entry of its own, and returns how many of its items are
-// untestable.
-fn ZoneTable.add(edit self, marks: [Mark], start: Size, end: Size) -> Size {
-  proved require start <= end <= marks.size and @labels.size == marks.size
-  proved require start == end or is_zone(marks, start, end - 1)
-  claim result == untestable_in(marks, start, end)
+// Gives the zone an entry of its own, and returns how many of its items are untestable.
+fn ZoneTable.add(edit self, marks: [Mark], zone: Span) -> Size {
+  proved require is_zone(marks, zone.first, zone.last) and @labels.size == marks.size
+  claim result == untestable_count(marks, zone.first, zone.last)
   claim @labels.size == marks.size and @entries.size >= old @entries.size
   claim every label, entry in old @entries { @entries[label] == entry }
   claim every at, label in @labels {
-    if start <= at < end {
+    if zone.holds(at) {
       label >= old @entries.size and @is_right_at(marks, at)
     } else {
       label == (old @labels)[at]
     }
   }
 
-  if start == end { return 0 }
-  untestable = marks[start..end].count(mark => mark is :untestable)
-  for at in start..end { @labels[at] = @entries.size }
-  @entries.push(Entry { start, end, untestable, stretch_start: start, stretch_end: start })
+  untestable = count_untestable(marks, zone)
+  for at in zone.first..zone.last + 1 { @labels[at] = @entries.size }
+  @entries.push(Entry { zone, untestable, stretch_first: zone.first, unread: zone.first })
   untestable
 }
 
@@ -93,27 +92,33 @@ pub fn ZoneTable.shows_unfinished(edit self, survey: Survey, at: Size) -> Bool {
   claim if result { survey.needs(at) }
 
   edit entry = @entries[@labels[at]]
-  (first, last) = (entry.start, entry.end - 1)
-  if survey.is_unwanted(first, last) or survey.is_narrow_enough(first, last) { return false }
-  survey.marks[first] is :unprobed
-    or survey.marks[last] is :unprobed
-    or entry.untestable < least_untestable
-    or entry.find_wide_stretch(survey.marks, survey.gap)
+  (zone, untestable) = (entry.zone, entry.untestable)
+  if survey.is_unwanted(zone) or survey.is_narrow_enough(zone) { return false }
+  obstacle = survey.obstacle_by(
+    zone,
+    () => entry.find_wide_stretch(survey.marks, survey.gap),
+    () => untestable,
+  )
+  obstacle is not none
 }
 
 // A stretch only ever gets narrower, so those that were passed needn't be read again.
-fn Entry.find_wide_stretch(edit self, marks: [Mark], gap: Size) -> Bool {
+fn Entry.find_wide_stretch(edit self, marks: [Mark], gap: Size) -> Span? {
   proved require @describes(marks)
-  claim @describes(marks) and @start == old @start and @end == old @end
-  claim result == (@stretch_end - @stretch_start > gap)
+  claim @describes(marks) and @zone == old @zone
+  claim (result is not none) == (@unread - @stretch_first > gap)
 
-  for at in @stretch_end..@end {
-    if @stretch_end - @stretch_start > gap { break }
-    @stretch_end = at + 1
-    if marks[at] is not :unprobed { @stretch_start = at + 1 }
+  for at in @unread..@zone.last + 1 {
+    if @unread - @stretch_first > gap { break }
+    @unread = at + 1
+    if marks[at] is not :unprobed { @stretch_first = at + 1 }
   }
 
-  @stretch_end - @stretch_start > gap
+  if @unread - @stretch_first > gap {
+    Span { first: @stretch_first, last: @unread - 1 }
+  } else {
+    none
+  }
 }
 
 pub spec fn ZoneTable.matches(self, marks: [Mark]) -> Bool {
@@ -128,18 +133,14 @@ spec fn ZoneTable.is_right_at(self, marks: [Mark], at: Int) -> Bool {
     and if not marks[at].is_answer() {
       @entries.get(@labels[at]) is some(entry)
         and entry.describes(marks)
-        and entry.start <= at < entry.end
-        and every other in entry.start..entry.end { @labels[other] == @labels[at] }
+        and entry.zone.holds(at)
+        and every other in entry.zone.first..=entry.zone.last { @labels[other] == @labels[at] }
     }
 }
 
 spec fn Entry.describes(self, marks: [Mark]) -> Bool {
-  is_zone(marks, @start, @end - 1)
-    and @untestable == untestable_in(marks, @start, @end)
-    and @start <= @stretch_start <= @stretch_end <= @end
-    and are_unprobed(marks, @stretch_start, @stretch_end - 1)
-}
-
-spec fn untestable_in(marks: [Mark], start: Int, end: Int) -> Int {
-  untestable_count(marks, start, end - 1)
+  is_zone(marks, @zone.first, @zone.last)
+    and @untestable == untestable_count(marks, @zone.first, @zone.last)
+    and @zone.first <= @stretch_first <= @unread <= @zone.last + 1
+    and are_unprobed(marks, @stretch_first, @unread - 1)
 }

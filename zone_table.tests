@@ -4,7 +4,7 @@ fn is_unfinished(survey: Survey, at: Size) -> Bool {
   var first = at, last = at
   while first > 0 and not survey.marks[first - 1].is_answer() { first -= 1 }
   while last + 1 < survey.marks.size and not survey.marks[last + 1].is_answer() { last += 1 }
-  survey.doubt(first, last) is :unfinished
+  survey.doubt(Span { first, last }) is :unfinished
 }
 
 // A zone that the table fails to show is unfinished would only make a search slow, which the tests

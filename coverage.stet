@@ -1,30 +1,30 @@
 // Keeps track of which items are still uncertain as outcomes arrive, without reading the whole list
-// each time as a report does.
+// each time as a report does. The answers are given as numbers.
 import ./report { Outcome, gave, is_uncertain, keeps_promise }
 import ./span { Span }
 
 // An item is settled once it lies within a run.
 pub type State = open | untestable | settled
 
-pub type Coverage<Answer: Key + Owned> {
+pub type Coverage {
   pub readonly states: List<State>,
-  runs: Map<Answer, Span> = Map(),
+  runs: Map<Size, Span> = Map(),
 
   // The states aren't kept up once this is true.
   pub readonly is_promise_broken: Bool = false,
 
   // What has been marked at each position.
-  pub readonly outcomes: ProofOnly<List<Outcome<Answer>?>>,
+  pub readonly outcomes: ProofOnly<List<Outcome<Size>?>>,
 }
   claim @outcomes.size == @states.size
   claim if @is_promise_broken { not keeps_promise(@outcomes) }
   claim if not @is_promise_broken { fit_outcomes(@states, @runs, @outcomes) }
 
-pub fn Coverage.new<Answer: Key + Copy + Owned>(outcomes: [Outcome<Answer>?]) -> Coverage<Answer> {
+pub fn Coverage.new(outcomes: [Outcome<Size>?]) -> Coverage {
   claim result.states.size == outcomes.size
   claim result.outcomes == outcomes
 
-  var coverage = Coverage<Answer> {
+  var coverage = Coverage {
     states: List.filled(outcomes.size, State.open),
     outcomes: proof_only(outcomes.map(_ => none)),
   }
@@ -41,12 +41,7 @@ pub fn Coverage.new<Answer: Key + Copy + Owned>(outcomes: [Outcome<Answer>?]) ->
 }
 
 // Marks the position that was probed, and any others that have the same item.
-pub fn Coverage.mark_item<Answer: Key + Copy + Owned>(
-  edit self,
-  probed: Size,
-  repeats: [Size],
-  outcome: Outcome<Answer>,
-) {
+pub fn Coverage.mark_item(edit self, probed: Size, repeats: [Size], outcome: Outcome<Size>) {
   proved require probed < @states.size and @outcomes[probed] is none
   proved require every at in repeats { at < @states.size and @outcomes[at] is none }
   claim @states.size == old @states.size
@@ -75,7 +70,7 @@ pub fn Coverage.mark_item<Answer: Key + Copy + Owned>(
 }
 
 // An answer that has been seen before stretches its run as far as this position.
-fn Coverage.mark<Answer: Key + Copy + Owned>(edit self, at: Size, outcome: Outcome<Answer>) {
+fn Coverage.mark(edit self, at: Size, outcome: Outcome<Size>) {
   proved require at < @states.size and (@outcomes[at] is none or @outcomes[at] == outcome)
   claim @states.size == old @states.size
   claim @outcomes == (old @outcomes).with_item_at(at, some(outcome))
@@ -86,7 +81,7 @@ fn Coverage.mark<Answer: Key + Copy + Owned>(edit self, at: Size, outcome: Outco
   @outcomes = proof_only(@outcomes.with_item_at(at, some(outcome)))
   if @is_promise_broken { return }
   :answer(answer) = outcome else {
-    rule_out(edit @states, at)
+    if @states[at] is :open { @states[at] = :untestable }
     return
   }
 
@@ -98,14 +93,6 @@ fn Coverage.mark<Answer: Key + Copy + Owned>(edit self, at: Size, outcome: Outco
 
   @runs[answer] = run
   @is_promise_broken = not settle(edit @states, start, end)
-}
-
-// The states are indexed in these two functions, since claims can't rule out a panic in generic
-// code.
-fn rule_out(edit states: List<State>, at: Size) {
-  proved require at < states.size
-
-  if states[at] is :open { states[at] = :untestable }
 }
 
 // Returns false if another run is in the way.
@@ -129,22 +116,18 @@ fn settle(edit states: List<State>, start: Int, end: Int) -> Bool {
 }
 
 // Until the promise is seen to be broken, the open items are exactly the uncertain ones.
-pub proof fn states_are_right<Answer: Key + Owned>(coverage: Coverage<Answer>) {
+pub proof fn states_are_right(coverage: Coverage) {
   claim coverage.is_promise_broken == not keeps_promise(coverage.outcomes)
   claim if not coverage.is_promise_broken {
     every at, state in coverage.states { (state is :open) == is_uncertain(coverage.outcomes, at) }
   }
 }
 
-pub spec fn unprobed<Answer>(outcomes: [Outcome<Answer>?]) -> Int {
+pub spec fn unprobed(outcomes: [Outcome<Size>?]) -> Int {
   outcomes.count(outcome => outcome is none)
 }
 
-spec fn fit_outcomes<Answer: Key>(
-  states: [State],
-  runs: Map<Answer, Span>,
-  outcomes: [Outcome<Answer>?],
-) -> Bool {
+spec fn fit_outcomes(states: [State], runs: Map<Size, Span>, outcomes: [Outcome<Size>?]) -> Bool {
   opaque
   states.size == outcomes.size
     and (every answer, run in runs {

@@ -121,7 +121,7 @@ pub fn find_runs<Item: Key + Copy + Owned, Answer: Key + Copy + Owned, E>(
   var numbering = Numbering<Answer>()
   numbered_goal = numbering.number_goal(goal)
   at_first = numbering.number_known(items, repeats.firsts, known)
-  var coverage = Coverage<Size>.new(at_first), left = budget
+  var coverage = Coverage.new(at_first), left = budget
   suspected = positions_to_try(items, suspects)
   known_before = count_known(items, known)
   var planner = Planner.new(coverage.states, suspected)

@@ -1,7 +1,5 @@
 // What a caller asks of a search, and which of the answers that they want have turned up.
-import ./focus { Focus }
 import ./report { Outcome, gave }
-import ./span { Span }
 import ./survey { Doubt, Mark, Survey, doubt_by_rule, is_zone }
 
 // Says when a search has found enough. Each part may be left out.
@@ -35,62 +33,31 @@ pub fn Wishlist.new<Answer: Key + Copy + Owned>(
   wishlist
 }
 
-// Takes note of a probe's outcome, and passes it on to the focus. Returns the items that were
-// skipped and may now be needed. `before` and `after` are the list's outcomes around that probe.
-pub fn Wishlist.record<Answer: Key + Copy + Owned>(
-  edit self,
-  edit focus: Focus,
-  probed: Size,
-  repeats: [Size],
-  outcome: Outcome<Answer>,
-  goal: ProofOnly<Goal<Answer>>,
-  before: ProofOnly<List<Outcome<Answer>?>>,
-  after: ProofOnly<List<Outcome<Answer>?>>,
-) -> Span? {
-  proved require reflect_outcomes(self, focus.survey, before, goal)
-  proved require probed < before.size and before[probed] is none
-  proved require every at in repeats { at < before.size and before[at] is none }
-  proved require after.size == before.size and every at, marked in after {
-    marked == if at == probed or repeats.has(at) { some(outcome) } else { before[at] }
-  }
-
-  claim reflect_outcomes(self, focus.survey, after, goal) and focus.survey.marks.size == after.size
-  claim focus.reopens_only(old focus, result)
-
-  reopened = focus.mark_item(probed, repeats, @mark_of(outcome))
-  @cross_off(outcome)
-  proof complete_if_all_found(self, goal.wanted, after)
-  if @is_complete() { focus.drop_unwanted() }
-  reopened
-}
-
-fn Wishlist.cross_off(edit self, outcome: Outcome<Answer>) {
+pub fn Wishlist.cross_off(edit self, outcome: Outcome<Answer>) {
   if outcome is :answer(answer) { _ = @missing.swap_remove(answer) }
 }
 
 // If no answer was named, there may always be another to find.
-fn Wishlist.is_complete(self) -> Bool { not @wanted.is_empty() and @missing.is_empty() }
+pub fn Wishlist.is_complete(self) -> Bool { not @wanted.is_empty() and @missing.is_empty() }
 
-fn Wishlist.mark_of(self, outcome: Outcome<Answer>) -> Mark {
+pub fn Wishlist.mark_of(self, outcome: Outcome<Answer>) -> Mark {
   :answer(answer) = outcome else return :untestable
   if @wanted.has(answer) { :wanted_answer } else { :other_answer }
 }
 
-pub fn survey_of<Answer: Key + Copy + Owned>(
-  outcomes: [Outcome<Answer>?],
-  goal: Goal<Answer>,
-) -> Survey {
-  claim is_survey_of(result, outcomes, goal)
+// The wishlist has to be that of this goal and these outcomes.
+pub fn Wishlist.survey(self, outcomes: [Outcome<Answer>?], goal: Goal<Answer>) -> Survey {
+  proved require @is_up_to_date(goal.wanted, outcomes)
+  claim is_survey_of(result, outcomes, goal) and reflect_outcomes(self, result, outcomes, goal)
 
-  wishlist = Wishlist<Answer>.new(goal.wanted, outcomes)
-  proof complete_if_all_found(wishlist, goal.wanted, outcomes)
+  proof complete_if_all_found(self, goal.wanted, outcomes)
   Survey {
     marks: outcomes.map(outcome => if outcome is some(known) {
-      wishlist.mark_of(known)
+      @mark_of(known)
     } else {
       :unprobed
     }),
-    has_all_wanted: wishlist.is_complete(),
+    has_all_wanted: @is_complete(),
     width: goal.width,
     gap: goal.gap,
   }
@@ -190,7 +157,7 @@ pub proof fn survey_is_right<Answer: Key + Owned>(
   claim every at: Int { survey.needs(at) == is_needed(outcomes, goal, at) }
 }
 
-proof fn complete_if_all_found<Answer: Key + Owned>(
+pub proof fn complete_if_all_found<Answer: Key + Owned>(
   wishlist: Wishlist<Answer>,
   wanted: [Answer],
   outcomes: [Outcome<Answer>?],

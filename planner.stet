@@ -3,13 +3,11 @@
 // The items that are still worth probing form spans. Each probe splits one span in two, and a span
 // is dropped once a run covers it, its zone meets the goal, or nothing in it is affordable.
 // The caller's suspects are probed after the ends of the list, and before any other span.
-import ./budget { Budget }
-import ./cost_groups { CostGroups }
 import ./coverage { State }
-import ./focus { Focus }
 import ./pricing { best_item }
+import ./progress { Progress }
 import ./span { Span, span_at }
-import ./turns { KnownCount, Queue, Turns, any_holds, is_enclosed, width }
+import ./turns { Queue, Turns, any_holds, width }
 
 // The position to probe, and the span that it splits. A suspect has none, as its span stays queued.
 pub type Pick { pub readonly at: Size, pub readonly span: Span? }
@@ -54,88 +52,47 @@ pub fn Planner.new(states: [State], suspected: [Size]) -> Planner {
 }
 
 // Returns none when the search is over. Otherwise, pass the pick to `record` before asking again.
-pub fn Planner.next(
-  edit self,
-  states: [State],
-  costs: [Size],
-  untestable_costs: CostGroups,
-  known_count: KnownCount,
-  budget: Budget,
-  edit focus: Focus,
-) -> Pick? {
-  proved require states.size == @item_count and costs.size == @item_count
+pub fn Planner.next(edit self, edit progress: Progress) -> Pick? {
+  proved require progress.item_count() == @item_count and not progress.coverage.is_promise_broken
   proved require @total_width() <= @item_count + @requeued
-  proved require focus.survey.marks.size == @item_count
-  proved require every at, state in states {
-    if state is :open { focus.survey.marks[at] is :unprobed }
-  }
-
   claim if result is some(pick) { @has_room_for(pick) }
-  claim if result is some(pick) {
-    pick.at < costs.size and budget.can_afford(costs[pick.at]) and states[pick.at] is :open
-  }
-
-  claim if result is some(pick) { focus.survey.needs(pick.at) }
-  claim focus.survey == old focus.survey
+  claim if result is some(pick) { progress.is_worth_probing(pick.at) }
+  claim progress.has_same_facts(old progress)
 
   // An open item is only dropped if it can't be afforded, or the goal allows it.
-  claim @keeps_queued(old self, result, states, costs, budget, focus, old focus)
+  claim @keeps_queued(old self, result, progress, old progress)
   claim if result is none { @total_width() == 0 }
 
   // A suspect is passed over for the same reasons as any other item. A resumed search finds that
   // they still hold, so it needs no record of which suspects have been tried.
   for _ in 0..@suspected.size + 1 {
-    invariant @keeps_queued(old self, none, states, costs, budget, focus, old focus)
+    invariant @keeps_queued(old self, none, progress, old progress)
 
     if not @is_trying_suspects { break }
     if @suspected.last() != 0 {
-      end = @next_split(
-        states,
-        costs,
-        untestable_costs,
-        known_count,
-        budget,
-        edit focus,
-        ends_only: true,
-      )
+      end = @next_split(edit progress, ends_only: true)
       if end is some(pick) { return pick }
     }
 
     at = @suspected.pop() else {
       // The spans and verdicts that the suspects left could change the order, from a new search's.
       @is_trying_suspects = false
-      @restart(states)
-      focus.forget_zones()
+      @restart(progress.coverage.states)
+      progress.forget_zones()
       break
     }
 
-    if states[at] is :open and budget.can_afford(costs[at]) and not focus.skips_suspect(at) {
-      return Pick { at, span: none }
-    }
+    if progress.admits_suspect(at) { return Pick { at, span: none } }
   }
 
-  @next_split(states, costs, untestable_costs, known_count, budget, edit focus, ends_only: false)
+  @next_split(edit progress, ends_only: false)
 }
 
 // Picks from the first span that has an item to probe. With `ends_only`, it stops at one that
 // doesn't reach an end of the list.
-fn Planner.next_split(
-  edit self,
-  states: [State],
-  costs: [Size],
-  untestable_costs: CostGroups,
-  known_count: KnownCount,
-  budget: Budget,
-  edit focus: Focus,
-  ends_only: Bool,
-) -> Pick? {
-  proved require states.size == @item_count and costs.size == @item_count
+fn Planner.next_split(edit self, edit progress: Progress, ends_only: Bool) -> Pick? {
+  proved require progress.item_count() == @item_count and not progress.coverage.is_promise_broken
   proved require @total_width() <= @item_count + @requeued
-  proved require focus.survey.marks.size == @item_count
-  proved require every at, state in states {
-    if state is :open { focus.survey.marks[at] is :unprobed }
-  }
-
   claim @item_count == old @item_count
   claim if result is some(pick) {
     @has_room_for(pick)
@@ -143,13 +100,9 @@ fn Planner.next_split(
     @total_width() <= @item_count + @requeued
   }
 
-  claim if result is some(pick) {
-    pick.at < costs.size and budget.can_afford(costs[pick.at]) and states[pick.at] is :open
-  }
-
-  claim if result is some(pick) { focus.survey.needs(pick.at) }
-  claim focus.survey == old focus.survey
-  claim @keeps_queued(old self, result, states, costs, budget, focus, old focus)
+  claim if result is some(pick) { progress.is_worth_probing(pick.at) }
+  claim progress.has_same_facts(old progress)
+  claim @keeps_queued(old self, result, progress, old progress)
   claim if result is none and not ends_only { @total_width() == 0 }
 
   // Each pass drops at least one item from the spans, so the passes never run out early. With a
@@ -158,47 +111,34 @@ fn Planner.next_split(
     invariant @total_width() <= @item_count + @requeued - pass
 
     // A span is only dropped if nothing in it can still be probed.
-    invariant @keeps_queued(old self, none, states, costs, budget, focus, old focus)
+    invariant @keeps_queued(old self, none, progress, old progress)
 
     if not @turns.is_end_next() {
       if ends_only { break }
-      @review_zones(states, costs, budget, edit focus)
+      @review_zones(edit progress)
     }
 
-    span = @turns.pop(@turns.next_queue(known_count)) else break
-    if not is_open(span, states) {
-      @add_open_spans(states, span.first, span.last + 1)
+    span = @turns.pop(@turns.next_queue(progress.known_count)) else break
+    if not is_open(span, progress.coverage.states) {
+      @add_open_spans(progress.coverage.states, span.first, span.last + 1)
       continue
     }
 
-    if focus.skips(span) { continue }
-    if best_item(span, is_enclosed(span, states), costs, untestable_costs, budget) is some(at) {
-      return Pick { at, span }
-    }
+    if not progress.has_work_in(span) { continue }
+    return Pick { at: try best_item(span, progress), span }
   }
 
   none
 }
 
 // Drops the zones that have nothing left to probe, since the turns depend on how many there are.
-fn Planner.review_zones(
-  edit self,
-  states: [State],
-  costs: [Size],
-  budget: Budget,
-  edit focus: Focus,
-) {
-  proved require states.size == @item_count and costs.size == @item_count
-  proved require focus.survey.marks.size == @item_count
-  proved require every at, state in states {
-    if state is :open { focus.survey.marks[at] is :unprobed }
-  }
-
+fn Planner.review_zones(edit self, edit progress: Progress) {
+  proved require progress.item_count() == @item_count and not progress.coverage.is_promise_broken
   claim @item_count == old @item_count and @total_width() <= (old self).total_width()
-  claim focus.survey == old focus.survey
-  claim @keeps_queued(old self, none, states, costs, budget, focus, old focus)
+  claim progress.has_same_facts(old progress)
+  claim @keeps_queued(old self, none, progress, old progress)
 
-  if focus.survey.has_all_wanted and not @had_all_wanted {
+  if progress.focus.survey.has_all_wanted and not @had_all_wanted {
     @had_all_wanted = true
     @turns.ask_to_review_all()
   }
@@ -206,15 +146,15 @@ fn Planner.review_zones(
   // Only cutting up a span can call for another pass, and that drops at least one item.
   for _ in 0..@item_count + @requeued {
     if not @turns.has_patchy_zones() { break }
-    _ = @review_queue(:clear, states, costs, budget, edit focus)
-    firsts = @turns.take_reviews(budget)
+    _ = @review_queue(:clear, edit progress)
+    firsts = @turns.take_reviews(progress.budget_left)
     if firsts.is_empty() { break }
 
     for queue in firsts.flat_map(first => [Queue.exposed(first), :enclosed(first)]) {
-      invariant @keeps_queued(old self, none, states, costs, budget, focus, old focus)
+      invariant @keeps_queued(old self, none, progress, old progress)
 
-      least = @review_queue(queue, states, costs, budget, edit focus) else continue
-      if budget is :cost(_) and queue is :exposed(first) | :enclosed(first) {
+      least = @review_queue(queue, edit progress) else continue
+      if progress.budget_left is :cost(_) and queue is :exposed(first) | :enclosed(first) {
         @turns.review_once_unaffordable(first, least)
       }
     }
@@ -222,39 +162,23 @@ fn Planner.review_zones(
 }
 
 // Drops spans until the queue's next one has an item to probe, and returns the least cost in that.
-fn Planner.review_queue(
-  edit self,
-  queue: Queue,
-  states: [State],
-  costs: [Size],
-  budget: Budget,
-  edit focus: Focus,
-) -> Size? {
-  proved require states.size == @item_count and costs.size == @item_count
-  proved require focus.survey.marks.size == @item_count
-  proved require every at, state in states {
-    if state is :open { focus.survey.marks[at] is :unprobed }
-  }
-
+fn Planner.review_queue(edit self, queue: Queue, edit progress: Progress) -> Size? {
+  proved require progress.item_count() == @item_count and not progress.coverage.is_promise_broken
   claim @item_count == old @item_count and @requeued == old @requeued
   claim @total_width() <= (old self).total_width()
-  claim focus.survey == old focus.survey
-  claim @keeps_queued(old self, none, states, costs, budget, focus, old focus)
+  claim progress.has_same_facts(old progress)
+  claim @keeps_queued(old self, none, progress, old progress)
 
   // As in `next_split`, each pass drops at least one item from the spans.
   for _ in 0..@item_count + @requeued {
     span = try @turns.peek(queue)
-    if not is_open(span, states) {
+    if not is_open(span, progress.coverage.states) {
       _ = @turns.pop(queue)
-      @add_open_spans(states, span.first, span.last + 1)
+      @add_open_spans(progress.coverage.states, span.first, span.last + 1)
       continue
     }
 
-    if not focus.skips(span) {
-      least = costs[span.first..span.last + 1].min()
-      if least is some(cost) and budget.can_afford(cost) { return least }
-    }
-
+    if progress.has_work_in(span) { return progress.costs[span.first..span.last + 1].min() }
     _ = @turns.pop(queue)
   }
 
@@ -262,7 +186,8 @@ fn Planner.review_queue(
 }
 
 // Call this once the states show the pick's outcome. `repeats` are the positions of its item.
-pub fn Planner.record(edit self, states: [State], pick: Pick, repeats: [Size], focus: Focus) {
+pub fn Planner.record(edit self, progress: Progress, pick: Pick, repeats: [Size]) {
+  spec states = progress.coverage.states
   proved require @has_room_for(pick) and states.size == @item_count
   proved require pick.at < states.size and every at in repeats { at < states.size }
   claim @item_count == old @item_count and @total_width() <= @item_count + @requeued
@@ -272,17 +197,20 @@ pub fn Planner.record(edit self, states: [State], pick: Pick, repeats: [Size], f
 
   // All the spans are queued afresh after the last suspect.
   span = pick.span else return
-  @update_zone(states, pick.at)
-  @add_open_spans(states, span.first, span.last + 1)
+  @update_zone(progress.coverage.states, pick.at)
+  @add_open_spans(progress.coverage.states, span.first, span.last + 1)
 
   for at in repeats {
     if span.first <= at <= span.last { continue }
-    @update_zone(states, at)
+    @update_zone(progress.coverage.states, at)
 
     // Cutting up this position's span can't wait, as its parts may give a zone a turn. In a zone
     // that's skipped they can't, and finding that out again would mean reading all of it.
-    if states[at] is :untestable and not focus.has_skipped(at) {
-      @requeue(states, span_at(at).widened(states, state => state is not :open))
+    if progress.coverage.states[at] is :untestable and not progress.focus.has_skipped(at) {
+      @requeue(
+        progress.coverage.states,
+        span_at(at).widened(progress.coverage.states, state => state is not :open),
+      )
     }
   }
 }
@@ -415,17 +343,11 @@ pub spec fn Planner.keeps_queued(
   self,
   before: Planner,
   pick: Pick?,
-  states: [State],
-  costs: [Size],
-  budget: Budget,
-  focus: Focus,
-  focus_before: Focus,
+  progress: Progress,
+  earlier: Progress,
 ) -> Bool {
-  costs.size == states.size and every at, state in states {
-    if state is :open
-        and budget.can_afford(costs[at])
-        and not focus.is_skipped(at)
-        and (before.is_queued(at) or focus_before.is_skipped(at)) {
+  every at: Int {
+    if progress.is_pending(at) and (before.is_queued(at) or not earlier.is_pending(at)) {
       @is_queued(at) or (pick is some(picked) and picked.holds(at))
     }
   }

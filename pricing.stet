@@ -1,29 +1,26 @@
 // Says which item of a span is the best one to probe, for what it costs.
-import ./budget { Budget }
-import ./cost_groups { CostGroups }
+import ./progress { Progress }
 import ./ranks { scramble }
 import ./span { Span }
+import ./turns { is_enclosed }
 
 // Returns the best item in the span that the budget can afford, if there is one. At an end of the
 // list that's the outermost, however much it costs, since no other probe can vouch for it.
-pub fn best_item(
-  span: Span,
-  is_between_untestable: Bool,
-  costs: [Size],
-  untestable_costs: CostGroups,
-  budget: Budget,
-) -> Size? {
-  require span.last < costs.size
+pub fn best_item(span: Span, progress: Progress) -> Size? {
+  require span.last < progress.item_count()
   claim if result is some(at) {
-    span.first <= at <= span.last and budget.can_afford(costs[at])
+    span.holds(at) and progress.budget_left.can_afford(progress.costs[at])
   }
 
   claim if result is none {
-    every at, cost in costs {
-      if span.first <= at <= span.last { not budget.can_afford(cost) }
+    every at, cost in progress.costs {
+      if span.holds(at) { not progress.budget_left.can_afford(cost) }
     }
   }
 
+  costs = progress.costs[..]
+  budget = progress.budget_left
+  untestable_costs = progress.untestable_costs
   if span.first == 0 {
     return costs[..span.last + 1].find_where(cost => budget.can_afford(cost))
   }
@@ -34,6 +31,7 @@ pub fn best_item(
 
   // The cheap items may be the untestable ones, and favoring them would then probe every one. So in
   // an enclosed span, an item that costs about the same as an untestable one counts as the dearest.
+  is_between_untestable = is_enclosed(span, progress.coverage.states)
   dearest = if is_between_untestable { costs[span.first..span.last + 1].max() } else { none }
   (extra_below, extra_above) = if is_between_untestable { padding(span) } else { (0, 0) }
   var best: Size? = none, best_price = (0.0, 0)

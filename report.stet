@@ -2,7 +2,7 @@
 // mistake in choosing them can waste probes, but can't make a report false.
 //
 // `outcomes` has an entry for each item, which is none if that item hasn't been probed.
-import ./goal { Goal, doubt_of, is_needed, marks_of, survey_of }
+import ./goal { Goal, Wishlist, doubt_of, is_needed, marks_of }
 import ./span { Span }
 import ./survey { Doubt, Survey, is_zone }
 
@@ -60,7 +60,8 @@ pub fn summarize<Answer: Key + Copy + Owned>(
   }
 
   runs = runs_in(outcomes)
-  zones = zones_around(runs, outcomes, survey_of(outcomes, goal))
+  survey = Wishlist<Answer>.new(goal.wanted, outcomes).survey(outcomes, goal)
+  zones = zones_around(runs, outcomes, survey)
   Report { boundaries: boundaries_between(runs), zones, runs }
 }
 

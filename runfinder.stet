@@ -5,14 +5,11 @@ pub module
 must not panic
 
 import ./budget as budgets
-import ./cost_groups { CostGroups }
-import ./coverage { Coverage, states_are_right, unprobed }
-import ./focus { Focus, skipped_is_not_needed }
-import ./goal as goals {
-  Wishlist, reflect_outcomes, doubt_of, is_needed, survey_is_right, survey_of,
-}
+import ./coverage { unprobed }
+import ./goal as goals { doubt_of, is_needed }
 import ./numbering { Numbering, numbers_keep_up, numbers_say_the_same }
 import ./planner { Planner }
+import ./progress { Progress, progress_is_right }
 import ./repeats { Repeats }
 import ./report
 import ./survey
@@ -121,105 +118,77 @@ pub fn find_runs<Item: Key + Copy + Owned, Answer: Key + Copy + Owned, E>(
   var numbering = Numbering<Answer>()
   numbered_goal = numbering.number_goal(goal)
   at_first = numbering.number_known(items, repeats.firsts, known)
-  var coverage = Coverage.new(at_first), left = budget
-  suspected = positions_to_try(items, suspects)
-  known_before = count_known(items, known)
-  var planner = Planner.new(coverage.states, suspected)
-  var untestable_costs = costs_of_untestable(items, known, costs)
-  var wishlist = Wishlist<Size>.new(numbered_goal.wanted, at_first)
-  var focus = Focus.new(survey_of(at_first, numbered_goal))
+  var progress = Progress.new(at_first, repeats.firsts, costs, budget, numbered_goal)
+  var planner = Planner.new(progress.coverage.states, positions_to_try(items, suspects))
 
   // Each pass probes a new item, so the passes never run out early. With a `while`, `stet add`
   // would warn that the loop may not end.
   for pass in 0..items.size {
-    invariant unprobed(coverage.outcomes) <= items.size - pass
-    invariant coverage.states.size == items.size and planner.item_count == items.size
+    invariant unprobed(progress.coverage.outcomes) <= items.size - pass
+    invariant progress.coverage.states.size == items.size and planner.item_count == items.size
     invariant planner.total_width() <= items.size + planner.requeued
-    invariant numbering.are_outcomes(coverage.outcomes, outcomes_of(items, known))
+    invariant numbering.are_outcomes(progress.coverage.outcomes, outcomes_of(items, known))
     invariant numbering.is_goal(numbered_goal, goal)
     invariant every item, outcome in old known { known.get(item) == outcome }
     invariant every item: Item { known.has(item) or ask<Item>(item) never called }
     invariant ask never failed
-    invariant every at, state in coverage.states {
-      if not coverage.is_promise_broken and state is :open and left.can_afford(costs[at]) {
-        planner.is_queued(at) or focus.is_skipped(at)
+    invariant progress.costs == items.map(cost) and progress.goal == numbered_goal
+    invariant every at: Int {
+      if not progress.coverage.is_promise_broken and progress.is_pending(at) {
+        planner.is_queued(at)
       }
     }
 
     // This follows from the numbering, but the proofs in proved.stet need it spelled out.
-    invariant coverage.outcomes.size == items.size
-      and every at, item in items { known.has(item) == (coverage.outcomes[at] is not none) }
-
-    // The focus judges each zone as a report would now.
-    invariant reflect_outcomes(wishlist, focus.survey, coverage.outcomes, numbered_goal)
+    invariant progress.coverage.outcomes.size == items.size and every at, item in items {
+      known.has(item) == (progress.coverage.outcomes[at] is not none)
+    }
 
     invariant match budget {
-      :unlimited => left is :unlimited
-      :probes(limit) => left is :probes(rest) and rest + ask.calls.size == limit
-      :cost(limit) => left is :cost(rest)
+      :unlimited => progress.budget_left is :unlimited
+      :probes(limit) => progress.budget_left is :probes(rest) and rest + ask.calls.size == limit
+      :cost(limit) => progress.budget_left is :cost(rest)
         and rest + total_cost(known, cost) == limit + total_cost(old known, cost)
     }
 
-    if coverage.is_promise_broken { break }
-    proof states_are_right(coverage)
-    proof survey_is_right(wishlist, focus.survey, coverage.outcomes, numbered_goal)
+    if progress.coverage.is_promise_broken { break }
+    proof progress_is_right(progress)
     proof numbers_say_the_same(
       numbering,
-      coverage.outcomes,
+      progress.coverage.outcomes,
       numbered_goal,
       outcomes_of(items, known),
       goal,
     )
-    pick = planner.next(
-      coverage.states,
-      costs,
-      untestable_costs,
-      known_before + pass,
-      left,
-      edit focus,
-    ) else break
+    pick = planner.next(edit progress) else break
 
     item = items[pick.at]
     prove not known.has(item)
-    left.spend(costs[pick.at])
     outcome = ask(item, probe, proof_only(known))
     spec numbering_before = numbering
     spec outcomes_before = outcomes_of(items, known)
     numbered = numbering.number_outcome(outcome)
     known[item] = outcome
 
-    if numbered is :untestable { untestable_costs.add(costs[pick.at]) }
     positions = repeats.positions_of(pick.at)
-    before = coverage.outcomes
-    coverage.mark_item(pick.at, positions, numbered)
+    spec before = progress.coverage.outcomes
+    reopened = progress.record(pick.at, positions, numbered)
     proof numbers_keep_up(
       numbering_before,
       before,
       outcomes_before,
       numbering,
-      coverage.outcomes,
+      progress.coverage.outcomes,
       outcomes_of(items, known),
     )
-    planner.record(coverage.states, pick, positions, focus)
-
-    reopened = wishlist.record(
-      edit focus,
-      pick.at,
-      positions,
-      numbered,
-      proof_only(numbered_goal),
-      before,
-      coverage.outcomes,
-    )
-    if reopened is some(span) { planner.requeue(coverage.states, span) }
+    planner.record(progress, pick, positions)
+    if reopened is some(span) { planner.requeue(progress.coverage.states, span) }
   }
 
-  proof states_are_right(coverage)
-  proof survey_is_right(wishlist, focus.survey, coverage.outcomes, numbered_goal)
-  proof skipped_is_not_needed(focus)
+  proof progress_is_right(progress)
   proof numbers_say_the_same(
     numbering,
-    coverage.outcomes,
+    progress.coverage.outcomes,
     numbered_goal,
     outcomes_of(items, known),
     goal,
@@ -240,30 +209,6 @@ fn ask<Item: Key, Answer, E>(
   _known: ProofOnly<Known<Item, Answer>>,
 ) -> Outcome<Answer> fails E {
   probe(item)
-}
-
-// An item that's listed twice took one probe, so it counts once.
-fn count_known<Item: Key + Copy + Owned, Answer>(
-  items: [Item],
-  known: Known<Item, Answer>,
-) -> Size {
-  Set.of(items.filter(item => known.has(item))).size
-}
-
-// Those that a run has since covered count too, as they do in a search that never stopped.
-fn costs_of_untestable<Item: Key, Answer>(
-  items: [Item],
-  known: Known<Item, Answer>,
-  costs: [Size],
-) -> CostGroups {
-  require items.size <= costs.size
-
-  var groups = CostGroups()
-  for at, item in items {
-    if known.get(item) is some(:untestable) { groups.add(costs[at]) }
-  }
-
-  groups
 }
 
 spec fn outcomes_of<Item: Key, Answer: Copy + Owned>(

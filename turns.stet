@@ -16,9 +16,6 @@ import ./zone_set { ZoneSet }
 // on both sides of it are untestable. The clear zones share a queue with the ends of the list.
 pub type Queue = clear | exposed(Size) | enclosed(Size)
 
-// How many of the list's items are known, counting a repeated one once.
-pub type KnownCount = Int where it >= 0
-
 // The zone that starts at `first` has an item to probe while the budget can afford this cost.
 type Need { cost: Size, first: Size }
 
@@ -72,7 +69,7 @@ pub fn Turns.push(edit self, span: Span, states: [State]) {
 
 // Returns the queue that the next probe comes from. After the ends, the clear zones get every other
 // probe, and the patchy ones share the rest in the order of the list.
-pub fn Turns.next_queue(self, known_count: KnownCount) -> Queue {
+pub fn Turns.next_queue(self, known_count: Size) -> Queue {
   claim @peek(result) is not none or @total_width() == 0
 
   has_clear = @queues.has(:clear)

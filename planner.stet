@@ -6,8 +6,9 @@
 import ./coverage { State }
 import ./pricing { best_item }
 import ./progress { Progress }
+import ./queueing { queue_open_items, queue_whole_list, update_zone }
 import ./span { Span, span_at }
-import ./turns { Queue, Turns, any_holds, width }
+import ./turns { Queue, Turns, width }
 
 // The position to probe, and the span that it splits. A suspect has none, as its span stays queued.
 pub type Pick { pub readonly at: Size, pub readonly span: Span? }
@@ -47,7 +48,7 @@ pub fn Planner.new(states: [State], suspected: [Size]) -> Planner {
     is_trying_suspects: not suspected.is_empty(),
   }
 
-  planner.add_open_spans(states, 0, states.size)
+  queue_whole_list(edit planner.turns, states)
   planner
 }
 
@@ -120,7 +121,7 @@ fn Planner.next_split(edit self, edit progress: Progress, ends_only: Bool) -> Pi
 
     span = @turns.pop(@turns.next_queue(progress.known_count)) else break
     if not is_open(span, progress.coverage.states) {
-      @add_open_spans(progress.coverage.states, span.first, span.last + 1)
+      queue_open_items(edit @turns, progress.coverage.states, span)
       continue
     }
 
@@ -174,7 +175,7 @@ fn Planner.review_queue(edit self, queue: Queue, edit progress: Progress) -> Siz
     span = try @turns.peek(queue)
     if not is_open(span, progress.coverage.states) {
       _ = @turns.pop(queue)
-      @add_open_spans(progress.coverage.states, span.first, span.last + 1)
+      queue_open_items(edit @turns, progress.coverage.states, span)
       continue
     }
 
@@ -197,12 +198,12 @@ pub fn Planner.record(edit self, progress: Progress, pick: Pick, repeats: [Size]
 
   // All the spans are queued afresh after the last suspect.
   span = pick.span else return
-  @update_zone(progress.coverage.states, pick.at)
-  @add_open_spans(progress.coverage.states, span.first, span.last + 1)
+  update_zone(edit @turns, progress.coverage.states, pick.at)
+  queue_open_items(edit @turns, progress.coverage.states, span)
 
   for at in repeats {
     if span.first <= at <= span.last { continue }
-    @update_zone(progress.coverage.states, at)
+    update_zone(edit @turns, progress.coverage.states, at)
 
     // Cutting up this position's span can't wait, as its parts may give a zone a turn. In a zone
     // that's skipped they can't, and finding that out again would mean reading all of it.
@@ -212,36 +213,6 @@ pub fn Planner.record(edit self, progress: Progress, pick: Pick, repeats: [Size]
         span_at(at).widened(progress.coverage.states, state => state is not :open),
       )
     }
-  }
-}
-
-// Call this when a position gets an outcome. An answer splits its zone, and an untestable item may
-// finish it.
-fn Planner.update_zone(edit self, states: [State], at: Size) {
-  proved require at < states.size and states.size == @item_count
-  claim @total_width() <= (old self).total_width()
-  claim every other, state in states {
-    if state is :open and (old self).is_queued(other) { @is_queued(other) }
-  }
-
-  zone = @turns.zones.zone_at(at) else return
-
-  // A position stays open if the promise was seen to be broken before it was marked.
-  if states[at] is not :settled {
-    @turns.ask_for_review(zone.first)
-    return
-  }
-
-  spans = @turns.pop_all(:exposed(zone.first)) + @turns.pop_all(:enclosed(zone.first))
-  for done, span in spans {
-    invariant @total_width() + spans[done..].sum(width) <= (old self).total_width()
-    invariant every other, state in states {
-      if state is :open and (old self).is_queued(other) {
-        @is_queued(other) or any_holds(spans[done..], other)
-      }
-    }
-
-    @add_open_spans(states, span.first, span.last + 1)
   }
 }
 
@@ -260,7 +231,7 @@ pub fn Planner.requeue(edit self, states: [State], span: Span) {
   requeued = @requeued + span.last - span.first + 1
   if requeued <= @item_count {
     @requeued = requeued
-    @add_open_spans(states, span.first, span.last + 1)
+    queue_open_items(edit @turns, states, span)
   } else {
     @restart(states)
   }
@@ -276,45 +247,7 @@ fn Planner.restart(edit self, states: [State]) {
 
   @turns = Turns(@item_count)
   @requeued = 0
-  @add_open_spans(states, 0, states.size)
-}
-
-// Adds a span for each stretch of open items in start..end.
-fn Planner.add_open_spans(edit self, states: [State], start: Size, end: Size) {
-  require start <= end <= states.size and states.size == @item_count
-  claim every at, state in states {
-    if state is :open and ((old self).is_queued(at) or start <= at < end) { @is_queued(at) }
-  }
-
-  claim @total_width() == (old self).total_width() + open_count(states[start..end])
-
-  var first = start
-  for at in start..end {
-    invariant @total_width() + at - first
-      == (old self).total_width() + open_count(states[start..at])
-    invariant every other, state in states {
-      if state is :open and ((old self).is_queued(other) or start <= other < first) {
-        @is_queued(other)
-      }
-    }
-
-    if states[at] is :open { continue }
-    @add_span(states, first, at)
-    first = at + 1
-  }
-
-  @add_span(states, first, end)
-}
-
-fn Planner.add_span(edit self, states: [State], start: Size, end: Size) {
-  require end <= states.size and states.size == @item_count
-  claim every at: Int {
-    @is_queued(at) == ((old self).is_queued(at) or start <= at < end)
-  }
-
-  claim @total_width() == (old self).total_width() + max(end - start, 0)
-
-  if start < end { @turns.push(Span { first: start, last: end - 1 }, states) }
+  queue_whole_list(edit @turns, states)
 }
 
 fn is_open(span: Span, states: [State]) -> Bool {
@@ -356,5 +289,3 @@ pub spec fn Planner.keeps_queued(
 pub spec fn Pick.holds(self, at: Int) -> Bool {
   @span is some(span) and span.first <= at <= span.last
 }
-
-spec fn open_count(states: [State]) -> Int { states.count(state => state is :open) }

@@ -126,18 +126,13 @@ pub fn find_runs<Item: Key + Copy + Owned, Answer: Key + Copy + Owned, E>(
   for pass in 0..items.size {
     invariant unprobed(progress.coverage.outcomes) <= items.size - pass
     invariant progress.coverage.states.size == items.size and planner.item_count == items.size
-    invariant planner.total_width() <= items.size + planner.requeued
     invariant numbering.are_outcomes(progress.coverage.outcomes, outcomes_of(items, known))
     invariant numbering.is_goal(numbered_goal, goal)
     invariant every item, outcome in old known { known.get(item) == outcome }
     invariant every item: Item { known.has(item) or ask<Item>(item) never called }
     invariant ask never failed
     invariant progress.costs == items.map(cost) and progress.goal == numbered_goal
-    invariant every at: Int {
-      if not progress.coverage.is_promise_broken and progress.is_pending(at) {
-        planner.is_queued(at)
-      }
-    }
+    invariant progress.coverage.is_promise_broken or planner.has_all_work(progress)
 
     // This follows from the numbering, but the proofs in proved.stet need it spelled out.
     invariant progress.coverage.outcomes.size == items.size and every at, item in items {
@@ -160,9 +155,9 @@ pub fn find_runs<Item: Key + Copy + Owned, Answer: Key + Copy + Owned, E>(
       outcomes_of(items, known),
       goal,
     )
-    pick = planner.next(edit progress) else break
+    picked = planner.next(edit progress) else break
 
-    item = items[pick.at]
+    item = items[picked]
     prove not known.has(item)
     outcome = ask(item, probe, proof_only(known))
     spec numbering_before = numbering
@@ -170,9 +165,9 @@ pub fn find_runs<Item: Key + Copy + Owned, Answer: Key + Copy + Owned, E>(
     numbered = numbering.number_outcome(outcome)
     known[item] = outcome
 
-    positions = repeats.positions_of(pick.at)
+    positions = repeats.positions_of(picked)
     spec before = progress.coverage.outcomes
-    reopened = progress.record(pick.at, positions, numbered)
+    reopened = progress.record(picked, positions, numbered)
     proof numbers_keep_up(
       numbering_before,
       before,
@@ -181,7 +176,7 @@ pub fn find_runs<Item: Key + Copy + Owned, Answer: Key + Copy + Owned, E>(
       progress.coverage.outcomes,
       outcomes_of(items, known),
     )
-    planner.record(progress, pick, positions)
+    planner.record(progress, picked, positions)
     if reopened is some(span) { planner.requeue(progress.coverage.states, span) }
   }
 

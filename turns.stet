@@ -72,10 +72,9 @@ pub fn Turns.push(edit self, span: Span, states: [State]) {
 pub fn Turns.next_queue(self, known_count: Size) -> Queue {
   claim @peek(result) is not none or @total_width() == 0
 
+  if not @has_patchy_zones() or @next_end() is not none { return :clear }
   has_clear = @queues.has(:clear)
-  if not @has_patchy_zones() or @is_end_next() or (has_clear and known_count % 2 == 0) {
-    return :clear
-  }
+  if has_clear and known_count % 2 == 0 { return :clear }
 
   turn = if has_clear { known_count / 2 } else { known_count }
   zone = @zones.at_rank(turn % @zones.size) else return :clear
@@ -97,9 +96,17 @@ fn Turns.queue_in_zone(self, first: Size, round: Int) -> Queue {
   if takes_enclosed { :enclosed(first) } else { :exposed(first) }
 }
 
-pub fn Turns.is_end_next(self) -> Bool {
-  @peek(:clear) is some(span) and not is_inside(span, @item_count)
+// Returns the span that's next if it reaches an end of the list, since those go before all others.
+pub fn Turns.next_end(self) -> Span? {
+  claim result is none or result == @peek(:clear)
+
+  span = try @peek(:clear)
+  if is_inside(span, @item_count) { none } else { span }
 }
+
+// The queues hold each item at most twice, so a loop that drops one on each pass needs no more
+// passes than this. With a `while`, `stet add` would warn that such a loop may not end.
+pub fn Turns.most_passes(self) -> Int { 2 * @item_count }
 
 pub fn Turns.has_patchy_zones(self) -> Bool { @zones.size > 0 }
 

@@ -21,12 +21,3 @@ pub fn Budget.spend(edit self, cost: Size) {
     :cost(left) => :cost(left - cost)
   }
 }
-
-// Whether this is what's left of `before` after one probe of this cost.
-pub spec fn Budget.follows(self, before: Budget, cost: Int) -> Bool {
-  match before {
-    :unlimited => self is :unlimited
-    :probes(count) => self is :probes(left) and left == count - 1
-    :cost(total) => self is :cost(left) and left == total - cost
-  }
-}

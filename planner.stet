@@ -3,7 +3,6 @@
 // The items that are still worth probing form spans. Each probe splits one span in two, and a span
 // is dropped once a run covers it, its zone meets the goal, or nothing in it is affordable.
 // The caller's suspects are probed after the ends of the list, and before any other span.
-import ./coverage { State }
 import ./pricing { best_item }
 import ./progress { Progress }
 import ./queueing { queue_open_items, queue_whole_list, update_zone }
@@ -17,7 +16,7 @@ pub type Planner {
   // This may hold spans whose items are no longer all open, which are cut up when they come next.
   turns: Turns,
 
-  // Whether every wanted answer had a run when the last outcome was recorded.
+  // Whether every wanted answer had a run when all the zones were last put up for review.
   had_all_wanted: Bool = false,
 
   // The total width of what has been queued again, which the queues may now hold twice.
@@ -34,21 +33,18 @@ pub type Planner {
   claim @turns.item_count == @item_count
   claim @requeued <= @item_count and @turns.total_width() <= @item_count + @requeued
 
-pub fn Planner.new(states: [State], suspected: [Size]) -> Planner {
-  proved require every at in suspected { at < states.size }
-  claim result.item_count == states.size
-  claim every at, state in states {
-    if state is :open { result.turns.holds(at) }
-  }
+pub fn Planner.new(progress: Progress, suspected: [Size]) -> Planner {
+  proved require every at in suspected { at < progress.item_count() }
+  claim progress.coverage.is_promise_broken or result.has_all_work(progress)
 
   var planner = Planner {
-    item_count: states.size,
-    turns: Turns(states.size),
+    item_count: progress.item_count(),
+    turns: Turns(progress.item_count()),
     suspected: suspected.reversed(),
     is_trying_suspects: not suspected.is_empty(),
   }
 
-  queue_whole_list(edit planner.turns, states)
+  planner.restart(progress)
   planner
 }
 
@@ -74,7 +70,7 @@ pub fn Planner.next(edit self, edit progress: Progress) -> Size? {
     at = @suspected.pop() else {
       // The spans and verdicts that the suspects left could change the order, from a new search's.
       @is_trying_suspects = false
-      @restart(progress.coverage.states)
+      @restart(progress)
       progress.forget_zones()
       break
     }
@@ -136,7 +132,7 @@ pub fn Planner.record(edit self, progress: Progress, probed: Size, repeats: [Siz
     // Cutting up this position's span can't wait, as its parts may give a zone a turn. In a zone
     // that's skipped they can't, and finding that out again would mean reading all of it.
     if states[at] is :untestable and not progress.focus.has_skipped(at) {
-      @requeue(states, span_at(at).widened(states, state => state is not :open))
+      @requeue(progress, span_at(at).widened(states, state => state is not :open))
     }
   }
 
@@ -149,10 +145,10 @@ pub fn Planner.record(edit self, progress: Progress, probed: Size, repeats: [Siz
 
 // Queues this span's open items again, in case they were dropped. Starting afresh takes a pass over
 // the whole list, so that waits until the queues could hold a whole list's worth of duplicates.
-pub fn Planner.requeue(edit self, states: [State], span: Span) {
-  proved require span.last < states.size and states.size == @item_count
+pub fn Planner.requeue(edit self, progress: Progress, span: Span) {
+  proved require span.last < @item_count and progress.item_count() == @item_count
   claim @item_count == old @item_count
-  claim every at, state in states {
+  claim every at, state in progress.coverage.states {
     if state is :open and ((old @turns).holds(at) or span.first <= at <= span.last) {
       @turns.holds(at)
     }
@@ -161,23 +157,24 @@ pub fn Planner.requeue(edit self, states: [State], span: Span) {
   requeued = @requeued + span.last - span.first + 1
   if requeued <= @item_count {
     @requeued = requeued
-    queue_open_items(edit @turns, states, span)
+    queue_open_items(edit @turns, progress.coverage.states, span)
   } else {
-    @restart(states)
+    @restart(progress)
   }
 }
 
 // Queues the spans afresh, as a new search would.
-fn Planner.restart(edit self, states: [State]) {
-  proved require states.size == @item_count
+fn Planner.restart(edit self, progress: Progress) {
+  proved require progress.item_count() == @item_count
   claim @item_count == old @item_count
-  claim every at, state in states {
+  claim every at, state in progress.coverage.states {
     if state is :open { @turns.holds(at) }
   }
 
   @turns = Turns(@item_count)
   @requeued = 0
-  queue_whole_list(edit @turns, states)
+  @had_all_wanted = progress.focus.survey.has_all_wanted
+  queue_whole_list(edit @turns, progress.coverage.states)
 }
 
 // Whether each item that the search may still have to probe is queued.

@@ -71,7 +71,7 @@ pub fn Progress.record(edit self, probed: Size, repeats: [Size], outcome: Outcom
   proved require every at in repeats { at < @costs.size and @coverage.outcomes[at] is none }
   proved require @budget_left.can_afford(@costs[probed])
   claim @costs == old @costs and @goal == old @goal
-  claim @budget_left.follows(old @budget_left, @costs[probed])
+  claim is_charged(@budget_left, old @budget_left, @costs[probed])
   claim every at, marked in @coverage.outcomes {
     marked
       == if at == probed or repeats.has(at) { some(outcome) } else { (old @coverage.outcomes)[at] }
@@ -158,6 +158,15 @@ pub spec fn Progress.has_work(self, span: Span) -> Bool {
     and every at in span.first..=span.last {
       if @budget_left.can_afford(@costs[at]) { @is_worth_probing(at) }
     }
+}
+
+// Whether `after` is what's left of `before` after one probe of this cost.
+pub spec fn is_charged(after: Budget, before: Budget, cost: Int) -> Bool {
+  match before {
+    :unlimited => after is :unlimited
+    :probes(count) => after is :probes(left) and left == count - 1
+    :cost(total) => after is :cost(left) and left == total - cost
+  }
 }
 
 // Whether the two differ in nothing but what the focus has worked out.

@@ -8,15 +8,10 @@ pub type Repeats {
   groups: Map<Size, List<Size>>,
 }
   claim are_groups_of(@groups, @firsts, @firsts.size)
+  claim every at, first in @firsts { first <= at and @firsts[first] == first }
 
 pub fn Repeats.new<Item: Key + Copy + Owned>(items: [Item]) -> Repeats {
-  claim result.firsts.size == items.size
-  claim every at, first in result.firsts { first <= at and items[first] == items[at] }
-  claim every at, item in items {
-    every other in 0..items.size {
-      if items[other] == item { result.firsts[other] == result.firsts[at] }
-    }
-  }
+  claim result.are_of(items)
 
   var firsts = List<Size>(), first_seen = Map<Item, Size>()
   firsts.reserve(items.size)
@@ -32,6 +27,7 @@ pub fn Repeats.new<Item: Key + Copy + Owned>(items: [Item]) -> Repeats {
 }
 
 fn grouped(take firsts: List<Size>) -> Repeats {
+  proved require every at, first in firsts { first <= at and firsts[first] == first }
   claim result.firsts == old firsts
 
   var groups = Map<Size, List<Size>>()
@@ -56,6 +52,23 @@ pub fn Repeats.positions_of(self, at: Size) -> [Size] {
   }
 
   @groups.get(@firsts[at]) else []
+}
+
+// Whether two positions have the same first position just when they have the same item.
+pub spec fn Repeats.are_of<Item: Key>(self, items: [Item]) -> Bool {
+  @firsts.size == items.size
+    and (every at, first in @firsts { first <= at and items[first] == items[at] })
+    and every at, item in items {
+      every other in 0..items.size {
+        if items[other] == item { @firsts[other] == @firsts[at] }
+      }
+    }
+}
+
+// Returns the list with this value at every position of the item that's at `at`.
+pub spec fn Repeats.with_value<T: Exact>(self, list: [T], at: Int, value: T) -> [T] {
+  range_list(0, list.size)
+    .map(other => if @firsts.get(other) == @firsts.get(at) { value } else { list[other] })
 }
 
 spec fn are_groups_of(groups: Map<Size, List<Size>>, firsts: [Size], end: Int) -> Bool {

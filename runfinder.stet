@@ -5,15 +5,10 @@ pub module
 must not panic
 
 import ./budget as budgets
-import ./coverage { unprobed }
 import ./goal as goals { doubt_of, is_needed }
-import ./numbering { Numbering, numbers_keep_up, numbers_say_the_same }
-import ./planner { Planner }
-import ./progress { Progress, progress_is_right }
-import ./repeats { Repeats }
 import ./report
+import ./search as searches { Search }
 import ./survey
-import ./suspects { positions_to_try }
 
 pub type Budget = budgets.Budget
 pub type Goal<Answer> = goals.Goal<Answer>
@@ -113,84 +108,32 @@ pub fn find_runs<Item: Key + Copy + Owned, Answer: Key + Copy + Owned, E>(
     report.shows_return(outcomes, broken.earlier, broken.between, broken.later)
   }
 
-  costs = items.map(cost)
-  repeats = Repeats.new(items)
-  var numbering = Numbering<Answer>()
-  numbered_goal = numbering.number_goal(goal)
-  at_first = numbering.number_known(items, repeats.firsts, known)
-  var progress = Progress.new(at_first, repeats.firsts, costs, budget, numbered_goal)
-  var planner = Planner.new(progress.coverage.states, positions_to_try(items, suspects))
+  var search = Search<Answer>.new(items, known, items.map(cost), budget, goal, suspects)
 
-  // Each pass probes a new item, so the passes never run out early. With a `while`, `stet add`
-  // would warn that the loop may not end.
-  for pass in 0..items.size {
-    invariant unprobed(progress.coverage.outcomes) <= items.size - pass
-    invariant progress.coverage.states.size == items.size and planner.item_count == items.size
-    invariant numbering.are_outcomes(progress.coverage.outcomes, outcomes_of(items, known))
-    invariant numbering.is_goal(numbered_goal, goal)
+  // Each pass but the last probes a new item, so the passes never run out. With a `while`,
+  // `stet add` would warn that the loop may not end.
+  for pass in 0..items.size + 1 {
+    invariant search.unprobed_count() <= items.size - pass
+    invariant search.outcomes == outcomes_of(items, known) and search.repeats.are_of(items)
+    invariant search.goal == goal and search.progress.costs == items.map(cost)
     invariant every item, outcome in old known { known.get(item) == outcome }
     invariant every item: Item { known.has(item) or ask<Item>(item) never called }
     invariant ask never failed
-    invariant progress.costs == items.map(cost) and progress.goal == numbered_goal
-    invariant progress.coverage.is_promise_broken or planner.has_all_work(progress)
-
-    // This follows from the numbering, but the proofs in proved.stet need it spelled out.
-    invariant progress.coverage.outcomes.size == items.size and every at, item in items {
-      known.has(item) == (progress.coverage.outcomes[at] is not none)
-    }
-
     invariant match budget {
-      :unlimited => progress.budget_left is :unlimited
-      :probes(limit) => progress.budget_left is :probes(rest) and rest + ask.calls.size == limit
-      :cost(limit) => progress.budget_left is :cost(rest)
+      :unlimited => search.progress.budget_left is :unlimited
+      :probes(limit) =>
+        search.progress.budget_left is :probes(rest) and rest + ask.calls.size == limit
+      :cost(limit) => search.progress.budget_left is :cost(rest)
         and rest + total_cost(known, cost) == limit + total_cost(old known, cost)
     }
 
-    if progress.coverage.is_promise_broken { break }
-    proof progress_is_right(progress)
-    proof numbers_say_the_same(
-      numbering,
-      progress.coverage.outcomes,
-      numbered_goal,
-      outcomes_of(items, known),
-      goal,
-    )
-    picked = planner.next(edit progress) else break
-
-    item = items[picked]
-    prove not known.has(item)
-    outcome = ask(item, probe, proof_only(known))
-    spec numbering_before = numbering
-    spec outcomes_before = outcomes_of(items, known)
-    numbered = numbering.number_outcome(outcome)
-    known[item] = outcome
-
-    positions = repeats.positions_of(picked)
-    spec before = progress.coverage.outcomes
-    reopened = progress.record(picked, positions, numbered)
-    proof numbers_keep_up(
-      numbering_before,
-      before,
-      outcomes_before,
-      numbering,
-      progress.coverage.outcomes,
-      outcomes_of(items, known),
-    )
-    planner.record(progress, picked, positions)
-    if reopened is some(span) { planner.requeue(progress.coverage.states, span) }
+    at = search.choose() else break
+    outcome = ask(items[at], probe, proof_only(known))
+    search.record(at, outcome)
+    known[items[at]] = outcome
   }
 
-  proof progress_is_right(progress)
-  proof numbers_say_the_same(
-    numbering,
-    progress.coverage.outcomes,
-    numbered_goal,
-    outcomes_of(items, known),
-    goal,
-  )
-  prove every ask<Item>(_, _, _) failed { false }
-  at_last = numbering.number_known(items, repeats.firsts, known)
-  numbering.report(at_last, numbered_goal, proof_only(outcomes_of(items, known)), proof_only(goal))
+  search.report(items, known)
 }
 
 // The default cost, which favors no item over another.

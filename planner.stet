@@ -1,8 +1,8 @@
 // Chooses which item to probe next.
 //
-// The items that are still worth probing form spans. Each probe splits one span in two, and a span
-// is dropped once a run covers it, its zone meets the goal, or nothing in it is affordable.
-// The caller's suspects are probed after the ends of the list, and before any other span.
+// The items that are still worth probing form spans, which wait in the queues of a Turns. Each
+// probe splits the span whose turn it is. pricing.stet picks the item in that span, queueing.stet
+// queues its parts, and review.stet drops the spans that have nothing left to probe.
 import ./pricing { best_item }
 import ./progress { Progress }
 import ./queueing { queue_open_items, queue_whole_list, update_zone }
@@ -11,41 +11,36 @@ import ./span { Span, span_at }
 import ./turns { Queue, Turns }
 
 pub type Planner {
-  pub readonly item_count: Size,
-
   // This may hold spans whose items are no longer all open, which are cut up when they come next.
   turns: Turns,
-
-  // Whether every wanted answer had a run when all the zones were last put up for review.
-  had_all_wanted: Bool = false,
 
   // The total width of what has been queued again, which the queues may now hold twice.
   requeued: Size = 0,
 
-  // The queue whose next span holds the item that's being probed. A suspect has none.
-  splitting: Queue? = none,
+  // Whether every wanted answer had a run when all the zones were last put up for review.
+  had_all_wanted: Bool = false,
 
-  // The positions that the suspects ask for and that haven't been tried, with the next one last.
-  suspected: List<Size>,
-  is_trying_suspects: Bool,
+  // The queue whose next span holds the item that `next` last chose.
+  splitting: Queue = :clear,
 }
-  claim every at in @suspected { at < @item_count }
-  claim @turns.item_count == @item_count
-  claim @requeued <= @item_count and @turns.total_width() <= @item_count + @requeued
+  claim @requeued <= @turns.item_count and @turns.total_width() <= @turns.item_count + @requeued
 
-pub fn Planner.new(progress: Progress, suspected: [Size]) -> Planner {
-  proved require every at in suspected { at < progress.item_count() }
-  claim progress.coverage.is_promise_broken or result.has_all_work(progress)
+pub fn Planner.new(progress: Progress) -> Planner {
+  claim result.has_all_open(progress)
 
-  var planner = Planner {
-    item_count: progress.item_count(),
-    turns: Turns(progress.item_count()),
-    suspected: suspected.reversed(),
-    is_trying_suspects: not suspected.is_empty(),
-  }
-
+  var planner = Planner { turns: Turns(progress.item_count()) }
   planner.restart(progress)
   planner
+}
+
+// Queues the spans afresh, as a new search would.
+pub fn Planner.restart(edit self, progress: Progress) {
+  claim @has_all_open(progress)
+
+  @turns = Turns(progress.item_count())
+  @requeued = 0
+  @had_all_wanted = progress.focus.survey.has_all_wanted
+  queue_whole_list(edit @turns, progress.coverage.states)
 }
 
 // Returns the position to probe, or none when the search is over. Call `record` before asking
@@ -54,52 +49,32 @@ pub fn Planner.next(edit self, edit progress: Progress) -> Size? {
   proved require @has_all_work(progress)
   claim @has_all_work(progress) and progress.has_same_facts(old progress)
   claim if result is some(at) {
-    progress.is_worth_probing(at)
+    progress.is_worth_probing(at) and @is_splitting()
   } else {
     every at: Int { not progress.is_pending(at) }
-  }
-
-  // A suspect is passed over for the same reasons as any other item. A resumed search finds that
-  // they still hold, so it needs no record of which suspects have been tried.
-  for _ in 0..@suspected.size + 1 {
-    if not @is_trying_suspects { break }
-    if @suspected.last() != 0 {
-      if @next_end(edit progress) is some(end) { return end }
-    }
-
-    at = @suspected.pop() else {
-      // The spans and verdicts that the suspects left could change the order, from a new search's.
-      @is_trying_suspects = false
-      @restart(progress)
-      progress.forget_zones()
-      break
-    }
-
-    @splitting = none
-    if progress.admits_suspect(at) { return at }
   }
 
   for pass in 0..@turns.most_passes() {
     invariant @turns.total_width() <= @turns.most_passes() - pass
 
     if @turns.next_end() is none { review_zones(edit @turns, edit progress) }
-    queue = @turns.next_queue(progress.known_count)
-    span = @turns.peek(queue) else break
-    if drop_if_stale(edit @turns, queue, span, edit progress) { continue }
-    @splitting = queue
-    return best_item(span, progress)
+    @splitting = @turns.next_queue(progress.known_count)
+    span = @turns.peek(@splitting) else break
+    if not drop_if_stale(edit @turns, @splitting, span, edit progress) {
+      return best_item(span, progress)
+    }
   }
 
   none
 }
 
-// Returns an end of the list or its stand-in, if one is still to be probed. Its span stays queued.
-fn Planner.next_end(edit self, edit progress: Progress) -> Size? {
+// Returns an end of the list or its stand-in, if one is still to be probed. It's for the suspects'
+// stage, whose outcomes needn't be recorded here, since a restart follows it.
+pub fn Planner.next_end(edit self, edit progress: Progress) -> Size? {
   proved require @has_all_work(progress)
   claim @has_all_work(progress) and progress.has_same_facts(old progress)
   claim if result is some(at) { progress.is_worth_probing(at) }
 
-  @splitting = none
   for _ in 0..@turns.most_passes() {
     span = try @turns.next_end()
     if not drop_if_stale(edit @turns, :clear, span, edit progress) {
@@ -112,16 +87,12 @@ fn Planner.next_end(edit self, edit progress: Progress) -> Size? {
 
 // Call this once the progress shows the outcome. `repeats` are the positions of the probed item.
 pub fn Planner.record(edit self, progress: Progress, probed: Size, repeats: [Size]) {
-  proved require progress.item_count() == @item_count
-  proved require probed < @item_count and every at in repeats { at < @item_count }
-  claim @item_count == old @item_count
-  claim every at, state in progress.coverage.states {
-    if state is :open and (old @turns).holds(at) { @turns.holds(at) }
-  }
+  proved require @is_splitting() and @item_count() == progress.item_count()
+  proved require probed < @item_count() and every at in repeats { at < @item_count() }
+  claim @keeps_queued(old self, progress)
 
-  // All the spans are queued afresh after the last suspect.
   states = progress.coverage.states[..]
-  span = @turns.pop(@splitting else return) else return
+  span = @turns.pop(@splitting) else never
   update_zone(edit @turns, states, probed)
   queue_open_items(edit @turns, states, span)
 
@@ -146,16 +117,14 @@ pub fn Planner.record(edit self, progress: Progress, probed: Size, repeats: [Siz
 // Queues this span's open items again, in case they were dropped. Starting afresh takes a pass over
 // the whole list, so that waits until the queues could hold a whole list's worth of duplicates.
 pub fn Planner.requeue(edit self, progress: Progress, span: Span) {
-  proved require span.last < @item_count and progress.item_count() == @item_count
-  claim @item_count == old @item_count
+  proved require @item_count() == progress.item_count() and span.last < @item_count()
+  claim @keeps_queued(old self, progress)
   claim every at, state in progress.coverage.states {
-    if state is :open and ((old @turns).holds(at) or span.first <= at <= span.last) {
-      @turns.holds(at)
-    }
+    if state is :open and span.holds(at) { @turns.holds(at) }
   }
 
   requeued = @requeued + span.last - span.first + 1
-  if requeued <= @item_count {
+  if requeued <= @turns.item_count {
     @requeued = requeued
     queue_open_items(edit @turns, progress.coverage.states, span)
   } else {
@@ -163,21 +132,25 @@ pub fn Planner.requeue(edit self, progress: Progress, span: Span) {
   }
 }
 
-// Queues the spans afresh, as a new search would.
-fn Planner.restart(edit self, progress: Progress) {
-  proved require progress.item_count() == @item_count
-  claim @item_count == old @item_count
-  claim every at, state in progress.coverage.states {
-    if state is :open { @turns.holds(at) }
-  }
+// The claims are written in terms of these definitions, which are never compiled.
 
-  @turns = Turns(@item_count)
-  @requeued = 0
-  @had_all_wanted = progress.focus.survey.has_all_wanted
-  queue_whole_list(edit @turns, progress.coverage.states)
-}
+pub spec fn Planner.item_count(self) -> Int { @turns.item_count }
 
-// Whether each item that the search may still have to probe is queued.
+pub spec fn Planner.is_splitting(self) -> Bool { @turns.peek(@splitting) is not none }
+
 pub spec fn Planner.has_all_work(self, progress: Progress) -> Bool {
   holds_all_work(@turns, progress)
+}
+
+pub spec fn Planner.has_all_open(self, progress: Progress) -> Bool {
+  @item_count() == progress.costs.size and every at, state in progress.coverage.states {
+    if state is :open { @turns.holds(at) }
+  }
+}
+
+// Whether each item that was queued before still is, if it's still open.
+pub spec fn Planner.keeps_queued(self, before: Planner, progress: Progress) -> Bool {
+  @item_count() == before.item_count() and every at, state in progress.coverage.states {
+    if state is :open and before.turns.holds(at) { @turns.holds(at) }
+  }
 }

@@ -7,6 +7,7 @@
 //   a Survey, which has the rules for judging a zone, and remembering its verdicts.
 // - Planner chooses the next item from the Progress. It keeps the spans of open items in Turns,
 //   which says whose turn it is.
+// - Suspects chooses in the Planner's place, until each of the caller's suspects has been tried.
 // - report.stet works out the report afresh from the outcomes, with a Survey of its own.
 import ./budget { Budget }
 import ./coverage { unprobed }
@@ -18,7 +19,7 @@ import ./repeats { Repeats }
 import ./report {
   BrokenPromise, Outcome, Report, is_faithful, is_uncertain, keeps_promise, shows_return,
 }
-import ./suspects { positions_to_try }
+import ./suspects { Suspects }
 
 pub type Search<Answer: Key + Owned> {
   numbering: Numbering<Answer>,
@@ -26,6 +27,9 @@ pub type Search<Answer: Key + Owned> {
   pub readonly repeats: Repeats,
   pub readonly progress: Progress,
   planner: Planner,
+
+  // This is none once their stage is over.
+  suspects: Suspects?,
 
   // The outcome at each position, and the goal, with their real answers.
   pub readonly outcomes: ProofOnly<List<Outcome<Answer>?>>,
@@ -36,6 +40,7 @@ pub type Search<Answer: Key + Owned> {
   claim @numbering.are_outcomes(@progress.coverage.outcomes, @outcomes)
   claim @numbering.is_goal(@numbered_goal, @goal) and @progress.goal == @numbered_goal
   claim @progress.coverage.is_promise_broken or @planner.has_all_work(@progress)
+  claim if @suspects is some(suspects) { suspects.item_count == @outcomes.size }
 
 pub fn Search.new<Answer: Key + Copy + Owned, Item: Key + Copy + Owned>(
   items: [Item],
@@ -55,13 +60,13 @@ pub fn Search.new<Answer: Key + Copy + Owned, Item: Key + Copy + Owned>(
   numbered_goal = numbering.number_goal(goal)
   numbered = numbering.number_known(items, repeats.firsts, known)
   progress = Progress.new(numbered, repeats.firsts, costs, budget, numbered_goal)
-  planner = Planner.new(progress, positions_to_try(items, suspects))
   Search {
     numbering,
     numbered_goal,
     repeats,
+    planner: Planner.new(progress),
     progress,
-    planner,
+    suspects: Suspects.find(items, suspects),
     outcomes: proof_only(items.map(item => known.get(item))),
     goal: proof_only(goal),
   }
@@ -73,16 +78,24 @@ pub fn Search.choose(edit self) -> Size? {
   claim @progress.budget_left == old @progress.budget_left
   claim @unprobed_count() == (old self).unprobed_count()
   claim if result is some(at) {
-    keeps_promise(@outcomes) and @is_worth_probing(at)
+    @awaits(at)
   } else if keeps_promise(@outcomes) {
     every at in 0..@outcomes.size { not @is_worth_probing(at) }
   }
 
-  chosen = if @progress.coverage.is_promise_broken { none } else { @planner.next(edit @progress) }
-  proof progress_is_right(@progress)
-  proof numbers_say_the_same(
-    @numbering, @progress.coverage.outcomes, @numbered_goal, @outcomes, @goal,
-  )
+  proof search_is_right(self)
+  if @progress.coverage.is_promise_broken { return none }
+  if edit @suspects is some(suspects) {
+    if suspects.next(edit @planner, edit @progress) is some(at) { return at }
+
+    // The spans and verdicts that the suspects left could change the order, from a new search's.
+    @suspects = none
+    @planner.restart(@progress)
+    @progress.forget_zones()
+  }
+
+  chosen = @planner.next(edit @progress)
+  proof search_is_right(self)
   chosen
 }
 
@@ -92,19 +105,16 @@ pub fn Search.record<Answer: Key + Copy + Owned>(
   probed: Size,
   outcome: Outcome<Answer>,
 ) {
-  proved require keeps_promise(@outcomes) and @is_worth_probing(probed)
+  proved require @awaits(probed)
   claim @has_same_setting(old self) and @unprobed_count() < (old self).unprobed_count()
   claim is_charged(@progress.budget_left, old @progress.budget_left, @progress.costs[probed])
   claim @outcomes == @repeats.with_value(old @outcomes, probed, some(outcome))
 
   spec before = self
-  proof progress_is_right(@progress)
-  proof numbers_say_the_same(
-    @numbering, @progress.coverage.outcomes, @numbered_goal, @outcomes, @goal,
-  )
+  proof search_is_right(self)
   positions = @repeats.positions_of(probed)
   reopened = @progress.record(probed, positions, @numbering.number_outcome(outcome))
-  @planner.record(@progress, probed, positions)
+  if @suspects is none { @planner.record(@progress, probed, positions) }
   if reopened is some(span) { @planner.requeue(@progress, span) }
 
   @outcomes = proof_only(@repeats.with_value(@outcomes, probed, some(outcome)))
@@ -149,6 +159,13 @@ pub spec fn Search.is_worth_probing(self, at: Int) -> Bool {
     and @progress.budget_left.can_afford(cost)
 }
 
+// Whether this position is ready to be probed and recorded.
+pub spec fn Search.awaits(self, at: Int) -> Bool {
+  keeps_promise(@outcomes)
+    and @is_worth_probing(at)
+    and (@suspects is not none or @planner.is_splitting())
+}
+
 pub spec fn Search.unprobed_count(self) -> Int {
   claim 0 <= result <= @progress.coverage.outcomes.size
 
@@ -160,4 +177,24 @@ pub spec fn Search.has_same_setting(self, before: Search<Answer>) -> Bool {
   @repeats.firsts == before.repeats.firsts
     and @progress.costs == before.progress.costs
     and @goal == before.goal
+}
+
+// What the progress says of the numbers holds of the real answers.
+proof fn search_is_right<Answer: Key + Owned>(search: Search<Answer>) {
+  claim search.progress.coverage.is_promise_broken == not keeps_promise(search.outcomes)
+  claim if keeps_promise(search.outcomes) {
+    every at: Int {
+      search.is_worth_probing(at) == search.progress.is_worth_probing(at)
+    }
+  }
+
+  claim every at: Int {
+    if search.progress.is_worth_probing(at) { search.progress.is_pending(at) }
+  }
+
+  progress_is_right(search.progress)
+  numbers_say_the_same(
+    search.numbering, search.progress.coverage.outcomes, search.numbered_goal, search.outcomes,
+    search.goal,
+  )
 }

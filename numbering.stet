@@ -89,7 +89,9 @@ pub fn Numbering.report<Answer: Key + Copy + Owned>(
   proof numbers_say_the_same(self, numbered, numbered_goal, outcomes, goal)
   prove every number in 0..@answers.size { @answers.position(@answers.key_at(number)) == number }
 
-  found = summarize(numbered, numbered_goal)
+  // The boundaries are made again from the runs, so these are freed first.
+  var found = summarize(numbered, numbered_goal)
+  _ = take found.boundaries
   runs = found.runs.map(run => Run<Answer> {
     first: run.first,
     last: run.last,

@@ -16,7 +16,7 @@ pub fn queue_whole_list(edit turns: Turns, states: [State]) {
 
 // Queues each stretch of open items in this span.
 pub fn queue_open_items(edit turns: Turns, states: [State], span: Span) {
-  proved require span.last < states.size and states.size == turns.item_count
+  require span.last < states.size and states.size == turns.item_count
   claim turns.item_count == old turns.item_count
   claim every at, state in states {
     if state is :open and ((old turns).holds(at) or span.holds(at)) { turns.holds(at) }

@@ -124,9 +124,10 @@ pub fn Search.record<Answer: Key + Copy + Owned>(
   )
 }
 
-// The outcomes are read again from `known`, since a search doesn't keep them.
+// The outcomes are read again from `known`, since a search doesn't keep them. This takes the search
+// apart, so that its memory is freed before the report takes any.
 pub fn Search.report<Answer: Key + Copy + Owned, Item: Key>(
-  edit self,
+  take self,
   items: [Item],
   known: Map<Item, Outcome<Answer>>,
 ) -> Report<Answer> {
@@ -145,8 +146,12 @@ pub fn Search.report<Answer: Key + Copy + Owned, Item: Key>(
     }
   }
 
-  numbered = @numbering.number_known(items, @repeats.firsts, known)
-  @numbering.report(numbered, @numbered_goal, @outcomes, @goal)
+  _ = take @progress
+  _ = take @planner
+  var numbering = take @numbering
+  numbered = numbering.number_known(items, @repeats.firsts, known)
+  _ = take @repeats
+  numbering.report(numbered, @numbered_goal, @outcomes, @goal)
 }
 
 // The claims are written in terms of these definitions, which are never compiled.

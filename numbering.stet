@@ -3,6 +3,7 @@
 // An answer may be large, and its item may be listed many times. So the work that's done at each
 // position is done on numbers, and an answer itself is only read for an item or copied for a run.
 import ./goal { Goal, doubt_of, has_all, is_needed, marks_of }
+import ./repeats { Repeats }
 import ./report {
   BrokenPromise, Outcome, Report, Run, boundaries_between, is_faithful, is_uncertain, keeps_promise,
   shows_return, summarize,
@@ -40,21 +41,20 @@ pub fn Numbering.number_outcome<Answer: Key + Copy + Owned>(
   :answer(@number(answer))
 }
 
-// Returns what's known at each position. `firsts` says where each position's item is first listed.
+// Returns what's known at each position.
 pub fn Numbering.number_known<Answer: Key + Copy + Owned, Item: Key>(
   edit self,
   items: [Item],
-  firsts: [Size],
+  repeats: Repeats,
   known: Map<Item, Outcome<Answer>>,
 ) -> List<Outcome<Size>?> {
-  require firsts.size == items.size
-  proved require every at, first in firsts { first <= at and items[first] == items[at] }
+  proved require repeats.are_of(items)
   claim @extends(old self) and @are_outcomes(result, items.map(item => known.get(item)))
 
   var numbered = List<Outcome<Size>?>()
   numbered.reserve(items.size)
   for at, item in items {
-    if numbered.get(firsts[at]) is some(same) {
+    if numbered.get(repeats.first_of(at)) is some(same) {
       numbered.push(same)
     } else if known.get(item) is some(outcome) {
       numbered.push(@number_outcome(outcome))

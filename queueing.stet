@@ -27,6 +27,7 @@ pub fn queue_open_items(edit turns: Turns, states: [State], span: Span) {
 
   var first = span.first
   for at in span.first..span.last + 1 {
+    invariant span.first <= first <= at
     invariant turns.total_width() + at - first
       == (old turns).total_width() + open_count(states[span.first..at])
     invariant every other, state in states {
@@ -35,6 +36,8 @@ pub fn queue_open_items(edit turns: Turns, states: [State], span: Span) {
       }
     }
 
+    prove open_count(states[span.first..at + 1])
+      == open_count(states[span.first..at]) + if states[at] is :open { 1 } else { 0 }
     if states[at] is :open { continue }
     if first < at { turns.push(Span { first, last: at - 1 }, states) }
     first = at + 1

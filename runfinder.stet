@@ -133,6 +133,7 @@ pub fn find_runs<Item: Key + Copy + Owned, Answer: Key + Copy + Owned, E>(
     known[items[at]] = outcome
   }
 
+  prove every ask<Item>(_, _, _) failed { false }
   search.report(items, known)
 }
 

@@ -58,7 +58,7 @@ pub fn Search.new<Answer: Key + Copy + Owned, Item: Key + Copy + Owned>(
   repeats = Repeats.new(items)
   var numbering = Numbering<Answer>()
   numbered_goal = numbering.number_goal(goal)
-  numbered = numbering.number_known(items, repeats.firsts, known)
+  numbered = numbering.number_known(items, repeats, known)
   progress = Progress.new(numbered, repeats.firsts, costs, budget, numbered_goal)
   Search {
     numbering,
@@ -149,7 +149,7 @@ pub fn Search.report<Answer: Key + Copy + Owned, Item: Key>(
   _ = take @progress
   _ = take @planner
   var numbering = take @numbering
-  numbered = numbering.number_known(items, @repeats.firsts, known)
+  numbered = numbering.number_known(items, @repeats, known)
   _ = take @repeats
   numbering.report(numbered, @numbered_goal, @outcomes, @goal)
 }

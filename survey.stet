@@ -48,7 +48,7 @@ pub fn Survey.obstacle(self, zone: Span) -> Span? {
 
   claim (result is none) == is_given_up(@marks, @gap, zone.first, zone.last)
 
-  @obstacle_by(zone, () => @middle_wide_stretch(zone), () => count_untestable(@marks, zone))
+  @obstacle_by(zone, () => @middle_wide_stretch(zone), () => untestable_in(@marks, zone))
 }
 
 // The rule on giving up, for any way of measuring a zone. A wide stretch has more unprobed items
@@ -67,7 +67,7 @@ pub inline fn Survey.obstacle_by(
   if untestable() < least_untestable { zone } else { none }
 }
 
-pub fn count_untestable(marks: [Mark], zone: Span) -> Size {
+pub fn untestable_in(marks: [Mark], zone: Span) -> Size {
   require zone.last < marks.size
 
   marks[zone.first..zone.last + 1].count(mark => mark is :untestable)

@@ -104,8 +104,9 @@ pub fn Turns.next_end(self) -> Span? {
   if is_inside(span, @item_count) { none } else { span }
 }
 
-// The queues hold each item at most twice, so a loop that drops one on each pass needs no more
-// passes than this. With a `while`, `stet add` would warn that such a loop may not end.
+// The Planner never lets the queues hold more than twice the list, so a loop that drops an item on
+// each pass needs no more passes than this. With a `while`, `stet add` would warn that such a loop
+// may not end.
 pub fn Turns.most_passes(self) -> Int { 2 * @item_count }
 
 pub fn Turns.has_patchy_zones(self) -> Bool { @zones.size > 0 }

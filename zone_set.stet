@@ -21,6 +21,7 @@ pub fn ZoneSet.put(edit self, zone: Span) {
     @has(first) == (first == zone.first or (old self).has(first))
   }
 
+  proof blocks_limit_size(self)
   index = zone.first / block_width
   if index >= @blocks.size { @blocks.grow_to(index + 1, []) }
   edit block = @blocks[index]
@@ -48,7 +49,9 @@ pub fn ZoneSet.at_rank(self, rank: Size) -> Span? {
   claim if result is some(zone) { @has(zone.first) } else { rank >= @size }
 
   var left = rank
-  for block in @blocks {
+  for index, block in @blocks {
+    invariant left == rank - @blocks[..index].sum(earlier => earlier.size)
+
     if left < block.size { return block[left] }
     left -= block.size
   }
@@ -81,5 +84,14 @@ pub spec fn ZoneSet.has(self, first: Int) -> Bool {
 spec fn is_block(block: [Span], index: Int) -> Bool {
   (every zone in block { zone.first / block_width == index }) and every j in 0..block.size {
     every i in 0..j { block[i].first < block[j].first }
+  }
+}
+
+// No two zones of a block start at the same position, so the count can't overflow.
+proof fn blocks_limit_size(set: ZoneSet) {
+  claim set.size <= set.blocks.size * block_width
+
+  prove every index, block in set.blocks { block.size <= block_width } by {
+    pigeonhole_in_range(block, zone => zone.first, index * block_width, (index + 1) * block_width)
   }
 }

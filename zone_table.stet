@@ -4,7 +4,7 @@
 // a zone to judge it, which would take a pass over the list for each suspect. Here, only the
 // smaller side of a cut is read.
 import ./span { Span, span_from }
-import ./survey { Mark, Survey, are_unprobed, count_untestable, is_zone, untestable_count }
+import ./survey { Mark, Survey, are_unprobed, untestable_in, is_zone, untestable_count }
 
 type Entry {
   zone: Span,
@@ -79,7 +79,7 @@ fn ZoneTable.add(edit self, marks: [Mark], zone: Span) -> Size {
     }
   }
 
-  untestable = count_untestable(marks, zone)
+  untestable = untestable_in(marks, zone)
   for at in zone.first..zone.last + 1 { @labels[at] = @entries.size }
   @entries.push(Entry { zone, untestable, stretch_first: zone.first, unread: zone.first })
   untestable

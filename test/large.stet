@@ -69,7 +69,11 @@ fn own_answer_but_0(item: Int) -> Outcome<Int> {
   if item == 0 { :untestable } else { :answer(item) }
 }
 
-fn rising_cost(item: Int) -> Size { item * item }
+// Every item is below `count`, but the prover asks for a cost that fits whatever the item is.
+fn rising_cost(item: Int) -> Size {
+  at = item.floor_mod(count)
+  at * at
+}
 
 fn listed_twice() -> List<Int> { numbers(count).map(at => at % half) }
 

@@ -113,6 +113,7 @@ pub fn Focus.mark_item(edit self, probed: Size, repeats: [Size], mark: Mark) -> 
 
   var reopened = @mark(probed, mark)
   for at in repeats {
+    // One span covers all the zones that have been reopened so far.
     invariant @survey.has_same_goal(old @survey) and @reopens_only(old self, reopened)
 
     zone = @mark(at, mark) else continue

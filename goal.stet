@@ -25,6 +25,7 @@ pub fn Wishlist.new<Answer: Key + Copy + Owned>(
 
   var wishlist = Wishlist { wanted: Set.of(wanted), missing: Set.of(wanted) }
   for at, outcome in outcomes {
+    // An answer is missing until one of the outcomes that were read has it.
     invariant wishlist.is_up_to_date(wanted, outcomes[..at])
 
     if outcome is some(known) { wishlist.cross_off(known) }
@@ -50,7 +51,6 @@ pub fn Wishlist.survey(self, outcomes: [Outcome<Answer>?], goal: Goal<Answer>) -
   proved require @is_up_to_date(goal.wanted, outcomes)
   claim is_survey_of(result, outcomes, goal) and reflect_outcomes(self, result, outcomes, goal)
 
-  proof complete_if_all_found(self, goal.wanted, outcomes)
   Survey {
     marks: outcomes.map(outcome => if outcome is some(known) {
       @mark_of(known)

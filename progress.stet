@@ -109,7 +109,6 @@ pub fn Progress.has_work_in(edit self, span: Span) -> Bool {
     every at in span.first..=span.last { not @is_pending(at) }
   }
 
-  proof marks_open_as_unprobed(self)
   not @focus.skips(span)
     and @costs[span.first..span.last + 1].any(cost => @budget_left.can_afford(cost))
 }
@@ -120,7 +119,6 @@ pub fn Progress.admits_suspect(edit self, at: Size) -> Bool {
   claim @only_skips_more(old self)
   claim if result { @is_worth_probing(at) }
 
-  proof marks_open_as_unprobed(self)
   @coverage.states[at] is :open
     and @budget_left.can_afford(@costs[at])
     and not @focus.skips_suspect(at)
@@ -203,17 +201,7 @@ pub proof fn progress_is_right(progress: Progress) {
 
   states_are_right(progress.coverage)
   survey_is_right(progress.wishlist, progress.focus.survey, outcomes, progress.goal)
+
+  // So an item that the goal needs is never among those that were skipped.
   skipped_is_not_needed(progress.focus)
-}
-
-proof fn marks_open_as_unprobed(progress: Progress) {
-  require not progress.coverage.is_promise_broken
-  claim every at, state in progress.coverage.states {
-    if state is :open { progress.focus.survey.marks[at] is :unprobed }
-  }
-
-  states_are_right(progress.coverage)
-  survey_is_right(
-    progress.wishlist, progress.focus.survey, progress.coverage.outcomes, progress.goal,
-  )
 }

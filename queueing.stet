@@ -36,6 +36,7 @@ pub fn queue_open_items(edit turns: Turns, states: [State], span: Span) {
       }
     }
 
+    // An open item joins the stretch that starts at `first`, and any other ends it.
     prove open_count(states[span.first..at + 1])
       == open_count(states[span.first..at]) + if states[at] is :open { 1 } else { 0 }
     if states[at] is :open { continue }

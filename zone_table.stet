@@ -24,7 +24,6 @@ pub fn ZoneTable.new(marks: [Mark]) -> ZoneTable {
 
   var table = ZoneTable { labels: List.filled(marks.size, Size(0)) }, first = 0
   for at, mark in marks {
-    invariant 0 <= first <= at and (first == 0 or marks[first - 1].is_answer())
     invariant every other in 0..first { table.is_right_at(marks, other) }
 
     if not mark.is_answer() { continue }

@@ -3,6 +3,7 @@
 // An answer may be large, and its item may be listed many times. So the work that's done at each
 // position is done on numbers, and an answer itself is only read for an item or copied for a run.
 import ./goal { Goal, doubt_of, has_all, is_needed, marks_of }
+import ./indexes { index_below }
 import ./repeats { Repeats }
 import ./report {
   BrokenPromise, Outcome, Report, Run, boundaries_between, is_faithful, is_uncertain, keeps_promise,
@@ -54,7 +55,8 @@ pub fn Numbering.number_known<Answer: Key + Copy + Owned, Item: Key>(
   var numbered = List<Outcome<Size>?>()
   numbered.reserve(items.size)
   for at, item in items {
-    if numbered.get(repeats.first_of(at)) is some(same) {
+    first = repeats.firsts[index_below(at, repeats.firsts.size)]
+    if numbered.get(first) is some(same) {
       numbered.push(same)
     } else if known.get(item) is some(outcome) {
       numbered.push(@number_outcome(outcome))
@@ -95,18 +97,10 @@ pub fn Numbering.report<Answer: Key + Copy + Owned>(
   runs = found.runs.map(run => Run<Answer> {
     first: run.first,
     last: run.last,
-    answer: @answers.key_at(number_of(run, @answers.size)),
+    answer: @answers.key_at(index_below(run.answer, @answers.size)),
   })
 
   Report { boundaries: boundaries_between(runs), zones: found.zones, runs }
-}
-
-// The number is tested here, since claims can't rule out a panic in generic code.
-fn number_of(run: Run<Size>, count: Size) -> Size {
-  proved require run.answer < count
-  claim result < count
-
-  if run.answer < count { run.answer } else { never }
 }
 
 // The claims are written in terms of these definitions, which are never compiled.

@@ -40,13 +40,6 @@ fn grouped(take firsts: List<Size>) -> Repeats {
   Repeats { firsts, groups }
 }
 
-// Generic code indexes `firsts` through this, since claims can't rule out a panic there.
-pub fn Repeats.first_of(self, at: Size) -> Size {
-  proved require at < @firsts.size
-
-  @firsts[at]
-}
-
 // Returns all the positions of the item that's at this one, or none if it's only listed here.
 pub fn Repeats.positions_of(self, at: Size) -> [Size] {
   proved require at < @firsts.size

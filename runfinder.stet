@@ -6,6 +6,7 @@ must not panic
 
 import ./budget as budgets
 import ./goal as goals { doubt_of, is_needed }
+import ./indexes { index_below }
 import ./report
 import ./search as searches { Search }
 import ./survey
@@ -128,9 +129,13 @@ pub fn find_runs<Item: Key + Copy + Owned, Answer: Key + Copy + Owned, E>(
     }
 
     at = search.choose() else break
-    outcome = ask(items[at], probe, proof_only(known))
+    item = items[index_below(at, items.size)]
+
+    // The search only chooses a position that has no outcome.
+    prove not known.has(item)
+    outcome = ask(item, probe, proof_only(known))
     search.record(at, outcome)
-    known[items[at]] = outcome
+    known[item] = outcome
   }
 
   prove every ask<Item>(_, _, _) failed { false }

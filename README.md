@@ -45,7 +45,7 @@ The whole call is `find_runs(items, edit known, probe, budget, cost, goal, suspe
 | `items` | This is the list, in order. An item is recognized by its value, so use ids that don't change. One that's listed twice is probed once. |
 | `known` | This Map holds the outcome of each item that has been probed, and each new outcome is added at once. Entries for items that aren't in the list are kept, and have no effect. |
 | `probe` | It returns `:answer(value)` or `:untestable` for an item. It may also fail. |
-| `budget` | It's `:probes(n)`, `:cost(total)` or, by default, `:unlimited`. Every probe is charged, even if it fails or its item is untestable. The search skips an item that costs more than is left, and goes on with the others. |
+| `budget` | It's `:probes(n)`, `:cost(total)` or, by default, `:unlimited`. Every probe is charged, even if it fails or its item is untestable. A `:cost` budget skips an item that costs more than is left, and goes on with the others, so a free one is always affordable. |
 | `cost` | It says what probing an item would take, as a whole number from 0 in any unit, and by default that's 1. It's called once for each position, so it should be quick. |
 | `goal` | It says when the search has found enough. Without one, it settles everything. |
 | `suspects` | These are items that you think each start a new run. |
@@ -106,7 +106,7 @@ The ends of the list still come first. Then the search takes the suspects in you
 
 **Name the likeliest suspect first.** Each wrong one that's named newest first can take both its probes, at their full price, and a small budget can go entirely on those. In the builds above, suspecting 1,900, 1,700, 1,500 and 1,234 takes ten probes, and the opposite order takes four.
 
-**A wrong suspect can also make the rest of the search longer,** since that starts from other stretches. With one change and no goal, among items that cost the same and can all be tested, each suspect adds at most two probes to the most that bisection takes. Otherwise only a budget limits what it adds.
+**A wrong suspect can also make the rest of the search longer,** since that starts from other stretches. With one change and no goal, among items that cost the same and can all be tested, each suspect adds at most two probes to the most that bisection takes. Otherwise only a budget limits what it adds. With a budget or a goal, suspects can also change which zones are left.
 
 | Among 2,000 items | Suspect | Without it | With it |
 |-|-|-|-|
@@ -116,9 +116,7 @@ The ends of the list still come first. Then the search takes the suspects in you
 | Each answers `build / 20`, and the goal wants 9 | 357 | 30 probes | 164 |
 
 ## Giving the items costs
-A cheap item is preferred to a dear one, unless the saving is small and the split is lopsided. Items that all cost the same get the probes of a search without costs.
-
-But the cheap items are often the ones that can't be tested. So costs are grouped by powers of two: 0, 1, 2 to 3, 4 to 7, 8 to 15 and so on. **In a stretch between two untestable items, an item counts as the stretch's dearest if any item of the list in its group has proved untestable.** This only changes which item is chosen. Each probe is still charged its true cost.
+A cheap item is preferred to a dear one, unless the saving is small and the split is lopsided. But the cheap items are often the ones that can't be tested. So costs are grouped by powers of two: 0, 1, 2 to 3, 4 to 7, 8 to 15 and so on. **In a stretch between two untestable items, an item counts as the stretch's dearest if any item of the list in its group has proved untestable.** This only changes which item is chosen. Each probe is still charged its true cost.
 
 Take ten years of days, whose weekends are untestable and cost 10, and whose other days cost 20. One change takes 42 probes on average, and costs about 575. A search can still cost more than it might:
 - **If no cheap item works,** they're still tried wherever a stretch has an answer beside it. That can take two to three times the probes of a search without costs, so leave `cost` out if you know that it's so. Those days then take 18 probes, which come to 325.
@@ -158,7 +156,7 @@ The rule has limits. A block gets its full share, so each one slows the other zo
 - An item is left uncertain only if it's untestable, its zone meets the goal, or the rest of the budget can't afford it. So with no budget, every report `is_finished()`.
 - `is_finished()` is true exactly when every item is in a run, is known to be untestable, or is in a zone that meets the goal.
 - A zone holds no known answer, and reaches to a run or an end of the list on both sides.
-- Each zone gets its doubt by the rules above. So one that's given up never hides more consecutive working items than the gap, and one that's narrow enough is within the width and isn't at an end of the list.
+- Each zone gets its doubt as the tables above say. So one that's given up never hides more consecutive working items than the gap, and one that's narrow enough is within the width and isn't at an end of the list.
 - If you keep the promise, an unwanted zone hides no answer that you named.
 
 **Where the proofs stop**
@@ -173,9 +171,9 @@ The proofs don't say which item is probed next, how many probes a search takes w
 - One block of untestable items at most doubles that, counting its edges as changes and leaving out the items that end up in a zone.
 - With equal costs, one change takes at most ten times the probes of bisection if up to half of a period of at most 12 is untestable. The same goes for single untestable items that are already known, with even, widening or narrowing gaps. Other lists may take more.
 - In 4,000 items that cost from 0 to 2,000, of which up to half are untestable, one change takes at most 140 probes on average, which is ten times bisection. That holds whether they recur or are scattered, and with answers known beforehand. One unlucky list takes 168, and the test allows each 280.
-- Where all items can be tested and there's no goal, no item nearer the middle of a zone is as cheap as the one that's probed.
+- Equal costs give the probes of a search without costs. Where all items can be tested and there's no goal, no item nearer the middle of a zone is as cheap as the one that's probed.
 
-The rules on costs, and how many probes a goal saves, are mostly tested on chosen lists. So are these:
+The cost groups, how often `cost` is called and how many probes a goal saves are tested on chosen lists alone. So are these:
 - If three items in ten are untestable, at random, a search takes at most twice the probes on average.
 - If the cheap items are the untestable ones, a search averages at most three times the probes and twice the cost of one without costs. Cheap items that work are still favored among untestable ones, and with a goal.
 - With a block of untestable items elsewhere, a change among weekends or scattered untestable items is settled after at most 45 probes on average, and never after more than 100.

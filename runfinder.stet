@@ -134,8 +134,10 @@ pub fn find_runs<Item: Key + Copy + Owned, Answer: Key + Copy + Owned, E>(
     // The search only chooses a position that has no outcome.
     prove not known.has(item)
     outcome = ask(item, probe, proof_only(known))
-    search.record(at, outcome)
-    known[item] = outcome
+
+    // The outcome moves into `known`, and the search reads it there, so a large one isn't copied.
+    saved = known.get_or_insert(item, outcome)
+    search.record(at, saved)
   }
 
   prove every ask<Item>(_, _, _) failed { false }

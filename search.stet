@@ -112,8 +112,9 @@ pub fn Search.record<Answer: Key + Copy + Owned>(
 
   spec before = self
   proof search_is_right(self)
+  numbered = @numbering.number_outcome(outcome)
   positions = @repeats.positions_of(probed)
-  reopened = @progress.record(probed, positions, @numbering.number_outcome(outcome))
+  reopened = @progress.record(probed, positions, numbered)
   if @suspects is none { @planner.record(@progress, probed, positions) }
   if reopened is some(span) { @planner.requeue(@progress, span) }
 
